@@ -1,0 +1,18 @@
+# Notes
+
+## Open questions about the spec
+- **What does the board do for a child?** The spec says that a child follows only what's close to
+  something they understand, and learns only from ideas held or still on the board. The game asks
+  for both: every step starts from an idea that the child holds, and a long step also needs that
+  idea on the board. Work that a child never followed doesn't help them by staying up.
+- **Is there a limit on saved notebooks?** The spec gives none, but with none a player could save
+  them all and the order that they come up in wouldn't matter. The teacher can carry three.
+
+## Rules that must always hold
+1. A child follows a method only if it's close to one that they already understand, and only with
+   the help of work that's still on the board. A child who can follow does, and never forgets.
+2. The board never holds more than it has room for, and nothing leaves it unless I erase it.
+3. The lesson never runs past its minutes, and only a presentation uses any.
+4. Every gain in the final notes names the presentation that caused it, and no gain is left out.
+5. A move that's refused costs me nothing.
+6. A mistake helps when the class can compare it with a method on the board, and not otherwise.
