@@ -1,0 +1,44 @@
+import ./problems/subtraction { persimmons }
+
+const drew = Child { wrote: :a, understood: [:a] }
+const used_tray = Child { wrote: :d, understood: [:d] }
+const flipped = Child { wrote: :x, understood: [:a] }
+
+test "a child takes a short step with nothing else on the board" {
+  expect drew.respond(persimmons, :d, []) == :followed(:a)
+}
+
+test "there's nothing to gain from an idea that's understood" {
+  expect drew.respond(persimmons, :a, []) == :already_knew
+}
+
+test "a long step needs the child's idea on the board" {
+  expect used_tray.respond(persimmons, :g, [:d]) == :followed(:d)
+  expect used_tray.respond(persimmons, :g, [:e]) == :left_behind(:not_on_board(:d))
+}
+
+test "work on the board is no help to a child who doesn't understand it" {
+  expect drew.respond(persimmons, :g, [:d, :e]) == :left_behind(:nothing_close)
+}
+
+test "a mistake teaches only beside a method that the child understands" {
+  expect drew.respond(persimmons, :x, [:a]) == :followed(:a)
+  expect flipped.respond(persimmons, :x, [:a]) == :followed(:a)
+  expect flipped.respond(persimmons, :x, []) == :left_behind(:not_on_board(:a))
+}
+
+test "a child's own mistake keeps them from the aim, and only from that, till they see through it" {
+  expect flipped.respond(persimmons, :d, []) == :followed(:a)
+
+  halfway = Child { ..flipped, understood: [:a, :d, :y] }
+  expect halfway.respond(persimmons, :g, [:d]) == :left_behind(:own_mistake)
+
+  corrected = Child { ..flipped, understood: [:a, :x] }
+  expect corrected.respond(persimmons, :g, []) == :followed(:x)
+}
+
+test "a child steps from the latest idea that will do" {
+  child = Child { wrote: :b, understood: [:b, :e, :f] }
+  expect child.respond(persimmons, :g, [:e, :f]) == :followed(:f)
+  expect child.respond(persimmons, :g, [:e]) == :followed(:e)
+}
