@@ -1,0 +1,125 @@
+// A lesson in progress: the notebooks, the board, the clock and what each presentation did.
+import arrays
+import ./child { Child, Response }
+import ./problem { Idea, Minutes, Panels, Problem, aim, board_panels }
+
+pub const class_size = 16
+pub const max_saved = 3
+
+// A seat stands for a child, and for that child's notebook and work.
+pub type Seat = Int where 0 <= it < class_size
+
+pub const seats: List<Seat> = List.filled_by(class_size, seat => Seat(seat))
+
+// A child's solution, with the time and the space that they'd need to present it.
+pub data Notebook { idea: Idea, minutes: Minutes, panels: Panels }
+
+pub data Presentation {
+  presenter: Seat,
+  // The earlier work that was still on the board.
+  beside: List<Seat>,
+  responses: [Response; class_size],
+}
+
+pub type Refusal = not_in_hand | no_time | no_room | hands_full
+
+pub type Lesson {
+  pub readonly problem: Frozen<Problem>,
+  pub readonly notebooks: [Notebook; class_size],
+  // The notebook that's up now, and then those still to come.
+  pub readonly pile: List<Seat>,
+  pub readonly saved: List<Seat> = [],
+  pub readonly board: List<Seat> = [],
+  // What the children have learned is read from these, and isn't stored anywhere else.
+  pub readonly presentations: List<Presentation> = [],
+}
+
+pub fn Lesson.new(
+  take problem: Frozen<Problem>,
+  notebooks: [Notebook; class_size],
+  take pile: List<Seat>,
+) -> Lesson {
+  Lesson { problem, notebooks, pile }
+}
+
+pub fn Lesson.idea_of(self, seat: Seat) -> Idea { @notebooks[seat].idea }
+
+pub fn Lesson.minutes_left(self) -> Int {
+  @problem.minutes - @presentations.sum(given => Int(@notebooks[given.presenter].minutes))
+}
+
+pub fn Lesson.panels_used(self, works: [Seat]) -> Int {
+  works.sum(seat => Int(@notebooks[seat].panels))
+}
+
+// Returns the child as they are now, with their ideas in the order that they learned them.
+pub fn Lesson.child(self, seat: Seat) -> Child {
+  wrote = @idea_of(seat)
+  var understood: List<Idea> = [@problem.starting_idea(wrote)]
+  for given in @presentations {
+    if given.responses[seat] is :followed(_) { understood.push(@idea_of(given.presenter)) }
+  }
+
+  Child { wrote, understood }
+}
+
+pub fn Lesson.count_understanding(self, idea: Idea) -> Size {
+  seats.count(seat => @child(seat).understands(idea))
+}
+
+// The notebooks that can be acted on: the one that's up, and then the saved ones.
+pub fn Lesson.hand(self) -> List<Seat> { copy @pile.first_items(1) + @saved }
+
+pub fn Lesson.has_time_for(self, seat: Seat) -> Bool { @notebooks[seat].minutes <= @minutes_left() }
+
+pub fn Lesson.has_room_for(self, seat: Seat, erasing: [Seat]) -> Bool {
+  @panels_used(@board_without(erasing)) + @notebooks[seat].panels <= board_panels
+}
+
+// A lesson is over when nothing that's left could be presented.
+pub fn Lesson.is_over(self) -> Bool {
+  not @pile.any(seat => @has_time_for(seat)) and not @saved.any(seat => @has_time_for(seat))
+}
+
+// Returns what would happen if this child presented now.
+pub fn Lesson.preview(self, presenter: Seat, erasing: [Seat]) -> Presentation {
+  beside = @board_without(erasing)
+  ideas = beside.map(seat => @idea_of(seat))
+  responses: [Response; class_size] = arrays.filled_by(seat => {
+    @child(Seat(seat)).respond(@problem.value, @idea_of(presenter), ideas)
+  })
+
+  Presentation { presenter, beside, responses }
+}
+
+// Erases some of the board, and has the child present.
+pub fn Lesson.invite(edit self, seat: Seat, erasing: [Seat]) {
+  if not @hand().has(seat) { fail Refusal.not_in_hand }
+  if not @has_time_for(seat) { fail Refusal.no_time }
+  if not @has_room_for(seat, erasing) { fail Refusal.no_room }
+
+  given = @preview(seat, erasing)
+  @hand_back(seat)
+  @board = given.beside + [seat]
+  @presentations.push(given)
+}
+
+// Keeps the notebook that's up for later, which brings up the next.
+pub fn Lesson.save(edit self) {
+  if @pile.is_empty() { fail Refusal.not_in_hand }
+  if @saved.size >= max_saved { fail Refusal.hands_full }
+  @saved.push(@pile.remove(0))
+}
+
+// Gives a notebook back to its author for good.
+pub fn Lesson.hand_back(edit self, seat: Seat) {
+  if @pile.first() == seat {
+    _ = @pile.remove(0)
+  } else {
+    _ = @saved.remove(@saved.find(seat) else fail Refusal.not_in_hand)
+  }
+}
+
+fn Lesson.board_without(self, erasing: [Seat]) -> List<Seat> {
+  @board.filter(seat => not erasing.has(seat))
+}
