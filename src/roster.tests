@@ -1,0 +1,16 @@
+import ./problems/subtraction { persimmons }
+
+test "every child's notebook comes up once, and every idea is in one" (class_number: Int) {
+  dealt = deal(Frozen.of(persimmons), class_number)
+  expect dealt.pile.sorted() == seats
+  expect Idea.all.all(idea => seats.any(seat => dealt.idea_of(seat) == idea))
+}
+
+test "a class number gives the same class again, and the next one gives another" {
+  first = deal(Frozen.of(persimmons), 7)
+  expect deal(Frozen.of(persimmons), 7) == first
+  expect deal(Frozen.of(persimmons), 8).notebooks != first.notebooks
+  expect deal(Frozen.of(persimmons), 8).pile != first.pile
+}
+
+test "no two children share a name" { expect Set.of(seats.map(seat => name(seat))).size == 16 }
