@@ -21,6 +21,10 @@ pub data Presentation {
   responses: [Response; class_size],
 }
 
+pub fn Presentation.followers(self) -> List<Seat> {
+  seats.filter(seat => @responses[seat] is :followed(_))
+}
+
 pub type Refusal = not_in_hand | no_time | no_room | hands_full
 
 pub type Lesson {
@@ -69,6 +73,10 @@ pub fn Lesson.count_understanding(self, idea: Idea) -> Size {
 
 // The notebooks that can be acted on: the one that's up, and then the saved ones.
 pub fn Lesson.hand(self) -> List<Seat> { copy @pile.first_items(1) + @saved }
+
+pub fn Lesson.to_come(self) -> [Seat] {
+  if @pile.is_empty() { @pile } else { @pile[1..] }
+}
 
 pub fn Lesson.has_time_for(self, seat: Seat) -> Bool { @notebooks[seat].minutes <= @minutes_left() }
 

@@ -1,0 +1,64 @@
+// The seating chart: what each child understands, and how they take a presentation.
+import extra/term_ui as ui
+import extra/tui { Run, Style }
+import ../child { Child, Response }
+import ../lesson { Lesson, Presentation, Seat, class_size, seats }
+import ../problem { Idea, aim }
+import ../roster
+import ./styles { run }
+
+const desks_in_row = 4
+const desk_columns = 20
+
+const mistaken = Style { color: :red, bold: true }
+
+table face(response: Response) -> (Str, Style) {
+  :followed(_)    => ("^o^", styles.good)
+  :already_knew   => ("-_-", styles.muted)
+  :left_behind(_) => ("?_?", Style { color: :red })
+}
+
+pub fn show(current: Lesson, presentation: Presentation) {
+  ui.row(() => {
+    reached = current.count_understanding(aim)
+    ui.label("{reached} of {class_size} at the aim, {aim.letter()}", style: styles.of_idea(aim))
+    ui.spacer()
+    ui.styled_text(legend(), wraps: false)
+  })
+
+  for row in seats.chunks(desks_in_row) {
+    ui.row(() => {
+      for seat in row {
+        runs = desk(seat, current.child(seat), presentation.responses[seat])
+        ui.styled_text(runs, wraps: false, width: :fixed(desk_columns))
+      }
+    })
+  }
+}
+
+fn legend() -> List<Run> {
+  meanings: [(Response, Str); 3] = [
+    (:followed(aim), "follows"),
+    (:left_behind(:nothing_close), "lost"),
+    (:already_knew, "knew it"),
+  ]
+
+  faces = meanings.flat_map(((response, meaning)) => {
+    (text, style) = face(response)
+    [run(text, style), run(" {meaning}  ", styles.muted)]
+  })
+
+  faces + [run("!X", mistaken), run(" believes X", styles.muted)]
+}
+
+fn desk(seat: Seat, pupil: Child, response: Response) -> List<Run> {
+  (text, style) = face(response)
+  name_style = if pupil.understands(aim) { styles.of_idea(aim) } else { Style {} }
+  var runs: List<Run> = [run("{text} ", style), run(roster.name(seat).pad_end(7), name_style)]
+  for idea in Idea.all {
+    if pupil.understands(idea) { runs.push(styles.letter(idea)) }
+  }
+
+  if pupil.believes_mistake() { runs.push(run("!{pupil.wrote.letter()}", mistaken)) }
+  runs
+}

@@ -1,0 +1,103 @@
+// The classroom, and the keys that run the lesson.
+import extra/term_ui as ui
+import extra/tui { Run, Style }
+import ../app { App }
+import ../lesson { Lesson, Presentation, Seat, max_saved }
+import ../problem { Idea }
+import ../roster
+import ./blackboard
+import ./seating
+import ./styles { run }
+
+const lower_rows = 9
+
+pub fn show_choice(edit state: App) {
+  seat = state.selected_seat()
+  preview = state.lesson.preview(seat, [])
+  blackboard.show_clock(state.lesson, state.lesson.notebooks[seat].minutes)
+  blackboard.show(state.lesson)
+  seating.show(state.lesson, preview)
+  ui.row(height: :fixed(lower_rows), () => {
+    show_hand(state.lesson, seat)
+    show_notebook(state.lesson, preview)
+  })
+
+  if ui.is_pressed(:char('i'), help: "invite") { state.invite() }
+  if ui.is_pressed(:char('s'), help: "save") { state.save() }
+  if ui.is_pressed(:char('m'), help: "move on") { state.move_on() }
+  if ui.is_pressed(:down) { state.move_selection(1) }
+  if ui.is_pressed(:up) { state.move_selection(-1) }
+}
+
+fn show_hand(current: Lesson, selected: Seat) {
+  ui.panel("Notebooks ↑↓", width: :fixed(27), padding: (1, 0), () => {
+    show_slot(current, "Now", current.pile.first(), selected)
+    for slot in 0..max_saved {
+      show_slot(current, "Saved", current.saved.get(slot), selected)
+    }
+
+    // The teacher has walked among the desks, and knows what's coming but not in what order.
+    to_come = current.to_come().map(seat => current.idea_of(seat)).sorted_by(idea => Int(idea))
+    ui.spacer()
+    ui.label("{to_come.size} still to come", style: styles.muted)
+    ui.styled_text(to_come.map(idea => styles.letter(idea)), wraps: false)
+  })
+}
+
+fn show_slot(current: Lesson, title: Str, holds: Seat?, selected: Seat) {
+  seat = holds else return ui.label("  {title.pad_end(6)}-", style: styles.muted)
+  notebook = current.notebooks[seat]
+  marker = if seat == selected { "▸" } else { " " }
+  style = Style { reverse: seat == selected }
+  ui.styled_text(
+    runs: [
+      run("{marker} {title.pad_end(6)}{roster.name(seat).pad_end(7)}", style),
+      run(notebook.idea.letter(), Style {
+        ..styles.of_idea(notebook.idea),
+        reverse: style.reverse,
+      }),
+      run(" {notebook.minutes} min ", style),
+    ],
+    wraps: false,
+  )
+}
+
+fn show_notebook(current: Lesson, preview: Presentation) {
+  notebook = current.notebooks[preview.presenter]
+  method = current.problem.method(notebook.idea)
+  ui.panel("{roster.name(preview.presenter)}'s notebook", width: :fill, padding: (1, 0), () => {
+    ui.row(() => {
+      ui.label("{notebook.idea.letter()} {method.title}", style: styles.of_idea(notebook.idea))
+      if notebook.idea.is_mistake() { ui.label(" (wrong)") }
+      ui.spacer()
+      ui.label("{notebook.minutes} min, {notebook.panels} panels")
+    })
+
+    for line in method.work { ui.label("  {line}") }
+    ui.spacer()
+    ui.styled_text(ways_in(current, notebook.idea))
+    ui.label(forecast(current, preview), style: styles.heading)
+  })
+}
+
+fn ways_in(current: Lesson, idea: Idea) -> List<Run> {
+  direct = current.problem.ways_to(idea, :direct)
+  side_by_side = current.problem.ways_to(idea, :side_by_side)
+  var runs = List<Run>()
+  if not direct.is_empty() {
+    runs += [run("A short step from ")] + styles.letters(direct) + [run("\n")]
+  }
+
+  if not side_by_side.is_empty() {
+    runs += [run("A long step from ")]
+      + styles.letters(side_by_side)
+      + [run("if it's on the board")]
+  }
+
+  runs
+}
+
+fn forecast(current: Lesson, preview: Presentation) -> Text {
+  if not current.has_time_for(preview.presenter) { return "There isn't time for this one." }
+  "{preview.followers().size} would follow."
+}
