@@ -1,7 +1,12 @@
 // The state of the interface, and what the player can do to it.
+import ./erasing
 import ./lesson { Lesson, Refusal, Seat }
 
-pub type Stage = choosing | over
+pub type Stage =
+  | choosing
+  // The selected child is waiting while the player marks what to erase.
+  | making_room(List<Seat>)
+  | over
 
 pub data App {
   lesson: Lesson,
@@ -15,7 +20,7 @@ pub data App {
 table explain(refusal: Refusal) -> Str {
   :not_in_hand => "That notebook has been handed back."
   :no_time     => "There aren't enough minutes left for that one."
-  :no_room     => "There isn't enough room on the board."
+  :no_room     => "There still isn't room. Mark more to erase."
   :hands_full  => "Your hands are full. Select a saved notebook, and press m to hand it back."
 }
 
@@ -26,9 +31,34 @@ pub fn App.move_selection(edit self, rows: Int) {
   @notice.clear()
 }
 
+// Returns the work that would be erased if the selected child presented now.
+pub fn App.to_erase(self) -> List<Seat> {
+  if @stage is :making_room(marked) {
+    marked
+  } else {
+    erasing.suggestion(@lesson, @selected_seat())
+  }
+}
+
+// Nothing is erased until the player has seen what's marked, and invited the child again.
 pub fn App.invite(edit self) {
-  @lesson.invite(@selected_seat(), []) catch refusal { return @refuse(refusal) }
+  marked = if @stage is :making_room(chosen) { chosen } else { [] }
+  @lesson.invite(@selected_seat(), marked) catch refusal {
+    if refusal is :no_room and @stage is :choosing { return @go_to(:making_room(@to_erase())) }
+    return @refuse(refusal)
+  }
+
   @carry_on()
+}
+
+pub fn App.toggle_mark(edit self, work: Seat) {
+  :making_room(marked) = @stage else return
+  @go_to(:making_room(@lesson.board.filter(seat => marked.has(seat) != (seat == work))))
+}
+
+pub fn App.go_to(edit self, take stage: Stage) {
+  @stage = stage
+  @notice.clear()
 }
 
 pub fn App.save(edit self) {
@@ -50,6 +80,5 @@ fn App.refuse(edit self, refusal: Refusal) { @notice = explain(refusal) }
 
 fn App.carry_on(edit self) {
   @selected = 0
-  @notice.clear()
-  @stage = if @lesson.is_over() { :over } else { :choosing }
+  @go_to(if @lesson.is_over() { :over } else { :choosing })
 }

@@ -28,6 +28,7 @@ pub fn show(edit state: App) {
 fn show_stage(edit state: App) {
   match state.stage {
     :choosing => teaching.show_choice(edit state)
+    :making_room(marked) => teaching.show_erasing(edit state, copy marked)
     :over => ui.label("The lesson is over.")
   }
 

@@ -4,6 +4,10 @@ import ./samples { sample_lesson }
 
 const up = "\x1b[A"
 const down = "\x1b[B"
+const escape = "\x1b"
+
+// Puts A, B and G on the board, which fills it. Goro's D is up next, and takes three panels.
+const fill_board = "iii"
 
 fn render(edit session: ui.Session, edit state: App) -> Text {
   session.render((edit provider) => with ui.View = edit provider { show(edit state) }).text()
@@ -43,6 +47,19 @@ test "a key that does nothing says why" {
   expect screen_after("ssss").contains("Your hands are full.")
   expect screen_after("s{down}s").contains("saved already")
   expect not screen_after("ssssm").contains("Your hands are full.")
+}
+
+test "a full board asks what to erase, and erases nothing until the player agrees" {
+  expect screen_after(fill_board).contains("11 would follow, if you erase A.")
+  expect screen_after("{fill_board}i").contains("(Aoi) to erase")
+  expect lesson_after("{fill_board}i2{escape}") == lesson_after(fill_board)
+  expect lesson_after("{fill_board}ii").board == [1, 2, 3]
+}
+
+test "the numbers choose other work to erase, which has to make enough room" {
+  expect lesson_after("{fill_board}i123i").board == [0, 3]
+  expect screen_after("{fill_board}i12i").contains("There still isn't room.")
+  expect lesson_after("{fill_board}i12i") == lesson_after(fill_board)
 }
 
 test "a small terminal gets a message, and the lesson waits" {

@@ -13,6 +13,7 @@ const slate_rows = 5
 const chalk = Style { color: :numbered(255), background: :numbered(22) }
 const yellow_chalk = Style { ..chalk, color: :numbered(228), bold: true }
 const faint_chalk = Style { ..chalk, color: :numbered(108) }
+const smudged = Style { ..faint_chalk, strike: true }
 const wood = Style { color: :numbered(230), background: :numbered(94) }
 
 // `spending` is the minutes that the selected notebook would take.
@@ -34,12 +35,13 @@ pub fn show_clock(current: Lesson, spending: Int) {
   })
 }
 
-pub fn show(current: Lesson) {
+// The work in `marked` is about to be erased.
+pub fn show(current: Lesson, marked: [Seat] = []) {
   ui.canvas(height: :fixed(slate_rows + 2), (edit frame) => {
     draw_slate(edit frame, current)
     var column = 1
     for seat in current.board {
-      draw_work(edit frame, column, current, seat)
+      draw_work(edit frame, column, current, seat, marked.has(seat))
       column += current.notebooks[seat].panels * panel_columns
     }
 
@@ -65,12 +67,15 @@ fn draw_slate(edit frame: Frame, current: Lesson) {
   frame.put(slate_columns - space.size, slate_rows + 1, space, wood)
 }
 
-fn draw_work(edit frame: Frame, column: Int, current: Lesson, seat: Seat) {
+fn draw_work(edit frame: Frame, column: Int, current: Lesson, seat: Seat, is_marked: Bool) {
   notebook = current.notebooks[seat]
   method = current.problem.method(notebook.idea)
-  frame.put(column + 1, 1, "{notebook.idea.letter()} {method.title}", yellow_chalk)
-  for row, line in method.work { frame.put(column + 1, 2 + row, line, chalk) }
-  frame.put(column + 1, slate_rows, "({roster.name(seat)})", faint_chalk)
+  (title_style, work_style) = if is_marked { (smudged, smudged) } else { (yellow_chalk, chalk) }
+  frame.put(column + 1, 1, "{notebook.idea.letter()} {method.title}", title_style)
+  for row, line in method.work { frame.put(column + 1, 2 + row, line, work_style) }
+
+  remark = if is_marked { " to erase" } else { "" }
+  frame.put(column + 1, slate_rows, "({roster.name(seat)}){remark}", faint_chalk)
 
   for row in 1..=slate_rows {
     frame.put(column + notebook.panels * panel_columns - 1, row, "│", faint_chalk)

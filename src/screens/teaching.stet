@@ -3,17 +3,18 @@ import extra/term_ui as ui
 import extra/tui { Run, Style }
 import ../app { App }
 import ../lesson { Lesson, Presentation, Seat, max_saved }
-import ../problem { Idea }
+import ../problem { Idea, board_panels }
 import ../roster
 import ./blackboard
 import ./seating
 import ./styles { run }
 
 const lower_rows = 9
+const number_keys: [Char; board_panels] = ['1', '2', '3', '4', '5', '6', '7']
 
 pub fn show_choice(edit state: App) {
   seat = state.selected_seat()
-  preview = state.lesson.preview(seat, [])
+  preview = state.lesson.preview(seat, state.to_erase())
   blackboard.show_clock(state.lesson, state.lesson.notebooks[seat].minutes)
   blackboard.show(state.lesson)
   seating.show(state.lesson, preview)
@@ -27,6 +28,52 @@ pub fn show_choice(edit state: App) {
   if ui.is_pressed(:char('m'), help: "move on") { state.move_on() }
   if ui.is_pressed(:down) { state.move_selection(1) }
   if ui.is_pressed(:up) { state.move_selection(-1) }
+}
+
+pub fn show_erasing(edit state: App, marked: [Seat]) {
+  seat = state.selected_seat()
+  notebook = state.lesson.notebooks[seat]
+  preview = state.lesson.preview(seat, marked)
+  blackboard.show_clock(state.lesson, notebook.minutes)
+  blackboard.show(state.lesson, marked)
+  seating.show(state.lesson, preview)
+
+  title = "{roster.name(seat)} needs {notebook.panels} panels for {notebook.idea.letter()}"
+  ui.panel(title, height: :fixed(lower_rows), padding: (1, 0), () => {
+    ui.label("Press a number to keep or erase that work.")
+    for position, work in state.lesson.board { show_mark(state.lesson, position, work, marked) }
+    ui.spacer()
+    has_room = state.lesson.has_room_for(seat, marked)
+    outcome: Text = if has_room {
+      "{preview.followers().size} would follow."
+    } else {
+      "No room yet."
+    }
+
+    ui.label(outcome, style: styles.heading)
+  })
+
+  for position, work in copy state.lesson.board {
+    if ui.is_pressed(:char(number_keys[position])) { state.toggle_mark(work) }
+  }
+
+  if ui.is_pressed(:char('i'), help: "erase and invite") or ui.is_pressed(:enter) { state.invite() }
+  if ui.is_pressed(:escape, help: "go back") { state.go_to(:choosing) }
+}
+
+fn show_mark(current: Lesson, position: Size, work: Seat, marked: [Seat]) {
+  notebook = current.notebooks[work]
+  helps = Idea.all.filter(idea => current.problem.reach(notebook.idea, idea) == :side_by_side)
+  ui.styled_text(
+    [
+      run("{number_keys[position]}  ", styles.heading),
+      if marked.has(work) { run("erase  ", styles.warning) } else { run("keep   ") },
+      styles.letter(notebook.idea),
+      run(" {current.problem.method(notebook.idea).title.pad_end(20)}{notebook.panels} panels   "),
+      run("for the long step to ", styles.muted),
+    ] + styles.letters(helps),
+    wraps: false,
+  )
 }
 
 fn show_hand(current: Lesson, selected: Seat) {
@@ -99,5 +146,8 @@ fn ways_in(current: Lesson, idea: Idea) -> List<Run> {
 
 fn forecast(current: Lesson, preview: Presentation) -> Text {
   if not current.has_time_for(preview.presenter) { return "There isn't time for this one." }
-  "{preview.followers().size} would follow."
+  erased = current.board.filter(seat => not preview.beside.has(seat))
+  letters = erased.map(seat => current.idea_of(seat).letter()).join(" and ")
+  condition: Text = if erased.is_empty() { "" } else { ", if you erase {letters}" }
+  "{preview.followers().size} would follow{condition}."
 }

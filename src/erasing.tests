@@ -1,0 +1,22 @@
+import ./samples { sample_lesson }
+
+// The board has A, which takes three panels, and then B and G, which take two each.
+fn with_full_board() -> Lesson {
+  var full = sample_lesson()
+  for seat in 0..3 { full.invite(seat, []) }
+  full
+}
+
+test "nothing is erased while there's room" {
+  expect choices(sample_lesson(), 0) == [[]] and suggestion(sample_lesson(), 0).is_empty()
+}
+
+test "each choice erases just enough" {
+  expect choices(with_full_board(), 3) == [[0], [1, 2]]
+  expect choices(with_full_board(), 4) == [[0], [1], [2]]
+}
+
+test "the suggestion keeps the work that the class needs, and otherwise the newest" {
+  expect suggestion(with_full_board(), 4) == [1]
+  expect suggestion(with_full_board(), 7) == [0]
+}
