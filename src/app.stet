@@ -6,6 +6,8 @@ pub type Stage =
   | choosing
   // The selected child is waiting while the player marks what to erase.
   | making_room(List<Seat>)
+  // The class is taking in the latest presentation.
+  | listening
   | over
 
 pub data App {
@@ -48,7 +50,7 @@ pub fn App.invite(edit self) {
     return @refuse(refusal)
   }
 
-  @carry_on()
+  @go_to(:listening)
 }
 
 pub fn App.toggle_mark(edit self, work: Seat) {
@@ -78,7 +80,7 @@ pub fn App.move_on(edit self) {
 
 fn App.refuse(edit self, refusal: Refusal) { @notice = explain(refusal) }
 
-fn App.carry_on(edit self) {
+pub fn App.carry_on(edit self) {
   @selected = 0
   @go_to(if @lesson.is_over() { :over } else { :choosing })
 }

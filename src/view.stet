@@ -29,6 +29,7 @@ fn show_stage(edit state: App) {
   match state.stage {
     :choosing => teaching.show_choice(edit state)
     :making_room(marked) => teaching.show_erasing(edit state, copy marked)
+    :listening => teaching.show_reaction(edit state)
     :over => ui.label("The lesson is over.")
   }
 

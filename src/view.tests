@@ -7,7 +7,7 @@ const down = "\x1b[B"
 const escape = "\x1b"
 
 // Puts A, B and G on the board, which fills it. Goro's D is up next, and takes three panels.
-const fill_board = "iii"
+const fill_board = "i\ri\ri\r"
 
 fn render(edit session: ui.Session, edit state: App) -> Text {
   session.render((edit provider) => with ui.View = edit provider { show(edit state) }).text()
@@ -36,6 +36,14 @@ test "i puts the work on the board, and uses its minutes" {
   screen = screen_after("i")
   expect screen.contains("║ A Draw and cross out") and screen.contains("(Aoi)")
   expect screen.contains("18 of 21 minutes left") and screen.contains("4 of 7 panels free")
+}
+
+test "the class reacts to a presentation, and the next notebook waits for Enter" {
+  screen = screen_after("i")
+  expect screen.contains("Aoi: \"I drew all 13") and screen.contains("Daiki: \"I can see the four")
+  expect screen.contains("5 followed.") and screen.contains("2 needed C on the board beside it.")
+  expect lesson_after("iism") == lesson_after("i")
+  expect screen_after("i\r").contains("Daiki's notebook")
 }
 
 test "the arrows select a saved notebook, to invite or to hand back" {

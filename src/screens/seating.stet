@@ -18,12 +18,14 @@ table face(response: Response) -> (Str, Style) {
   :left_behind(_) => ("?_?", Style { color: :red })
 }
 
-pub fn show(current: Lesson, presentation: Presentation) {
+pub type Tense = forecast | outcome
+
+pub fn show(current: Lesson, presentation: Presentation, tense: Tense) {
   ui.row(() => {
     reached = current.count_understanding(aim)
     ui.label("{reached} of {class_size} at the aim, {aim.letter()}", style: styles.of_idea(aim))
     ui.spacer()
-    ui.styled_text(legend(), wraps: false)
+    ui.styled_text(legend(tense), wraps: false)
   })
 
   for row in seats.chunks(desks_in_row) {
@@ -36,9 +38,9 @@ pub fn show(current: Lesson, presentation: Presentation) {
   }
 }
 
-fn legend() -> List<Run> {
+fn legend(tense: Tense) -> List<Run> {
   meanings: [(Response, Str); 3] = [
-    (:followed(aim), "follows"),
+    (:followed(aim), if tense is :forecast { "would follow" } else { "followed" }),
     (:left_behind(:nothing_close), "lost"),
     (:already_knew, "knew it"),
   ]

@@ -5,6 +5,7 @@ import ../app { App }
 import ../lesson { Lesson, Presentation, Seat, max_saved }
 import ../problem { Idea, board_panels }
 import ../roster
+import ../words
 import ./blackboard
 import ./seating
 import ./styles { run }
@@ -17,7 +18,7 @@ pub fn show_choice(edit state: App) {
   preview = state.lesson.preview(seat, state.to_erase())
   blackboard.show_clock(state.lesson, state.lesson.notebooks[seat].minutes)
   blackboard.show(state.lesson)
-  seating.show(state.lesson, preview)
+  seating.show(state.lesson, preview, :forecast)
   ui.row(height: :fixed(lower_rows), () => {
     show_hand(state.lesson, seat)
     show_notebook(state.lesson, preview)
@@ -36,7 +37,7 @@ pub fn show_erasing(edit state: App, marked: [Seat]) {
   preview = state.lesson.preview(seat, marked)
   blackboard.show_clock(state.lesson, notebook.minutes)
   blackboard.show(state.lesson, marked)
-  seating.show(state.lesson, preview)
+  seating.show(state.lesson, preview, :forecast)
 
   title = "{roster.name(seat)} needs {notebook.panels} panels for {notebook.idea.letter()}"
   ui.panel(title, height: :fixed(lower_rows), padding: (1, 0), () => {
@@ -59,6 +60,28 @@ pub fn show_erasing(edit state: App, marked: [Seat]) {
 
   if ui.is_pressed(:char('i'), help: "erase and invite") or ui.is_pressed(:enter) { state.invite() }
   if ui.is_pressed(:escape, help: "go back") { state.go_to(:choosing) }
+}
+
+pub fn show_reaction(edit state: App) {
+  given = state.lesson.presentations.last() else panic("nobody has presented")
+  method = state.lesson.problem.method(state.lesson.idea_of(given.presenter))
+  presenter = roster.name(given.presenter)
+  blackboard.show_clock(state.lesson, 0)
+  blackboard.show(state.lesson)
+  seating.show(state.lesson, given, :outcome)
+  ui.panel("{presenter} at the board", height: :fixed(lower_rows), padding: (1, 0), () => {
+    ui.text("{presenter}: \"{method.explanation}\"")
+    ui.text(words.reaction(state.lesson, given))
+    ui.spacer()
+    ui.label("{given.followers().size} followed.", style: styles.heading)
+
+    // The colleagues' notes have every reason, and there's room here for the main ones.
+    for (obstacle, children) in words.left_behind(given).first_items(3) {
+      ui.label("{children.size} {words.reason(obstacle)}.", style: styles.muted)
+    }
+  })
+
+  if ui.is_pressed(:enter, help: "carry on") or ui.is_pressed(:char(' ')) { state.carry_on() }
 }
 
 fn show_mark(current: Lesson, position: Size, work: Seat, marked: [Seat]) {
@@ -147,7 +170,7 @@ fn ways_in(current: Lesson, idea: Idea) -> List<Run> {
 fn forecast(current: Lesson, preview: Presentation) -> Text {
   if not current.has_time_for(preview.presenter) { return "There isn't time for this one." }
   erased = current.board.filter(seat => not preview.beside.has(seat))
-  letters = erased.map(seat => current.idea_of(seat).letter()).join(" and ")
+  letters = words.letters(erased.map(seat => current.idea_of(seat)))
   condition: Text = if erased.is_empty() { "" } else { ", if you erase {letters}" }
   "{preview.followers().size} would follow{condition}."
 }

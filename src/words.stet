@@ -1,0 +1,54 @@
+// Sentences about children and presentations, for the classroom and the colleagues' notes.
+import ./child { Obstacle }
+import ./lesson { Lesson, Presentation, Seat, seats }
+import ./problem { Idea }
+import ./roster
+
+// Returns "A", "A and B" or "A, B and C".
+pub fn series(items: [Text]) -> Text {
+  if items.size < 2 { return items.join("") }
+  "{items[..items.size - 1].join(", ")} and {items[items.size - 1]}"
+}
+
+pub fn names(children: [Seat]) -> Text { series(children.map(seat => Text(roster.name(seat)))) }
+
+pub fn letters(ideas: [Idea]) -> Text { series(ideas.map(idea => idea.letter())) }
+
+pub fn reason(obstacle: Obstacle) -> Text {
+  match obstacle {
+    :nothing_close => "understood nothing close to it"
+    :not_on_board(idea) => "needed {idea.letter()} on the board beside it"
+    :own_mistake => "still believed their own mistake"
+  }
+}
+
+// Returns the children who were left behind, grouped by what stopped them. The largest group is
+// first.
+pub fn left_behind(given: Presentation) -> List<(Obstacle, List<Seat>)> {
+  var groups = Map<Obstacle, List<Seat>>()
+  for seat in seats {
+    if given.responses[seat] is :left_behind(obstacle) {
+      groups.get_or_insert(obstacle, []).push(seat)
+    }
+  }
+
+  groups.map((obstacle, children) => (obstacle, copy children)).sorted_by(group => -group.1.size)
+}
+
+// Returns what's heard in the room after a presentation.
+pub fn reaction(current: Lesson, given: Presentation) -> Text {
+  method = current.problem.method(current.idea_of(given.presenter))
+  followers = given.followers()
+
+  // The best moment is when the author of a mistake sees through it. Otherwise a neighbor speaks.
+  speaker = followers.first_where(seat => current.idea_of(seat) == method.idea)
+    else followers.min_by(seat => (seat - given.presenter).abs())
+  if speaker is some(seat) { return "{roster.name(seat)}: \"{method.insight}\"" }
+
+  is_confusing = given.responses.any(response => response is :left_behind(_))
+  if is_confusing {
+    "The room goes quiet. Somebody drops a pencil."
+  } else {
+    "\"We know that one!\""
+  }
+}

@@ -1,0 +1,18 @@
+import ./samples { sample_lesson }
+
+expect series([]) == "" and series(["A"]) == "A" and series(["A", "B"]) == "A and B"
+expect names([0, 1, 2]) == "Aoi, Daiki and Emi"
+
+test "the children who were left behind are grouped by the reason" {
+  groups = left_behind(sample_lesson().preview(2, []))
+  expect groups[0].0 == :nothing_close and groups[0].1.size == 12
+  expect groups[1..]
+    == [(:not_on_board(:d), [3]), (:not_on_board(:e), [5]), (:not_on_board(:f), [7])]
+}
+
+test "a child who made the mistake is the one to speak up, if anyone follows" {
+  var current = sample_lesson()
+  current.invite(0, [])
+  expect reaction(current, current.preview(4, [])).starts_with("Hana: \"We ate some and got more?")
+  expect reaction(current, current.preview(4, [0])).starts_with("The room goes quiet.")
+}
