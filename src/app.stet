@@ -2,13 +2,20 @@
 import ./erasing
 import ./lesson { Lesson, Refusal, Seat }
 
+// Each colleague kept a page of notes.
+pub table Page | title: Str       | observer: Str {
+  steps        | "Step by step"   | "Ms. Sato watched the board."
+  children     | "Child by child" | "Mr. Mori watched the children."
+}
+
 pub type Stage =
   | choosing
   // The selected child is waiting while the player marks what to erase.
   | making_room(List<Seat>)
   // The class is taking in the latest presentation.
   | listening
-  | over
+  | confirming_end
+  | reviewing(Page)
 
 pub data App {
   lesson: Lesson,
@@ -82,5 +89,5 @@ fn App.refuse(edit self, refusal: Refusal) { @notice = explain(refusal) }
 
 pub fn App.carry_on(edit self) {
   @selected = 0
-  @go_to(if @lesson.is_over() { :over } else { :choosing })
+  @go_to(if @lesson.is_over() { :reviewing(:steps) } else { :choosing })
 }

@@ -16,3 +16,14 @@ pub fn sample_lesson() -> Lesson {
 
   Lesson.new(Frozen.of(persimmons), notebooks, seats)
 }
+
+// Returns the sample lesson after Aoi has shown A, Goro D, and Emi G in place of A.
+pub fn short_lesson() -> Lesson {
+  var taught = sample_lesson()
+  taught.invite(0, [])
+  taught.hand_back(1)
+  taught.save()
+  taught.invite(3, [])
+  taught.invite(2, [0])
+  taught
+}

@@ -1,6 +1,7 @@
 // Chooses the screen, and draws what all of the screens share.
 import extra/term_ui as ui
 import ./app { App }
+import ./screens/review
 import ./screens/styles
 import ./screens/teaching
 
@@ -30,7 +31,8 @@ fn show_stage(edit state: App) {
     :choosing => teaching.show_choice(edit state)
     :making_room(marked) => teaching.show_erasing(edit state, copy marked)
     :listening => teaching.show_reaction(edit state)
-    :over => ui.label("The lesson is over.")
+    :confirming_end => teaching.show_end_question(edit state)
+    :reviewing(page) => review.show(edit state, page)
   }
 
   ui.label(state.notice, style: styles.warning, width: :fill)

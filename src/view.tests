@@ -4,6 +4,8 @@ import ./samples { sample_lesson }
 
 const up = "\x1b[A"
 const down = "\x1b[B"
+const right = "\x1b[C"
+const end = "\x1b[F"
 const escape = "\x1b"
 
 // Puts A, B and G on the board, which fills it. Goro's D is up next, and takes three panels.
@@ -68,6 +70,19 @@ test "the numbers choose other work to erase, which has to make enough room" {
   expect lesson_after("{fill_board}i123i").board == [0, 3]
   expect screen_after("{fill_board}i12i").contains("There still isn't room.")
   expect lesson_after("{fill_board}i12i") == lesson_after(fill_board)
+}
+
+test "the notes come when the notebooks run out, or when the player agrees to end the lesson" {
+  expect screen_after("m".repeat(16)).contains("Nobody went to the board.")
+  expect screen_after("i\re").contains("You have 18 minutes left.")
+  expect screen_after("i\ren") == screen_after("i\r")
+  expect screen_after("i\rey").contains("Step 1: Aoi showed A")
+}
+
+test "the arrows turn to another colleague's notes, which scroll" {
+  expect screen_after("i\rey{right}").contains("Got to A from B at step 1, when Aoi presented.")
+  expect not screen_after("i\rey{right}").contains("Emi wrote G")
+  expect screen_after("i\rey{right}{end}").contains("Emi wrote G")
 }
 
 test "a small terminal gets a message, and the lesson waits" {

@@ -13,7 +13,7 @@ import ./styles { run }
 const lower_rows = 9
 const number_keys: [Char; board_panels] = ['1', '2', '3', '4', '5', '6', '7']
 
-pub fn show_choice(edit state: App) {
+fn show_classroom(state: App) {
   seat = state.selected_seat()
   preview = state.lesson.preview(seat, state.to_erase())
   blackboard.show_clock(state.lesson, state.lesson.notebooks[seat].minutes)
@@ -23,12 +23,28 @@ pub fn show_choice(edit state: App) {
     show_hand(state.lesson, seat)
     show_notebook(state.lesson, preview)
   })
+}
 
+pub fn show_choice(edit state: App) {
+  show_classroom(state)
   if ui.is_pressed(:char('i'), help: "invite") { state.invite() }
   if ui.is_pressed(:char('s'), help: "save") { state.save() }
   if ui.is_pressed(:char('m'), help: "move on") { state.move_on() }
+  if ui.is_pressed(:char('e'), help: "end lesson") { state.go_to(:confirming_end) }
   if ui.is_pressed(:down) { state.move_selection(1) }
   if ui.is_pressed(:up) { state.move_selection(-1) }
+}
+
+pub fn show_end_question(edit state: App) {
+  show_classroom(state)
+  ui.overlay(:center, () => ui.panel("End the lesson?", padding: (2, 1), () => {
+    ui.label("You have {state.lesson.minutes_left().with_noun("minute", "minutes")} left.")
+  }))
+
+  if ui.is_pressed(:char('y'), help: "end it") { state.go_to(:reviewing(:steps)) }
+  if ui.is_pressed(:char('n'), help: "keep teaching") or ui.is_pressed(:escape) {
+    state.go_to(:choosing)
+  }
 }
 
 pub fn show_erasing(edit state: App, marked: [Seat]) {

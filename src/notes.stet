@@ -1,0 +1,121 @@
+// What the colleagues wrote down: who followed each step, and who was left behind.
+import ./lesson { Lesson, Presentation, Seat, seats }
+import ./problem { Idea, aim }
+import ./roster
+import ./words
+
+// A child got from one idea to another. `step` is the position of the presentation that caused it.
+pub data Gain { seat: Seat, from: Idea, to: Idea, step: Size }
+
+pub type Tone = plain | gain | loss
+
+pub data Line { tone: Tone, text: Text }
+pub data Entry { heading: Text, lines: List<Line> }
+
+// Returns every gain in the lesson, in order. The notes report gains from this list alone.
+pub fn gains(taught: Lesson) -> List<Gain> {
+  var found = List<Gain>()
+  for step, given in taught.presentations {
+    for seat in seats {
+      if given.responses[seat] is :followed(from) {
+        found.push(Gain { seat, from, to: taught.idea_of(given.presenter), step })
+      }
+    }
+  }
+
+  found
+}
+
+pub fn step_by_step(taught: Lesson) -> List<Entry> {
+  if taught.presentations.is_empty() {
+    return [Entry { heading: "Nobody went to the board.", lines: [] }]
+  }
+
+  all_gains = gains(taught)
+  List.filled_by(taught.presentations.size, step => {
+    step_entry(taught, step, all_gains.filter(gain => gain.step == step))
+  })
+}
+
+fn step_entry(taught: Lesson, step: Size, caused: [Gain]) -> Entry {
+  given = taught.presentations[step]
+  beside = words.letters(given.beside.map(seat => taught.idea_of(seat)))
+  setting: Text = if beside.is_empty() { "alone on the board" } else { "beside {beside}" }
+
+  var lines = List<Line>()
+  for from in Idea.all {
+    followers = caused.filter(gain => gain.from == from).map(gain => gain.seat)
+    if not followers.is_empty() {
+      lines.push(Line {
+        tone: :gain,
+        text: "{words.names(followers)} followed from {from.letter()}.",
+      })
+    }
+  }
+
+  if caused.is_empty() {
+    lines.push(Line { tone: :plain, text: "Nobody gained anything from it." })
+  }
+
+  for (obstacle, children) in words.left_behind(given) {
+    lines.push(Line { tone: :loss, text: "{words.names(children)} {words.reason(obstacle)}." })
+  }
+
+  work = titled(taught, taught.idea_of(given.presenter))
+  Entry {
+    heading: "Step {step + 1}: {roster.name(given.presenter)} showed {work}, {setting}",
+    lines,
+  }
+}
+
+// The children who didn't reach the aim come first.
+pub fn child_by_child(taught: Lesson) -> List<Entry> {
+  all_gains = gains(taught)
+  seats.sorted_by(seat => taught.child(seat).understands(aim)).map(seat => {
+    child_entry(taught, seat, all_gains.filter(gain => gain.seat == seat))
+  })
+}
+
+fn child_entry(taught: Lesson, seat: Seat, own: [Gain]) -> Entry {
+  wrote = taught.idea_of(seat)
+  var heading = "{roster.name(seat)} wrote {titled(taught, wrote)}"
+  if wrote.is_mistake() {
+    heading.add(", and understood {taught.problem.starting_idea(wrote).letter()}")
+  }
+
+  var lines = own.map(gain => Line { tone: :gain, text: describe(taught, gain) })
+  if own.is_empty() {
+    lines.push(Line { tone: :plain, text: "Learned nothing new today." })
+  }
+
+  if not taught.child(seat).understands(aim) {
+    lines.push(Line { tone: :loss, text: "Didn't reach the aim: {shortfall(taught, seat)}." })
+  }
+
+  Entry { heading, lines }
+}
+
+fn describe(taught: Lesson, gain: Gain) -> Text {
+  presenter = roster.name(taught.presentations[gain.step].presenter)
+  letter = gain.to.letter()
+  progress = if gain.to.is_mistake() {
+    "Saw through {letter} using"
+  } else {
+    "Got to {letter} from"
+  }
+
+  "{progress} {gain.from.letter()} at step {gain.step + 1}, when {presenter} presented."
+}
+
+// Says what stopped a child the last time that the aim was presented.
+fn shortfall(taught: Lesson, seat: Seat) -> Text {
+  step = taught.presentations.find_last_where(given => taught.idea_of(given.presenter) == aim)
+    else return "nobody presented {aim.letter()}"
+  :left_behind(obstacle) =
+    taught.presentations[step].responses[seat] else panic("this child reached the aim")
+  "at step {step + 1}, {words.reason(obstacle)}"
+}
+
+fn titled(taught: Lesson, idea: Idea) -> Text {
+  "{idea.letter()} ({taught.problem.method(idea).title})"
+}

@@ -1,0 +1,36 @@
+import ./samples { sample_lesson, short_lesson }
+
+fn texts(entry: Entry) -> List<Text> { entry.lines.map(line => line.text) }
+
+fn entry_for(name: Str) -> Entry {
+  child_by_child(short_lesson()).first_where(entry => entry.heading.starts_with(name))
+    else panic("there's no entry for {name}")
+}
+
+test "a step's entry names who followed, from where, and why the others didn't" {
+  entry = step_by_step(short_lesson())[2]
+  expect entry.heading == "Step 3: Emi showed G (Take from the ten), beside D"
+  expect texts(entry) == [
+    "Aoi, Daiki, Goro, Nao, Riku, Sora and Taro followed from D.",
+    "Hana, Jun, Wataru and Yui still believed their own mistake.",
+    "Mei and Umi understood nothing close to it.",
+    "Itsuki needed E on the board beside it.",
+    "Ken needed F on the board beside it.",
+  ]
+}
+
+test "a child's entry names the presentation behind each gain, and what stopped them" {
+  expect entry_for("Hana").heading == "Hana wrote X (Flip the ones), and understood A"
+  expect texts(entry_for("Hana")) == [
+    "Got to D from A at step 2, when Goro presented.",
+    "Didn't reach the aim: at step 3, still believed their own mistake.",
+  ]
+  expect texts(entry_for("Emi")) == ["Learned nothing new today."]
+}
+
+test "there are notes even if nobody presented" {
+  expect step_by_step(sample_lesson())[0].heading == "Nobody went to the board."
+  entries = child_by_child(sample_lesson())
+  expect entries[0].lines[1].text == "Didn't reach the aim: nobody presented G."
+  expect entries[15].heading.starts_with("Emi wrote G")
+}

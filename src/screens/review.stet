@@ -1,0 +1,45 @@
+// The meeting after the lesson, where the colleagues read out their notes.
+import extra/term_ui as ui
+import extra/tui { Style }
+import ../app { App, Page }
+import ../lesson { Lesson }
+import ../notes { Entry, Tone }
+import ./styles
+
+table bullet(tone: Tone) -> (Str, Style) {
+  :plain => (" ", Style {})
+  :gain  => ("+", Style { color: :green, bold: true })
+  :loss  => ("-", Style { color: :red, bold: true })
+}
+
+pub fn show(edit state: App, page: Page) {
+  var tab = Size(Int(page))
+  ui.tabs("pages", Page.all.map(each => each.title), edit tab, takes_focus: false)
+  if Page.all[tab] != page { state.go_to(:reviewing(Page.all[tab])) }
+
+  ui.label("{page.observer}  ←→ other notes  ↑↓ scroll", style: styles.muted)
+  ui.separator()
+  ui.scroll(page.name, () => ui.column(gap: 1, () => {
+    for entry in entries(state.lesson, page) { show_entry(entry) }
+  }))
+}
+
+fn entries(taught: Lesson, page: Page) -> List<Entry> {
+  match page {
+    :steps => notes.step_by_step(taught)
+    :children => notes.child_by_child(taught)
+  }
+}
+
+fn show_entry(entry: Entry) {
+  ui.column(() => {
+    ui.text(entry.heading, style: styles.heading)
+    for line in entry.lines {
+      (mark, style) = bullet(line.tone)
+      ui.row(() => {
+        ui.label(" {mark} ", style: style, width: :fixed(3))
+        ui.text(line.text, width: :fill)
+      })
+    }
+  })
+}
