@@ -9,6 +9,7 @@ pub table Page | title: Str       | observer: Str {
 }
 
 pub type Stage =
+  | reading_plan
   | choosing
   // The selected child is waiting while the player marks what to erase.
   | making_room(List<Seat>)
@@ -19,7 +20,7 @@ pub type Stage =
 
 pub data App {
   lesson: Lesson,
-  stage: Stage = :choosing,
+  stage: Stage = :reading_plan,
   // A position in the lesson's hand.
   selected: Size = 0,
   // Why the last key did nothing.

@@ -1,6 +1,7 @@
 // Chooses the screen, and draws what all of the screens share.
 import extra/term_ui as ui
 import ./app { App }
+import ./screens/plan
 import ./screens/review
 import ./screens/styles
 import ./screens/teaching
@@ -28,6 +29,7 @@ pub fn show(edit state: App) {
 
 fn show_stage(edit state: App) {
   match state.stage {
+    :reading_plan => plan.show(edit state)
     :choosing => teaching.show_choice(edit state)
     :making_room(marked) => teaching.show_erasing(edit state, copy marked)
     :listening => teaching.show_reaction(edit state)

@@ -17,7 +17,7 @@ fn render(edit session: ui.Session, edit state: App) -> Text {
 
 // Types these keys into the sample lesson, and returns the state and the screen.
 fn play(keys: Str) -> (App, Text) {
-  var state = App { lesson: sample_lesson() }, session = ui.Session.new((80, 24))
+  var state = App { lesson: sample_lesson(), stage: :choosing }, session = ui.Session.new((80, 24))
   _ = render(edit session, edit state)
   session.send_keys(keys, uses_alt: false)
   screen = render(edit session, edit state)
@@ -85,8 +85,15 @@ test "the arrows turn to another colleague's notes, which scroll" {
   expect screen_after("i\rey{right}{end}").contains("Emi wrote G")
 }
 
+test "p shows the plan as things stand, and goes back to the same notebook" {
+  rows = screen_after("i\rp").lines().map(line => line.words().list().join(" "))
+  expect rows.has("│ A Draw and cross out 11 2 B D C X Y │")
+  expect rows.has("│ X Flip the ones 0 3 A D E G │")
+  expect screen_after("s{down}pp") == screen_after("s{down}")
+}
+
 test "a small terminal gets a message, and the lesson waits" {
-  var state = App { lesson: sample_lesson() }, session = ui.Session.new((79, 24))
+  var state = App { lesson: sample_lesson(), stage: :choosing }, session = ui.Session.new((79, 24))
   session.send_keys("i")
   expect render(edit session, edit state).contains("needs a terminal of 80 by 24")
   expect state.lesson == sample_lesson()

@@ -30,6 +30,7 @@ pub fn show_choice(edit state: App) {
   if ui.is_pressed(:char('i'), help: "invite") { state.invite() }
   if ui.is_pressed(:char('s'), help: "save") { state.save() }
   if ui.is_pressed(:char('m'), help: "move on") { state.move_on() }
+  if ui.is_pressed(:char('p'), help: "plan and rules") { state.go_to(:reading_plan) }
   if ui.is_pressed(:char('e'), help: "end lesson") { state.go_to(:confirming_end) }
   if ui.is_pressed(:down) { state.move_selection(1) }
   if ui.is_pressed(:up) { state.move_selection(-1) }

@@ -1,0 +1,57 @@
+// The lesson plan: the ideas that the class came up with, how they connect, and the rules.
+import extra/term_ui as ui
+import extra/tui { Run }
+import ../app { App }
+import ../lesson { Lesson, max_saved }
+import ../problem { Idea, aim }
+import ./styles { run }
+
+const rules: List<Text> = [
+  "Notebooks come up one by one. Invite the child, save the notebook or move on.",
+  "A child follows a method that's one step from an idea that they understand.",
+  "A long step also needs that idea to be still on the board, to compare with.",
+  "X and Y are mistakes. Shown beside the right work, they teach a great deal.",
+  "A child who made one can't reach the aim until they've seen through it.",
+  "You can carry {max_saved} saved notebooks. Only presentations take time.",
+]
+
+pub fn show(edit state: App) {
+  current = state.lesson
+  ui.label(
+    "Lesson plan for grade {current.problem.grade}: {current.problem.expression}",
+    style: styles.heading,
+  )
+  ui.label(current.problem.story)
+  ui.styled_text([run("Bring them all to "), styles.letter(aim), run(": {current.problem.goal}")])
+
+  ui.panel("The ideas in their notebooks", padding: (1, 0), () => {
+    ui.label(
+      "{" ".repeat(22)}Understand  To come  Short step from  Long step from",
+      style: styles.muted,
+    )
+    for idea in Idea.all { show_idea(current, idea) }
+  })
+
+  for rule in rules { ui.label(" {rule}") }
+  ui.spacer()
+  if ui.is_pressed(:enter, help: "go to the class")
+      or ui.is_pressed(:char('p'))
+      or ui.is_pressed(:escape) {
+    state.go_to(:choosing)
+  }
+}
+
+fn show_idea(current: Lesson, idea: Idea) {
+  to_come = current.to_come().count(seat => current.idea_of(seat) == idea)
+  ui.row(() => {
+    cell(22, [styles.letter(idea), run(" {current.problem.method(idea).title}")])
+    cell(12, [run("{current.count_understanding(idea)}".pad_start(6))])
+    cell(9, [run("{to_come}".pad_start(4))])
+    cell(17, styles.letters(current.problem.ways_to(idea, :direct)))
+    cell(16, styles.letters(current.problem.ways_to(idea, :side_by_side)))
+  })
+}
+
+fn cell(columns: Size, take runs: List<Run>) {
+  ui.styled_text(runs, wraps: false, width: :fixed(columns))
+}
