@@ -1,0 +1,36 @@
+import ./problem { Idea, aim }
+import ./roster
+
+test "the methods are in order, and each mistake grows from a sound method" {
+  each_problem = problems[each(0..problems.size)]
+  expect each_problem.methods.map(method => method.idea) == Idea.all
+  for idea in Idea.all {
+    start = each_problem.starting_idea(idea)
+    expect not start.is_mistake() and (start == idea) != idea.is_mistake()
+  }
+}
+
+test "no step is listed twice, or leads nowhere" {
+  each_problem = problems[each(0..problems.size)]
+  steps = each_problem.short_steps + each_problem.long_steps
+  both_ways = steps + steps.map(((from, to)) => (to, from))
+  expect Set.of(both_ways).size == 2 * steps.size
+}
+
+test "the aim and both mistakes can be reached from every idea" {
+  each_problem = problems[each(0..problems.size)]
+  var reached: List<Idea> = [aim]
+  for _ in Idea.all {
+    reached = Idea.all.filter(idea => {
+      reached.has(idea) or reached.any(to => each_problem.reach(idea, to) != :too_far)
+    })
+  }
+
+  expect reached == Idea.all
+}
+
+test "every problem can be dealt" (class_number: u32) {
+  for each_problem in problems {
+    expect not roster.deal(Frozen.of(each_problem), class_number).is_over()
+  }
+}
