@@ -47,11 +47,7 @@ pub const barley_tea = Problem {
     Method {
       idea: :e,
       title: "Number line",
-      work: [
-        "0       1/3 1/2          1",
-        "|---|---|---|---|---|---|",
-        "hop 3, hop 2, land on 5/6",
-      ],
+      work: ["0      1/3 1/2          1", "|---|---|---|---|---|---|", "hop 3, hop 2, land on 5/6"],
       explanation: "I looked for marks that a half and a third both land on.",
       insight: "The same point can have two names.",
       minutes: 4,
@@ -88,7 +84,7 @@ pub const barley_tea = Problem {
     Method {
       idea: :y,
       title: "Rename the bottoms",
-      work: ["1/2 > 1/6", "1/3 > 1/6", "1/6 + 1/6 = 2/6"],
+      work: ["1/2 → 1/6", "1/3 → 1/6", "1/6 + 1/6 = 2/6"],
       explanation: "The bottoms have to match, so I made them both 6.",
       insight: "If the pieces get smaller, you need more of them.",
       minutes: 3,

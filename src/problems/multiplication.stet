@@ -60,7 +60,7 @@ pub const chestnuts = Problem {
     Method {
       idea: :f,
       title: "Two sevens",
-      work: ["::::::: 7 × 6 = 42", "::::::: 7 × 6 = 42", "        42 + 42 = 84"],
+      work: ["ooooooo 7 × 6 = 42", "ooooooo 7 × 6 = 42", "        42 + 42 = 84"],
       explanation: "Each box has two rows of 7, and I know my sevens.",
       insight: "You can cut a big one into ones we know!",
       minutes: 4,

@@ -20,7 +20,7 @@ pub const persimmons = Problem {
     Method {
       idea: :b,
       title: "Count back",
-      work: ["13 > 12 11 10 9 8", "     7 6 5 4", "9 hops back: 4"],
+      work: ["13 → 12 11 10 9 8", "     7 6 5 4", "9 hops back: 4"],
       explanation: "I went back one for each persimmon, and kept track on my fingers.",
       insight: "Each hop is one persimmon gone.",
       minutes: 3,
@@ -29,7 +29,7 @@ pub const persimmons = Problem {
     Method {
       idea: :c,
       title: "Count up from 9",
-      work: ["9 > 10 11 12 13", "     1  2  3  4", "4 more makes 13"],
+      work: ["9 → 10 11 12 13", "     1  2  3  4", "4 more makes 13"],
       explanation: "Nine is nearly 13 already, so I counted how many more it takes.",
       insight: "You can take away by going up?!",
       minutes: 3,
