@@ -1,11 +1,13 @@
 // The state of the interface, and what the player can do to it.
 import ./erasing
 import ./lesson { Lesson, Refusal, Seat }
+import ./rehearsal
 
 // Each colleague kept a page of notes.
-pub table Page | title: Str       | observer: Str {
-  steps        | "Step by step"   | "Ms. Sato watched the board."
-  children     | "Child by child" | "Mr. Mori watched the children."
+pub table Page | title: Str         | observer: Str {
+  comments     | "Closing comments" | "Professor Takeda has the last word."
+  steps        | "Step by step"     | "Ms. Sato watched the board."
+  children     | "Child by child"   | "Mr. Mori watched the children."
 }
 
 pub type Stage =
@@ -16,9 +18,12 @@ pub type Stage =
   // The class is taking in the latest presentation.
   | listening
   | confirming_end
-  | reviewing(Page)
+  // `rehearsed` is the best lesson that the colleagues found.
+  | reviewing(page: Page, rehearsed: Frozen<Lesson>)
 
 pub data App {
+  // The lesson as it was before the first move.
+  dealt: Lesson,
   lesson: Lesson,
   stage: Stage = :reading_plan,
   // A position in the lesson's hand.
@@ -33,6 +38,8 @@ table explain(refusal: Refusal) -> Str {
   :no_room     => "There still isn't room. Mark more to erase."
   :hands_full  => "Your hands are full. Select a saved notebook, and press m to hand it back."
 }
+
+pub fn App.new(take dealt: Lesson) -> App { App { lesson: copy dealt, dealt } }
 
 pub fn App.selected_seat(self) -> Seat { @lesson.hand()[@selected] }
 
@@ -90,5 +97,12 @@ fn App.refuse(edit self, refusal: Refusal) { @notice = explain(refusal) }
 
 pub fn App.carry_on(edit self) {
   @selected = 0
-  @go_to(if @lesson.is_over() { :reviewing(:steps) } else { :choosing })
+  if @lesson.is_over() { @end_lesson() } else { @go_to(:choosing) }
 }
+
+pub fn App.end_lesson(edit self) {
+  @go_to(:reviewing(:comments, Frozen.of(rehearsal.best_lesson(@dealt))))
+}
+
+// Teaches the same class again, with the notebooks in the same order.
+pub fn App.teach_again(edit self) { self = App { ..App.new(@dealt), stage: :choosing } }

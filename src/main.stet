@@ -46,7 +46,7 @@ fn main() -> u8 {
     1 + Random.below(random_classes)
   }
 
-  var app = App { lesson: roster.deal(Frozen.of(persimmons), class_number) }
+  var app = App.new(roster.deal(Frozen.of(persimmons), class_number))
   ending = run_on_screen(edit app) catch e {
     return io.report(1, "board: can't use the terminal: {e}")
   }

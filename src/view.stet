@@ -34,7 +34,7 @@ fn show_stage(edit state: App) {
     :making_room(marked) => teaching.show_erasing(edit state, copy marked)
     :listening => teaching.show_reaction(edit state)
     :confirming_end => teaching.show_end_question(edit state)
-    :reviewing(page) => review.show(edit state, page)
+    :reviewing(page, rehearsed) => review.show(edit state, page, rehearsed)
   }
 
   ui.label(state.notice, style: styles.warning, width: :fill)

@@ -17,7 +17,8 @@ fn render(edit session: ui.Session, edit state: App) -> Text {
 
 // Types these keys into the sample lesson, and returns the state and the screen.
 fn play(keys: Str) -> (App, Text) {
-  var state = App { lesson: sample_lesson(), stage: :choosing }, session = ui.Session.new((80, 24))
+  var state = App { ..App.new(sample_lesson()), stage: :choosing }
+  var session = ui.Session.new((80, 24))
   _ = render(edit session, edit state)
   session.send_keys(keys, uses_alt: false)
   screen = render(edit session, edit state)
@@ -73,16 +74,18 @@ test "the numbers choose other work to erase, which has to make enough room" {
 }
 
 test "the notes come when the notebooks run out, or when the player agrees to end the lesson" {
-  expect screen_after("m".repeat(16)).contains("Nobody went to the board.")
+  expect screen_after("m".repeat(16)).contains("1 of 16 children reached the aim")
+  expect screen_after("m".repeat(16) + right).contains("Nobody went to the board.")
   expect screen_after("i\re").contains("You have 18 minutes left.")
   expect screen_after("i\ren") == screen_after("i\r")
-  expect screen_after("i\rey").contains("Step 1: Aoi showed A")
+  expect screen_after("i\rey{right}").contains("Step 1: Aoi showed A")
 }
 
 test "the arrows turn to another colleague's notes, which scroll" {
-  expect screen_after("i\rey{right}").contains("Got to A from B at step 1, when Aoi presented.")
-  expect not screen_after("i\rey{right}").contains("Emi wrote G")
-  expect screen_after("i\rey{right}{end}").contains("Emi wrote G")
+  expect screen_after("i\rey{right}{right}")
+    .contains("Got to A from B at step 1, when Aoi presented.")
+  expect not screen_after("i\rey{right}{right}").contains("Emi wrote G")
+  expect screen_after("i\rey{right}{right}{end}").contains("Emi wrote G")
 }
 
 test "p shows the plan as things stand, and goes back to the same notebook" {
@@ -92,8 +95,11 @@ test "p shows the plan as things stand, and goes back to the same notebook" {
   expect screen_after("s{down}pp") == screen_after("s{down}")
 }
 
+test "r teaches the same class again" { expect screen_after("si\reyr") == screen_after("") }
+
 test "a small terminal gets a message, and the lesson waits" {
-  var state = App { lesson: sample_lesson(), stage: :choosing }, session = ui.Session.new((79, 24))
+  var state = App { ..App.new(sample_lesson()), stage: :choosing }
+  var session = ui.Session.new((79, 24))
   session.send_keys("i")
   expect render(edit session, edit state).contains("needs a terminal of 80 by 24")
   expect state.lesson == sample_lesson()

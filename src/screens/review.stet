@@ -2,6 +2,7 @@
 import extra/term_ui as ui
 import extra/tui { Style }
 import ../app { App, Page }
+import ../comments
 import ../lesson { Lesson }
 import ../notes { Entry, Tone }
 import ./styles
@@ -12,20 +13,23 @@ table bullet(tone: Tone) -> (Str, Style) {
   :loss  => ("-", Style { color: :red, bold: true })
 }
 
-pub fn show(edit state: App, page: Page) {
+pub fn show(edit state: App, page: Page, rehearsed: Frozen<Lesson>) {
   var tab = Size(Int(page))
   ui.tabs("pages", Page.all.map(each => each.title), edit tab, takes_focus: false)
-  if Page.all[tab] != page { state.go_to(:reviewing(Page.all[tab])) }
+  if Page.all[tab] != page { state.go_to(:reviewing(Page.all[tab], rehearsed)) }
 
   ui.label("{page.observer}  ←→ other notes  ↑↓ scroll", style: styles.muted)
   ui.separator()
   ui.scroll(page.name, () => ui.column(gap: 1, () => {
-    for entry in entries(state.lesson, page) { show_entry(entry) }
+    for entry in entries(page, state.lesson, rehearsed.value) { show_entry(entry) }
   }))
+
+  if ui.is_pressed(:char('r'), help: "teach it again") { state.teach_again() }
 }
 
-fn entries(taught: Lesson, page: Page) -> List<Entry> {
+fn entries(page: Page, taught: Lesson, rehearsed: Lesson) -> List<Entry> {
   match page {
+    :comments => comments.closing(taught, rehearsed)
     :steps => notes.step_by_step(taught)
     :children => notes.child_by_child(taught)
   }

@@ -42,7 +42,7 @@ pub fn show_end_question(edit state: App) {
     ui.label("You have {state.lesson.minutes_left().with_noun("minute", "minutes")} left.")
   }))
 
-  if ui.is_pressed(:char('y'), help: "end it") { state.go_to(:reviewing(:steps)) }
+  if ui.is_pressed(:char('y'), help: "end it") { state.end_lesson() }
   if ui.is_pressed(:char('n'), help: "keep teaching") or ui.is_pressed(:escape) {
     state.go_to(:choosing)
   }

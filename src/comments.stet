@@ -1,0 +1,94 @@
+// The adviser's closing comments, which sum up the lesson and suggest another order.
+import ./lesson { Lesson, class_size, seats }
+import ./notes { Entry, Gain, Line }
+import ./problem { Idea, aim }
+import ./roster
+import ./words
+
+// `shortfall` is how many fewer children reached the aim than in the colleagues' best order.
+fn verdict(shortfall: Int) -> Str {
+  if shortfall <= 0 {
+    return "A beautiful lesson. We tried other orders, and found none better."
+  }
+
+  match shortfall {
+    1..=2 => "A fine lesson. You were very close to the best order that we found."
+    3..=6 => "A good start, but some children needed one more stepping stone."
+    else => "The steps were too steep today. We have all taught that lesson."
+  }
+}
+
+// `rehearsed` is the best lesson that the colleagues found with the same notebooks.
+pub fn closing(taught: Lesson, rehearsed: Lesson) -> List<Entry> {
+  shortfall = rehearsed.count_understanding(aim) - taught.count_understanding(aim)
+  var entries: List<Entry> = [outcome(taught, shortfall), mistakes(taught, notes.gains(taught))]
+  if shortfall > 0 { entries.push(another_order(rehearsed)) }
+  entries
+}
+
+fn outcome(taught: Lesson, shortfall: Int) -> Entry {
+  minutes = taught.problem.minutes - taught.minutes_left()
+  var lines: List<Line> = [Line { tone: :plain, text: verdict(shortfall) }]
+  if not taught.presentations.is_empty() {
+    text = "{order(taught)} took {minutes} of your {taught.problem.minutes} minutes."
+    lines.push(Line { tone: :plain, text })
+  }
+
+  short_of_aim = seats.filter(seat => not taught.child(seat).understands(aim))
+  if not short_of_aim.is_empty() {
+    lines.push(Line { tone: :loss, text: "Left behind: {words.names(short_of_aim)}." })
+  }
+
+  Entry {
+    heading: "{taught.count_understanding(aim)} of {class_size} children reached the aim",
+    lines,
+  }
+}
+
+fn mistakes(taught: Lesson, gains: [Gain]) -> Entry {
+  var lines = List<Line>()
+  for step, given in taught.presentations {
+    idea = taught.idea_of(given.presenter)
+    if not idea.is_mistake() { continue }
+
+    helped = gains.count(gain => gain.step == step)
+    showing = "At step {step + 1}, {roster.name(given.presenter)}'s mistake, {idea.letter()},"
+    lines.push(
+      if helped == 0 {
+        Line { tone: :loss, text: "{showing} helped nobody." }
+      } else {
+        Line { tone: :gain, text: "{showing} helped {helped.with_noun("child", "children")}." }
+      }
+    )
+  }
+
+  for mistake in Idea.all {
+    believers = seats.filter(
+      seat => taught.idea_of(seat) == mistake and taught.child(seat).believes_mistake()
+    )
+    if not believers.is_empty() {
+      lines.push(Line {
+        tone: :loss,
+        text: "{words.names(believers)} went home believing {mistake.letter()}.",
+      })
+    }
+  }
+
+  Entry { heading: "The mistakes", lines }
+}
+
+fn another_order(rehearsed: Lesson) -> Entry {
+  presenters = rehearsed.presentations.map(given => given.presenter)
+  text = "{order(rehearsed)} would have brought {rehearsed.count_understanding(aim)} to the aim."
+  Entry {
+    heading: "Another order, with hindsight",
+    lines: [
+      Line { tone: :plain, text },
+      Line { tone: :plain, text: "That's {words.names(presenters)}." },
+    ],
+  }
+}
+
+fn order(taught: Lesson) -> Text {
+  taught.presentations.map(given => taught.idea_of(given.presenter).letter()).join(" → ")
+}

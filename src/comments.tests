@@ -1,0 +1,38 @@
+import ./rehearsal { teach_in_order }
+import ./samples { sample_lesson, short_lesson }
+
+fn taught_by(order: [lesson.Seat]) -> Lesson {
+  teach_in_order(sample_lesson(), order) else panic("that order can't be taught")
+}
+
+fn text_of(entries: [Entry]) -> List<Text> {
+  entries.flat_map(entry => [entry.heading] + entry.lines.map(line => line.text))
+}
+
+test "the comments count who got there, and suggest a better order" {
+  expect text_of(closing(short_lesson(), taught_by([0, 3, 4, 2]))) == [
+    "8 of 16 children reached the aim",
+    "A good start, but some children needed one more stepping stone.",
+    "A → D → G took 11 of your 21 minutes.",
+    "Left behind: Hana, Itsuki, Jun, Ken, Mei, Umi, Wataru and Yui.",
+    "The mistakes",
+    "Hana, Wataru and Yui went home believing X.",
+    "Jun went home believing Y.",
+    "Another order, with hindsight",
+    "A → D → X → G would have brought 11 to the aim.",
+    "That's Aoi, Goro, Hana and Emi.",
+  ]
+}
+
+test "the comments say whether a mistake was well timed" {
+  expect text_of(closing(taught_by([0, 4]), short_lesson()))
+    .has("At step 2, Hana's mistake, X, helped 11 children.")
+  expect text_of(closing(taught_by([4, 0]), short_lesson()))
+    .has("At step 1, Hana's mistake, X, helped nobody.")
+}
+
+test "no other order is suggested to a teacher who did as well or better" {
+  comments = text_of(closing(each(short_lesson(), taught_by([0, 3, 4, 2])), short_lesson()))
+  expect comments[1].starts_with("A beautiful lesson")
+    and not comments.has("Another order, with hindsight")
+}
