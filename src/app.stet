@@ -1,7 +1,9 @@
 // The state of the interface, and what the player can do to it.
+import ./catalog
 import ./erasing
 import ./lesson { Lesson, Refusal, Seat }
 import ./rehearsal
+import ./roster
 
 // Each colleague kept a page of notes.
 pub table Page | title: Str         | observer: Str {
@@ -11,6 +13,7 @@ pub table Page | title: Str         | observer: Str {
 }
 
 pub type Stage =
+  | choosing_problem
   | reading_plan
   | choosing
   // The selected child is waiting while the player marks what to erase.
@@ -22,10 +25,13 @@ pub type Stage =
   | reviewing(page: Page, rehearsed: Frozen<Lesson>)
 
 pub data App {
+  class_number: u32,
+  // A position in the catalog.
+  problem_number: Size,
   // The lesson as it was before the first move.
   dealt: Lesson,
   lesson: Lesson,
-  stage: Stage = :reading_plan,
+  stage: Stage = :choosing_problem,
   // A position in the lesson's hand.
   selected: Size = 0,
   // Why the last key did nothing.
@@ -39,7 +45,17 @@ table explain(refusal: Refusal) -> Str {
   :hands_full  => "Your hands are full. Select a saved notebook, and press m to hand it back."
 }
 
-pub fn App.new(take dealt: Lesson) -> App { App { lesson: copy dealt, dealt } }
+pub fn App.new(class_number: u32, problem_number: Size = 0) -> App {
+  dealt = roster.deal(Frozen.of(catalog.problems[problem_number]), class_number)
+  App { class_number, problem_number, lesson: copy dealt, dealt }
+}
+
+pub fn App.turn_problem(edit self, rows: Int) {
+  self = App.new(@class_number, (@problem_number + rows).floor_mod(catalog.problems.size))
+}
+
+// The last class is followed by the first.
+pub fn App.next_class(edit self) { self = App.new(@class_number +% 1, @problem_number) }
 
 pub fn App.selected_seat(self) -> Seat { @lesson.hand()[@selected] }
 
@@ -105,4 +121,7 @@ pub fn App.end_lesson(edit self) {
 }
 
 // Teaches the same class again, with the notebooks in the same order.
-pub fn App.teach_again(edit self) { self = App { ..App.new(@dealt), stage: :choosing } }
+pub fn App.teach_again(edit self) {
+  @lesson = @dealt
+  @carry_on()
+}

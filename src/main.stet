@@ -7,8 +7,6 @@ import screen_io { ScreenIo }
 import terminal
 import extra/term_ui as ui
 import ./app { App }
-import ./problems/subtraction { persimmons }
-import ./roster
 import ./view
 
 // Choose the order in which children share their solutions, so that each idea is a step to the
@@ -40,13 +38,7 @@ fn run_on_screen(edit app: App) -> ui.Ending {
 
 fn main() -> u8 {
   options = cli.read<Options>("board") catch e { return cli.report(e) }
-  class_number = if options.class_number is some(n) {
-    Int(n)
-  } else {
-    1 + Random.below(random_classes)
-  }
-
-  var app = App.new(roster.deal(Frozen.of(persimmons), class_number))
+  var app = App.new(options.class_number else u32(1 + Random.below(random_classes)))
   ending = run_on_screen(edit app) catch e {
     return io.report(1, "board: can't use the terminal: {e}")
   }

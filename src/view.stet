@@ -1,6 +1,7 @@
 // Chooses the screen, and draws what all of the screens share.
 import extra/term_ui as ui
 import ./app { App }
+import ./screens/menu
 import ./screens/plan
 import ./screens/review
 import ./screens/styles
@@ -29,6 +30,7 @@ pub fn show(edit state: App) {
 
 fn show_stage(edit state: App) {
   match state.stage {
+    :choosing_problem => menu.show(edit state)
     :reading_plan => plan.show(edit state)
     :choosing => teaching.show_choice(edit state)
     :making_room(marked) => teaching.show_erasing(edit state, copy marked)

@@ -1,5 +1,6 @@
 // A Session runs the view with no terminal.
 import ./lesson
+import ./rehearsal
 import ./samples { sample_lesson }
 
 const up = "\x1b[A"
@@ -11,13 +12,17 @@ const escape = "\x1b"
 // Puts A, B and G on the board, which fills it. Goro's D is up next, and takes three panels.
 const fill_board = "i\ri\ri\r"
 
+fn sample_app() -> App {
+  App { ..App.new(1), dealt: sample_lesson(), lesson: sample_lesson(), stage: :choosing }
+}
+
 fn render(edit session: ui.Session, edit state: App) -> Text {
   session.render((edit provider) => with ui.View = edit provider { show(edit state) }).text()
 }
 
 // Types these keys into the sample lesson, and returns the state and the screen.
 fn play(keys: Str) -> (App, Text) {
-  var state = App { ..App.new(sample_lesson()), stage: :choosing }
+  var state = sample_app()
   var session = ui.Session.new((80, 24))
   _ = render(edit session, edit state)
   session.send_keys(keys, uses_alt: false)
@@ -97,8 +102,60 @@ test "p shows the plan as things stand, and goes back to the same notebook" {
 
 test "r teaches the same class again" { expect screen_after("si\reyr") == screen_after("") }
 
+test "n leads to the menu, where the next class can be taught any lesson" {
+  expect screen_after("eyn").contains("Class 2: choose a lesson")
+  expect screen_after("eynn").contains("Class 3")
+  expect screen_after("eyn{down}\r").contains("Lesson plan for grade 3: 14 × 6")
+  expect screen_after("eyn{up}\r\r").contains("Grade 5: 1/2 + 1/3")
+}
+
+test "any keys can be pressed on any screen, and nothing is cut off" (
+  class_number: u32,
+  choices: List<u8>,
+) {
+  var state = App.new(class_number), session = ui.Session.new((80, 24))
+  _ = render(edit session, edit state)
+  for choice in choices {
+    events = session.active_events().filter(event => event != :key(:char('q'), :plain))
+    session.send_event(events[choice % events.size])
+    expect not render(edit session, edit state).contains("…")
+  }
+}
+
+test "every screen of a well-taught lesson fits in 80 by 24" {
+  var state = App.new(u32(each(1..4)), each(0..4)), session = ui.Session.new((80, 24))
+  order = rehearsal.best_lesson(state.dealt).presentations.map(given => given.presenter)
+  var screen = render(edit session, edit state)
+  while state.stage is not :reviewing(_, _) {
+    session.send_keys(next_key(state, order))
+    screen = render(edit session, edit state)
+    expect not screen.contains("…")
+  }
+
+  expect screen.contains("A beautiful lesson.")
+}
+
+// Returns the key that a player would press to have these children present in this order.
+fn next_key(state: App, order: [lesson.Seat]) -> Str {
+  if state.stage is :confirming_end { return "y" }
+  if state.stage is not :choosing { return "\r" }
+
+  wanted = order.get(state.lesson.presentations.size) else return "e"
+  if state.selected_seat() == wanted { return "i" }
+  if state.lesson.saved.has(wanted) { return down }
+  if order.has(state.selected_seat()) { "s" } else { "m" }
+}
+
+test "a screen of any size can be drawn" (columns: u8, rows: u8) {
+  var state = sample_app(), session = ui.Session.new((Int(columns), Int(rows)))
+  for keys in ["", "p", "pi", "\rey"] {
+    session.send_keys(keys)
+    _ = render(edit session, edit state)
+  }
+}
+
 test "a small terminal gets a message, and the lesson waits" {
-  var state = App { ..App.new(sample_lesson()), stage: :choosing }
+  var state = sample_app()
   var session = ui.Session.new((79, 24))
   session.send_keys("i")
   expect render(edit session, edit state).contains("needs a terminal of 80 by 24")

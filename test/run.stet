@@ -29,11 +29,15 @@ fn main() {
   :started(child) = exec.start(program, options) else panic("it didn't start")
   terminal = Exec.stream(child, :input) else panic("it has no terminal")
   var screen = tui.Pane.new(80, 24, 0)
+  wait_for(terminal, edit screen, "choose a lesson")
+  terminal.add("\r".bytes)
   wait_for(terminal, edit screen, "Lesson plan")
   terminal.add("\r".bytes)
   wait_for(terminal, edit screen, "7 of 7 panels")
   terminal.add("s".bytes)
   wait_for(terminal, edit screen, "14 still to come")
+  terminal.add("ey".bytes)
+  wait_for(terminal, edit screen, "Another order, with hindsight")
   terminal.add("q".bytes)
 
   // Read to the end, since it can't end while the terminal's buffer is full.

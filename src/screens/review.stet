@@ -25,6 +25,7 @@ pub fn show(edit state: App, page: Page, rehearsed: Frozen<Lesson>) {
   }))
 
   if ui.is_pressed(:char('r'), help: "teach it again") { state.teach_again() }
+  if ui.is_pressed(:char('n'), help: "new lesson") { state.next_class() }
 }
 
 fn entries(page: Page, taught: Lesson, rehearsed: Lesson) -> List<Entry> {
