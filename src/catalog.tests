@@ -29,8 +29,9 @@ test "the aim and both mistakes can be reached from every idea" {
   expect reached == Idea.all
 }
 
-test "every problem can be dealt" (class_number: u32) {
+test "every class has just one child who wrote the aim, as the plan says" (class_number: u32) {
   for each_problem in problems {
-    expect not roster.deal(Frozen.of(each_problem), class_number).is_over()
+    dealt = roster.deal(Frozen.of(each_problem), class_number)
+    expect not dealt.is_over() and dealt.count_understanding(aim) == 1
   }
 }

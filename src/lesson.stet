@@ -78,6 +78,11 @@ pub fn Lesson.to_come(self) -> [Seat] {
   if @pile.is_empty() { @pile } else { @pile[1..] }
 }
 
+// Returns whether no other notebook that can still be used has the same idea.
+pub fn Lesson.is_last_of_its_kind(self, seat: Seat) -> Bool {
+  (@pile + @saved).all(other => other == seat or @idea_of(other) != @idea_of(seat))
+}
+
 pub fn Lesson.has_time_for(self, seat: Seat) -> Bool { @notebooks[seat].minutes <= @minutes_left() }
 
 pub fn Lesson.has_room_for(self, seat: Seat, erasing: [Seat]) -> Bool {

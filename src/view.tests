@@ -59,6 +59,13 @@ test "the arrows select a saved notebook, to invite or to hand back" {
   expect lesson_after("ss{up}m").hand() == [2, 0]
 }
 
+test "the last notebook with an idea says so" {
+  expect not screen_after("").contains("The last")
+  expect screen_after("mm").contains("The last G")
+  expect screen_after("m".repeat(10)).contains("The last A")
+  expect not screen_after("s" + "m".repeat(9)).contains("The last")
+}
+
 test "a key that does nothing says why" {
   expect screen_after("ssss").contains("Your hands are full.")
   expect screen_after("s{down}s").contains("saved already")

@@ -12,6 +12,7 @@ const rules: List<Text> = [
   "A long step also needs that idea to be still on the board, to compare with.",
   "X and Y are mistakes. Shown beside the right work, they teach a great deal.",
   "A child who made one can't reach the aim until they've seen through it.",
+  "Only one child wrote {aim.letter()}, so don't let that notebook go by.",
   "You can carry {max_saved} saved notebooks. Only presentations take time.",
 ]
 

@@ -163,7 +163,13 @@ fn show_notebook(current: Lesson, preview: Presentation) {
     for line in method.work { ui.label("  {line}") }
     ui.spacer()
     ui.styled_text(ways_in(current, notebook.idea))
-    ui.label(forecast(current, preview), style: styles.heading)
+    ui.row(() => {
+      ui.label(forecast(current, preview), style: styles.heading)
+      ui.spacer()
+      if current.is_last_of_its_kind(preview.presenter) {
+        ui.label("The last {notebook.idea.letter()}", style: styles.warning)
+      }
+    })
   })
 }
 
