@@ -37,6 +37,20 @@ pub type Lesson {
   // What the children have learned is read from these, and isn't stored anywhere else.
   pub readonly presentations: List<Presentation> = [],
 }
+  // The board's space and the lesson's minutes are never exceeded.
+  claim @board.sum(seat => Int(@notebooks[seat].panels)) <= board_panels
+  claim @presentations.sum(given => Int(@notebooks[given.presenter].minutes)) <= @problem.minutes
+  claim @saved.size <= max_saved
+
+  // Only presented work is on the board.
+  claim every seat in @board {
+    any given in @presentations { given.presenter == seat }
+  }
+
+  // No move changes the problem, or what the children wrote.
+  claim every method {
+    identical(@problem, old @problem) and @notebooks == old @notebooks
+  }
 
 pub fn Lesson.new(
   take problem: Frozen<Problem>,
@@ -107,6 +121,26 @@ pub fn Lesson.preview(self, presenter: Seat, erasing: [Seat]) -> Presentation {
 
 // Erases some of the board, and has the child present.
 pub fn Lesson.invite(edit self, seat: Seat, erasing: [Seat]) {
+  spec before = old self
+  spec kept = before.board.filter(work => not erasing.has(work))
+  spec is_in_hand = before.pile.first() == seat or before.saved.has(seat)
+  spec panels = (kept + [seat]).sum(work => Int(before.notebooks[work].panels))
+  spec minutes = before.notebooks[seat].minutes
+    + before.presentations.sum(given => Int(before.notebooks[given.presenter].minutes))
+
+  // An invitation that fits is accepted, and one that's refused costs nothing.
+  claim succeeds == (is_in_hand and panels <= board_panels and minutes <= @problem.minutes)
+  claim if fails { identical(self, old self) }
+
+  // Only the chosen work is erased. The presentation is recorded with what was left beside it.
+  claim if succeeds { @board == kept + [seat] }
+  claim if succeeds {
+    @presentations.last() is some(given)
+      and @presentations == old @presentations + [given]
+      and given.presenter == seat
+      and given.beside == kept
+  }
+
   if not @hand().has(seat) { fail Refusal.not_in_hand }
   if not @has_time_for(seat) { fail Refusal.no_time }
   if not @has_room_for(seat, erasing) { fail Refusal.no_room }
@@ -119,6 +153,9 @@ pub fn Lesson.invite(edit self, seat: Seat, erasing: [Seat]) {
 
 // Keeps the notebook that's up for later, which brings up the next.
 pub fn Lesson.save(edit self) {
+  claim @board == old @board and @presentations == old @presentations
+  claim if fails { identical(self, old self) }
+
   if @pile.is_empty() { fail Refusal.not_in_hand }
   if @saved.size >= max_saved { fail Refusal.hands_full }
   @saved.push(@pile.remove(0))
@@ -126,6 +163,9 @@ pub fn Lesson.save(edit self) {
 
 // Gives a notebook back to its author for good.
 pub fn Lesson.hand_back(edit self, seat: Seat) {
+  claim @board == old @board and @presentations == old @presentations
+  claim if fails { identical(self, old self) }
+
   if @pile.first() == seat {
     _ = @pile.remove(0)
   } else {
