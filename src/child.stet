@@ -21,6 +21,16 @@ pub fn Child.believes_mistake(self) -> Bool { @wrote.is_mistake() and not @under
 
 // Returns how the child takes a presentation of `idea`, with the ideas in `beside` on the board.
 pub fn Child.respond(self, problem: Problem, idea: Idea, beside: [Idea]) -> Response {
+  spec is_mistaken = @wrote is :x | :y and not @understood.has(@wrote)
+  claim if result is :followed(from) {
+    @understood.has(from) and problem.allows_step(from, idea, beside.has(from))
+  }
+
+  claim (result is :followed(_))
+    == (not @understood.has(idea)
+      and not (idea == aim and is_mistaken)
+      and any from in @understood { problem.allows_step(from, idea, beside.has(from)) })
+
   if @understands(idea) { return :already_knew }
 
   if @foothold(problem, idea, beside) is some(from) {

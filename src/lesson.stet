@@ -47,10 +47,67 @@ pub type Lesson {
     any given in @presentations { given.presenter == seat }
   }
 
+  // Every presentation taught just the children who could follow it at the time.
+  claim every step, given in @presentations {
+    every seat: Seat {
+      is_fair(@problem.value, @notebooks, @presentations[..step], given, seat)
+    }
+  }
+
   // No move changes the problem, or what the children wrote.
   claim every method {
     identical(@problem, old @problem) and @notebooks == old @notebooks
   }
+
+// Whether a child understands an idea after the `earlier` presentations.
+pub spec fn holds(
+  problem: Problem,
+  notebooks: [Notebook; class_size],
+  earlier: [Presentation],
+  seat: Seat,
+  idea: Idea,
+) -> Bool {
+  idea == problem.starting_idea(notebooks[seat].idea) or any given in earlier {
+    notebooks[given.presenter].idea == idea and given.responses[seat] is :followed(_)
+  }
+}
+
+// Whether a child could step from an idea to the one in `given`: they hold it, it's close, and it's
+// still on the board if it has to be.
+spec fn is_foothold(
+  problem: Problem,
+  notebooks: [Notebook; class_size],
+  earlier: [Presentation],
+  given: Presentation,
+  seat: Seat,
+  from: Idea,
+) -> Bool {
+  is_on_board = any work in given.beside { notebooks[work].idea == from }
+  holds(problem, notebooks, earlier, seat, from)
+    and problem.allows_step(from, notebooks[given.presenter].idea, is_on_board)
+}
+
+// Whether a child followed from a foothold, or else had a good reason not to.
+spec fn is_fair(
+  problem: Problem,
+  notebooks: [Notebook; class_size],
+  earlier: [Presentation],
+  given: Presentation,
+  seat: Seat,
+) -> Bool {
+  (shown, wrote) = (notebooks[given.presenter].idea, notebooks[seat].idea)
+  is_mistaken = wrote is :x | :y and not holds(problem, notebooks, earlier, seat, wrote)
+  is_open =
+    not holds(problem, notebooks, earlier, seat, shown) and not (shown == aim and is_mistaken)
+
+  if given.responses[seat] is :followed(from) {
+    is_open and is_foothold(problem, notebooks, earlier, given, seat, from)
+  } else {
+    not is_open or every from: Idea {
+      not is_foothold(problem, notebooks, earlier, given, seat, from)
+    }
+  }
+}
 
 pub fn Lesson.new(
   take problem: Frozen<Problem>,
@@ -72,6 +129,11 @@ pub fn Lesson.panels_used(self, works: [Seat]) -> Int {
 
 // Returns the child as they are now, with their ideas in the order that they learned them.
 pub fn Lesson.child(self, seat: Seat) -> Child {
+  claim result.wrote == @notebooks[seat].idea
+  claim every idea: Idea {
+    result.understood.has(idea) == holds(@problem.value, @notebooks, @presentations, seat, idea)
+  }
+
   wrote = @idea_of(seat)
   var understood: List<Idea> = [@problem.starting_idea(wrote)]
   for given in @presentations {
@@ -110,6 +172,15 @@ pub fn Lesson.is_over(self) -> Bool {
 
 // Returns what would happen if this child presented now.
 pub fn Lesson.preview(self, presenter: Seat, erasing: [Seat]) -> Presentation {
+  claim every seat: Seat {
+    is_fair(@problem.value, @notebooks, @presentations, result, seat)
+  }
+
+  // A wrong answer with nothing to compare it with teaches nobody.
+  claim if @notebooks[presenter].idea is :x | :y and @board.all(work => erasing.has(work)) {
+    every seat: Seat { result.responses[seat] is not :followed(_) }
+  }
+
   beside = @board_without(erasing)
   ideas = beside.map(seat => @idea_of(seat))
   responses: [Response; class_size] = arrays.filled_by(seat => {

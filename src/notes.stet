@@ -12,8 +12,39 @@ pub type Tone = plain | gain | loss
 pub data Line { tone: Tone, text: Text }
 pub data Entry { heading: Text, lines: List<Line> }
 
+spec fn held_after(taught: Lesson, steps: Int, seat: Seat, idea: Idea) -> Bool {
+  lesson.holds(
+    taught.problem.value,
+    taught.notebooks,
+    taught.presentations.first_items(steps),
+    seat,
+    idea,
+  )
+}
+
+spec fn is_caused(taught: Lesson, gain: Gain) -> Bool {
+  gain.step < taught.presentations.size
+    and taught.idea_of(taught.presentations[gain.step].presenter) == gain.to
+    and held_after(taught, gain.step, gain.seat, gain.from)
+    and not held_after(taught, gain.step, gain.seat, gain.to)
+    and held_after(taught, gain.step + 1, gain.seat, gain.to)
+}
+
 // Returns every gain in the lesson, in order. The notes report gains from this list alone.
 pub fn gains(taught: Lesson) -> List<Gain> {
+  // The child lacked the idea before the presentation that's named, which showed it to them.
+  claim every gain in result { is_caused(taught, gain) }
+
+  // Whatever a child understands at the end, and didn't at the start, is listed.
+  claim every seat: Seat {
+    every idea: Idea {
+      if held_after(taught, taught.presentations.size, seat, idea)
+          and not held_after(taught, 0, seat, idea) {
+        any gain in result { gain.seat == seat and gain.to == idea }
+      }
+    }
+  }
+
   var found = List<Gain>()
   for step, given in taught.presentations {
     for seat in seats {

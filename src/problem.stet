@@ -51,6 +51,13 @@ pub data Problem {
 // What it takes to get from one idea to another.
 pub type Reach = too_far | direct | side_by_side
 
+// The rule for a step, as the claims state it. The game itself uses `reach`.
+pub spec fn Problem.allows_step(self, from: Idea, to: Idea, is_from_on_board: Bool) -> Bool {
+  is_short = @short_steps.has((from, to)) or @short_steps.has((to, from))
+  is_long = @long_steps.has((from, to)) or @long_steps.has((to, from))
+  if is_from_on_board { is_short or is_long } else { is_short and to != :x and to != :y }
+}
+
 pub fn Problem.method(self, idea: Idea) -> read Method { @methods[Int(idea)] }
 
 // A long step needs the two ideas side by side on the board. So does any step to a mistake, since
