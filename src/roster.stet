@@ -23,7 +23,7 @@ pub fn name(seat: Seat) -> Str { names[seat] }
 
 // The same problem and class number always give the same notebooks, in the same order.
 pub fn deal(take problem: Frozen<Problem>, class_number: Int) -> Lesson {
-  var rng = random.new(class_number)
+  var rng = random.stream(class_number, problem.grade)
   var ideas = copy Idea.all + rng.sample(problem.common_ideas, class_size - Idea.all.size)
   rng.shuffle(edit ideas)
 

@@ -1,3 +1,4 @@
+import ./problems/division { origami }
 import ./problems/subtraction { persimmons }
 
 test "every child's notebook comes up once, and every idea is in one" (class_number: Int) {
@@ -11,6 +12,10 @@ test "a class number gives the same class again, and the next one gives another"
   expect deal(Frozen.of(persimmons), 7) == first
   expect deal(Frozen.of(persimmons), 8).notebooks != first.notebooks
   expect deal(Frozen.of(persimmons), 8).pile != first.pile
+}
+
+test "a class's notebooks come up in another order for another problem" {
+  expect deal(Frozen.of(persimmons), 7).pile != deal(Frozen.of(origami), 7).pile
 }
 
 test "no two children share a name" { expect Set.of(seats.map(seat => name(seat))).size == 16 }
