@@ -142,6 +142,20 @@ test "every screen of a well-taught lesson fits in 80 by 24" {
   expect screen.contains("A beautiful lesson.")
 }
 
+test "every notebook, and whatever is said about it, fits in 80 by 24" {
+  var state = App { ..App.new(u32(each(1..4)), each(0..4)), stage: :choosing }
+  var session = ui.Session.new((80, 24))
+  for position in 0..lesson.class_size {
+    // The notebook before this one is presented too, so that there's work to compare with.
+    for keys in ["m".repeat(max(position - 1, 0)), if position > 0 { "i\r" } else { "" }, "i"] {
+      session.send_keys(keys)
+      expect not render(edit session, edit state).contains("…")
+    }
+
+    state.teach_again()
+  }
+}
+
 // Returns the key that a player would press to have these children present in this order.
 fn next_key(state: App, order: [lesson.Seat]) -> Str {
   if state.stage is :confirming_end { return "y" }

@@ -43,7 +43,10 @@ pub fn reaction(current: Lesson, given: Presentation) -> Text {
   // The best moment is when the author of a mistake sees through it. Otherwise a neighbor speaks.
   speaker = followers.first_where(seat => current.idea_of(seat) == method.idea)
     else followers.min_by(seat => (seat - given.presenter).abs())
-  if speaker is some(seat) { return "{roster.name(seat)}: \"{method.insight}\"" }
+  if speaker is some(seat) {
+    manner = if seat == given.presenter { ", slowly" } else { "" }
+    return "{roster.name(seat)}{manner}: \"{method.insight}\""
+  }
 
   is_confusing = given.responses.any(response => response is :left_behind(_))
   if is_confusing {

@@ -13,6 +13,7 @@ test "the children who were left behind are grouped by the reason" {
 test "a child who made the mistake is the one to speak up, if anyone follows" {
   var current = sample_lesson()
   current.invite(0, [])
-  expect reaction(current, current.preview(4, [])).starts_with("Hana: \"We ate some and got more?")
+  expect reaction(current, current.preview(4, []))
+    .starts_with("Hana, slowly: \"We ate some and got more?")
   expect reaction(current, current.preview(4, [0])).starts_with("The room goes quiet.")
 }
