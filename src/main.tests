@@ -19,6 +19,18 @@ test "q quits, and the terminal is put back" {
   expect Stdout.out.contains("persimmons")
 }
 
+test "--class chooses the class" {
+  run_as_written()
+  Env.arguments = ["--class", "42"]
+  Stdin.after(1s, "q")
+  expect main() == 0 and Stdout.out.contains("Class 42")
+}
+
+test "a class number that's out of range is refused" {
+  Env.arguments = ["--class", each("-1", "4294967296", "many")]
+  expect main() == 2 and Terminal.mode is :normal
+}
+
 test "Ctrl-C isn't a success" {
   run_as_written()
   Stdin.after(1s, "\x03")
