@@ -16,3 +16,19 @@
 4. Every gain in the final notes names the presentation that caused it, and no gain is left out.
 5. A move that's refused costs me nothing.
 6. A mistake helps when the class can compare it with a method on the board, and not otherwise.
+
+## Other rules
+- A child starts out understanding only the method that they wrote. The author of a mistake starts
+  with the sound method that it grew from, and can learn from their own presentation.
+- If several ideas would do, the notes say that a child stepped from the one learned last.
+- Every idea is in at least one notebook, and the aim is in exactly one.
+- Some children take a minute more or less than their method usually does, or one more panel.
+- The same idea can be presented again by another child, for those who missed it.
+- Work is erased only to make room for an invitation. The game marks the work whose loss lets the
+  most children follow that presentation, and the oldest if that's a tie.
+- A lesson ends by itself when no notebook that's left fits in the minutes that are left. Reaching
+  the aim doesn't end it.
+- The adviser judges a lesson by how many reached the aim, compared with the best order found for
+  the same notebooks.
+- Nothing is saved, and `q` quits at once, even during a lesson.
+- In a terminal that's too small, the lesson waits, and only `q` works.
