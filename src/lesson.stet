@@ -1,5 +1,4 @@
 // A lesson in progress: the notebooks, the board, the clock and what each presentation did.
-import arrays
 import ./child { Child, Response }
 import ./problem { Idea, Minutes, Panels, Problem, aim, board_panels }
 
@@ -14,11 +13,15 @@ pub const seats: List<Seat> = List.filled_by(class_size, seat => Seat(seat))
 // A child's solution, with the time and the space that they'd need to present it.
 pub data Notebook { idea: Idea, minutes: Minutes, panels: Panels }
 
+// These have an item for each seat.
+pub type Notebooks = List<Notebook> where it.size == class_size
+pub type Responses = List<Response> where it.size == class_size
+
 pub data Presentation {
   presenter: Seat,
   // The earlier work that was still on the board.
   beside: List<Seat>,
-  responses: [Response; class_size],
+  responses: Responses,
 }
 
 pub fn Presentation.followers(self) -> List<Seat> {
@@ -29,7 +32,7 @@ pub type Refusal = not_in_hand | no_time | no_room | hands_full
 
 pub type Lesson {
   pub readonly problem: Frozen<Problem>,
-  pub readonly notebooks: [Notebook; class_size],
+  pub readonly notebooks: Notebooks,
   // The notebook that's up now, and then those still to come.
   pub readonly pile: List<Seat>,
   pub readonly saved: List<Seat> = [],
@@ -62,7 +65,7 @@ pub type Lesson {
 // Whether a child understands an idea after the `earlier` presentations.
 pub spec fn holds(
   problem: Problem,
-  notebooks: [Notebook; class_size],
+  notebooks: Notebooks,
   earlier: [Presentation],
   seat: Seat,
   idea: Idea,
@@ -76,7 +79,7 @@ pub spec fn holds(
 // still on the board if it has to be.
 spec fn is_foothold(
   problem: Problem,
-  notebooks: [Notebook; class_size],
+  notebooks: Notebooks,
   earlier: [Presentation],
   given: Presentation,
   seat: Seat,
@@ -90,7 +93,7 @@ spec fn is_foothold(
 // Whether a child followed from a foothold, or else had a good reason not to.
 spec fn is_fair(
   problem: Problem,
-  notebooks: [Notebook; class_size],
+  notebooks: Notebooks,
   earlier: [Presentation],
   given: Presentation,
   seat: Seat,
@@ -111,7 +114,7 @@ spec fn is_fair(
 
 pub fn Lesson.new(
   take problem: Frozen<Problem>,
-  notebooks: [Notebook; class_size],
+  take notebooks: Notebooks,
   take pile: List<Seat>,
 ) -> Lesson {
   Lesson { problem, notebooks, pile }
@@ -183,7 +186,7 @@ pub fn Lesson.preview(self, presenter: Seat, erasing: [Seat]) -> Presentation {
 
   beside = @board_without(erasing)
   ideas = beside.map(seat => @idea_of(seat))
-  responses: [Response; class_size] = arrays.filled_by(seat => {
+  responses = List.filled_by(class_size, seat => {
     @child(Seat(seat)).respond(@problem.value, @idea_of(presenter), ideas)
   })
 

@@ -9,7 +9,7 @@ import ./roster
 
 type Model {
   problem: Problem,
-  notebooks: [Notebook; 16],
+  notebooks: List<Notebook>,
   pile: List<Seat>,
   minutes: Int,
   known: List<Set<Idea>>,

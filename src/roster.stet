@@ -1,5 +1,4 @@
 // Who is in the class, and what each child brings to a lesson.
-import arrays
 import random
 import ./lesson { Lesson, Notebook, Seat, class_size, seats }
 import ./problem { Idea, Method, Problem }
@@ -27,8 +26,8 @@ pub fn deal(take problem: Frozen<Problem>, class_number: Int) -> Lesson {
   var ideas = copy Idea.all + rng.sample(problem.common_ideas, class_size - Idea.all.size)
   rng.shuffle(edit ideas)
 
-  notebooks: [Notebook; class_size] = arrays.filled_by(seat => {
-    notebook(problem.method(ideas[seat]), manners[rng.below(manners.size)])
+  notebooks = ideas.map(idea => {
+    notebook(problem.method(idea), manners[rng.below(manners.size)])
   })
 
   var pile = copy seats

@@ -1,5 +1,4 @@
 // A class that the tests share.
-import arrays
 import ./lesson { Lesson, Notebook, Seat, class_size, seats }
 import ./problem { Idea }
 import ./problems/subtraction { persimmons }
@@ -9,7 +8,7 @@ const ideas: [Idea; class_size] = [:a, :b, :g, :d, :x, :e, :y, :f, :c, :a, :a, :
 
 // Returns a lesson on 13 - 9 whose notebooks come up in the order of the seats.
 pub fn sample_lesson() -> Lesson {
-  notebooks = arrays.map(ideas, idea => {
+  notebooks = ideas.map(idea => {
     method = persimmons.method(idea)
     Notebook { idea, minutes: method.minutes, panels: method.panels }
   })
