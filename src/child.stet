@@ -33,13 +33,14 @@ pub fn Child.respond(self, problem: Problem, idea: Idea, beside: [Idea]) -> Resp
 
   if @understands(idea) { return :already_knew }
 
-  if @foothold(problem, idea, beside) is some(from) {
-    is_held_back = idea == aim and @believes_mistake()
-    return if is_held_back { :left_behind(:own_mistake) } else { :followed(from) }
-  }
+  close = @understood.last_where(from => problem.reach(from, idea) != :too_far)
+    else return :left_behind(:nothing_close)
 
-  missing = @understood.last_where(from => problem.reach(from, idea) == :side_by_side)
-  :left_behind(if missing is some(from) { :not_on_board(from) } else { :nothing_close })
+  // This comes before the board, since no work that's up there would help this child.
+  if idea == aim and @believes_mistake() { return :left_behind(:own_mistake) }
+
+  from = @foothold(problem, idea, beside) else return :left_behind(:not_on_board(close))
+  :followed(from)
 }
 
 // Of several ideas that would do, a child steps from the one that they learned last.
@@ -49,4 +50,19 @@ fn Child.foothold(self, problem: Problem, idea: Idea, beside: [Idea]) -> Idea? {
     :side_by_side => beside.has(from)
     :too_far => false
   })
+}
+
+// A teacher who's told that a child needed some work on the board would have brought that child
+// along by having it there.
+pub proof fn missing_work_would_have_helped(
+  pupil: Child,
+  problem: Problem,
+  idea: Idea,
+  beside: [Idea],
+  other_board: [Idea],
+) {
+  claim if pupil.respond(problem, idea, beside) is :left_behind(:not_on_board(missing))
+      and other_board.has(missing) {
+    pupil.respond(problem, idea, other_board) is :followed(_)
+  }
 }

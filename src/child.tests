@@ -37,6 +37,12 @@ test "a child's own mistake keeps them from the aim, and only from that, till th
   expect corrected.respond(persimmons, :g, []) == :followed(:x)
 }
 
+test "the board isn't blamed when a child's own mistake would have stopped them anyway" {
+  halfway = Child { ..flipped, understood: [:a, :d] }
+  expect halfway.respond(persimmons, :g, []) == :left_behind(:own_mistake)
+  expect flipped.respond(persimmons, :g, []) == :left_behind(:nothing_close)
+}
+
 test "a child steps from the latest idea that will do" {
   child = Child { wrote: :b, understood: [:b, :e, :f] }
   expect child.respond(persimmons, :g, [:e, :f]) == :followed(:f)
