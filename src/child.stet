@@ -31,6 +31,20 @@ pub fn Child.respond(self, problem: Problem, idea: Idea, beside: [Idea]) -> Resp
       and not (idea == aim and is_mistaken)
       and any from in @understood { problem.allows_step(from, idea, beside.has(from)) })
 
+  // A child who doesn't follow is given the true reason.
+  claim (result is :already_knew) == @understood.has(idea)
+  claim if result is :left_behind(obstacle) {
+    is_near = any from in @understood { problem.is_close(from, idea) }
+    match obstacle {
+      :nothing_close => not is_near
+      :own_mistake => is_near and idea == aim and is_mistaken
+      :not_on_board(from) => not (idea == aim and is_mistaken)
+        and @understood.has(from)
+        and problem.is_close(from, idea)
+        and not beside.has(from)
+    }
+  }
+
   if @understands(idea) { return :already_knew }
 
   close = @understood.last_where(from => problem.reach(from, idea) != :too_far)

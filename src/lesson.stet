@@ -57,6 +57,13 @@ pub type Lesson {
     }
   }
 
+  // The reason that's recorded for each of the others was true at the time.
+  claim every step, given in @presentations {
+    every seat: Seat {
+      has_true_reason(@problem.value, @notebooks, @presentations[..step], given, seat)
+    }
+  }
+
   // No move changes the problem, or what the children wrote.
   claim every method {
     identical(@problem, old @problem) and @notebooks == old @notebooks
@@ -109,6 +116,36 @@ spec fn is_fair(
     not is_open or every from: Idea {
       not is_foothold(problem, notebooks, earlier, given, seat, from)
     }
+  }
+}
+
+// Whether a child is said to have known an idea just when they did, and any obstacle was real.
+spec fn has_true_reason(
+  problem: Problem,
+  notebooks: Notebooks,
+  earlier: [Presentation],
+  given: Presentation,
+  seat: Seat,
+) -> Bool {
+  (shown, wrote) = (notebooks[given.presenter].idea, notebooks[seat].idea)
+  knew = holds(problem, notebooks, earlier, seat, shown)
+  is_near = any from: Idea {
+    holds(problem, notebooks, earlier, seat, from) and problem.is_close(from, shown)
+  }
+
+  is_held_back =
+    shown == aim and wrote is :x | :y and not holds(problem, notebooks, earlier, seat, wrote)
+
+  match given.responses[seat] {
+    :already_knew => knew
+    :followed(_) => not knew
+    :left_behind(:nothing_close) => not knew and not is_near
+    :left_behind(:own_mistake) => not knew and is_near and is_held_back
+    :left_behind(:not_on_board(from)) => not knew
+      and not is_held_back
+      and holds(problem, notebooks, earlier, seat, from)
+      and problem.is_close(from, shown)
+      and every work in given.beside { notebooks[work].idea != from }
   }
 }
 
@@ -177,6 +214,10 @@ pub fn Lesson.is_over(self) -> Bool {
 pub fn Lesson.preview(self, presenter: Seat, erasing: [Seat]) -> Presentation {
   claim every seat: Seat {
     is_fair(@problem.value, @notebooks, @presentations, result, seat)
+  }
+
+  claim every seat: Seat {
+    has_true_reason(@problem.value, @notebooks, @presentations, result, seat)
   }
 
   // A wrong answer with nothing to compare it with teaches nobody.

@@ -58,6 +58,9 @@ pub spec fn Problem.allows_step(self, from: Idea, to: Idea, is_from_on_board: Bo
   if is_from_on_board { is_short or is_long } else { is_short and to != :x and to != :y }
 }
 
+// Whether two ideas are one step apart, be it short or long.
+pub spec fn Problem.is_close(self, from: Idea, to: Idea) -> Bool { @allows_step(from, to, true) }
+
 pub fn Problem.method(self, idea: Idea) -> read Method { @methods[Int(idea)] }
 
 // A long step needs the two ideas side by side on the board. So does any step to a mistake, since

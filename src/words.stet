@@ -25,8 +25,28 @@ pub fn reason(obstacle: Obstacle) -> Text {
 // Returns the children who were left behind, grouped by what stopped them. The largest group is
 // first.
 pub fn left_behind(given: Presentation) -> List<(Obstacle, List<Seat>)> {
+  claim every group in result {
+    every seat in group.1 { given.responses[seat] == :left_behind(group.0) }
+  }
+
+  claim every seat: Seat {
+    if given.responses[seat] is :left_behind(obstacle) {
+      any group in result { group.0 == obstacle and group.1.has(seat) }
+    }
+  }
+
   var groups = Map<Obstacle, List<Seat>>()
-  for seat in seats {
+  for position, seat in seats {
+    invariant every obstacle, children in groups {
+      every listed in children { given.responses[listed] == :left_behind(obstacle) }
+    }
+
+    invariant every done: Seat {
+      if done < position and given.responses[done] is :left_behind(obstacle) {
+        groups.get(obstacle) is some(children) and children.has(done)
+      }
+    }
+
     if given.responses[seat] is :left_behind(obstacle) {
       groups.get_or_insert(obstacle, []).push(seat)
     }
