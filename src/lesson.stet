@@ -84,7 +84,7 @@ pub spec fn holds(
 
 // Whether a child could step from an idea to the one in `given`: they hold it, it's close, and it's
 // still on the board if it has to be.
-spec fn is_foothold(
+pub spec fn is_foothold(
   problem: Problem,
   notebooks: Notebooks,
   earlier: [Presentation],

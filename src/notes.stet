@@ -23,17 +23,44 @@ spec fn held_after(taught: Lesson, steps: Int, seat: Seat, idea: Idea) -> Bool {
 }
 
 spec fn is_caused(taught: Lesson, gain: Gain) -> Bool {
-  gain.step < taught.presentations.size
-    and taught.idea_of(taught.presentations[gain.step].presenter) == gain.to
-    and held_after(taught, gain.step, gain.seat, gain.from)
+  given = taught.presentations.get(gain.step) else return false
+  earlier = taught.presentations[..gain.step]
+  taught.notebooks[given.presenter].idea == gain.to
+    and lesson.is_foothold(
+      taught.problem.value, taught.notebooks, earlier, given, gain.seat, gain.from,
+    )
     and not held_after(taught, gain.step, gain.seat, gain.to)
     and held_after(taught, gain.step + 1, gain.seat, gain.to)
 }
 
+// Whether the gains go by step and then by seat, with at most one for a child at each step.
+spec fn is_in_order(listed: [Gain]) -> Bool {
+  every later in 0..listed.size {
+    every earlier in 0..later {
+      (first, second) = (listed[earlier], listed[later])
+      first.step < second.step or (first.step == second.step and first.seat < second.seat)
+    }
+  }
+}
+
+// An idea that's been gained is held from then on, so no later step can cause it again.
+proof fn is_gained_once(taught: Lesson, first: Gain, second: Gain) {
+  require is_caused(taught, first), is_caused(taught, second)
+  claim if first.seat == second.seat and first.to == second.to { first.step == second.step }
+}
+
 // Returns every gain in the lesson, in order. The notes report gains from this list alone.
 pub fn gains(taught: Lesson) -> List<Gain> {
-  // The child lacked the idea before the presentation that's named, which showed it to them.
+  // The child lacked the idea before the presentation that's named, which showed it to them. They
+  // held the idea that they came from, which was close, and on the board if it had to be.
   claim every gain in result { is_caused(taught, gain) }
+
+  // No child is said to gain the same idea twice.
+  claim every position, gain in result {
+    every other in result[..position] { other.seat != gain.seat or other.to != gain.to }
+  }
+
+  claim is_in_order(result)
 
   // Whatever a child understands at the end, and didn't at the start, is listed.
   claim every seat: Seat {
@@ -47,11 +74,27 @@ pub fn gains(taught: Lesson) -> List<Gain> {
 
   var found = List<Gain>()
   for step, given in taught.presentations {
-    for seat in seats {
+    invariant is_in_order(found)
+    invariant every gain in found { gain.step < step }
+
+    for position, seat in seats {
+      invariant is_in_order(found)
+      invariant every gain in found {
+        gain.step < step or (gain.step == step and gain.seat < position)
+      }
+
       if given.responses[seat] is :followed(from) {
         found.push(Gain { seat, from, to: taught.idea_of(given.presenter), step })
       }
     }
+  }
+
+  prove every first in found {
+    every second in found {
+      if first.seat == second.seat and first.to == second.to { first.step == second.step }
+    }
+  } by {
+    is_gained_once(taught, first, second)
   }
 
   found
