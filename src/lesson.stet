@@ -25,6 +25,8 @@ pub data Presentation {
 }
 
 pub fn Presentation.followers(self) -> List<Seat> {
+  claim every seat: Seat { result.has(seat) == (@responses[seat] is :followed(_)) }
+
   seats.filter(seat => @responses[seat] is :followed(_))
 }
 
@@ -67,6 +69,16 @@ pub type Lesson {
   // No move changes the problem, or what the children wrote.
   claim every method {
     identical(@problem, old @problem) and @notebooks == old @notebooks
+  }
+
+  // A move leaves the board and the record alone, or else adds one presentation to both, beside
+  // work that really was up. So nobody forgets, and minutes that are spent never come back.
+  claim every method {
+    (@presentations == old @presentations and @board == old @board)
+      or (@presentations.last() is some(given)
+        and @presentations == old @presentations + [given]
+        and @board == given.beside + [given.presenter]
+        and every work in given.beside { (old @board).has(work) })
   }
 
 // Whether a child understands an idea after the `earlier` presentations.
@@ -154,12 +166,16 @@ pub fn Lesson.new(
   take notebooks: Notebooks,
   take pile: List<Seat>,
 ) -> Lesson {
+  claim result.saved.is_empty() and result.board.is_empty() and result.presentations.is_empty()
+
   Lesson { problem, notebooks, pile }
 }
 
 pub fn Lesson.idea_of(self, seat: Seat) -> Idea { @notebooks[seat].idea }
 
 pub fn Lesson.minutes_left(self) -> Int {
+  claim 0 <= result <= @problem.minutes
+
   @problem.minutes - @presentations.sum(given => Int(@notebooks[given.presenter].minutes))
 }
 
@@ -207,6 +223,13 @@ pub fn Lesson.has_room_for(self, seat: Seat, erasing: [Seat]) -> Bool {
 
 // A lesson is over when nothing that's left could be presented.
 pub fn Lesson.is_over(self) -> Bool {
+  spec spent = @presentations.sum(given => Int(@notebooks[given.presenter].minutes))
+  claim result
+    == every seat in @pile + @saved { spent + @notebooks[seat].minutes > @problem.minutes }
+
+  // A lesson that goes on always has a notebook to act on.
+  claim result or not @hand().is_empty()
+
   not @pile.any(seat => @has_time_for(seat)) and not @saved.any(seat => @has_time_for(seat))
 }
 
@@ -234,6 +257,16 @@ pub fn Lesson.preview(self, presenter: Seat, erasing: [Seat]) -> Presentation {
   Presentation { presenter, beside, responses }
 }
 
+// Whether just this notebook has left the teacher's hands, and the others are in the same order.
+spec fn is_given_back(before: Lesson, after: Lesson, seat: Seat) -> Bool {
+  if before.pile.first() == seat {
+    return before.pile == [seat] + after.pile and after.saved == before.saved
+  }
+
+  slot = before.saved.find(seat) else return false
+  after.pile == before.pile and after.saved == before.saved[..slot] + before.saved[slot + 1..]
+}
+
 // Erases some of the board, and has the child present.
 pub fn Lesson.invite(edit self, seat: Seat, erasing: [Seat]) {
   spec before = old self
@@ -247,6 +280,10 @@ pub fn Lesson.invite(edit self, seat: Seat, erasing: [Seat]) {
   claim succeeds == (is_in_hand and panels <= board_panels and minutes <= @problem.minutes)
   claim if fails { identical(self, old self) }
 
+  // The teacher is only asked for more room when that's all that's lacking.
+  claim (fails Refusal.no_room)
+    == (is_in_hand and minutes <= @problem.minutes and panels > board_panels)
+
   // Only the chosen work is erased. The presentation is recorded with what was left beside it.
   claim if succeeds { @board == kept + [seat] }
   claim if succeeds {
@@ -255,6 +292,8 @@ pub fn Lesson.invite(edit self, seat: Seat, erasing: [Seat]) {
       and given.presenter == seat
       and given.beside == kept
   }
+
+  claim if succeeds { is_given_back(before, self, seat) }
 
   if not @hand().has(seat) { fail Refusal.not_in_hand }
   if not @has_time_for(seat) { fail Refusal.no_time }
@@ -270,6 +309,10 @@ pub fn Lesson.invite(edit self, seat: Seat, erasing: [Seat]) {
 pub fn Lesson.save(edit self) {
   claim @board == old @board and @presentations == old @presentations
   claim if fails { identical(self, old self) }
+  claim succeeds == (not (old @pile).is_empty() and (old @saved).size < max_saved)
+  claim if succeeds {
+    @saved == old @saved + (old @pile)[..1] and @pile == (old @pile)[1..]
+  }
 
   if @pile.is_empty() { fail Refusal.not_in_hand }
   if @saved.size >= max_saved { fail Refusal.hands_full }
@@ -280,6 +323,8 @@ pub fn Lesson.save(edit self) {
 pub fn Lesson.hand_back(edit self, seat: Seat) {
   claim @board == old @board and @presentations == old @presentations
   claim if fails { identical(self, old self) }
+  claim succeeds == ((old @pile).first() == seat or (old @saved).has(seat))
+  claim if succeeds { is_given_back(old self, self, seat) }
 
   if @pile.first() == seat {
     _ = @pile.remove(0)
