@@ -1,7 +1,7 @@
 // The state of the interface, and what the player can do to it.
 import ./catalog
 import ./erasing
-import ./lesson { Lesson, Refusal, Seat }
+import ./lesson { Lesson, Presentation, Refusal, Seat }
 import ./rehearsal
 import ./roster
 
@@ -65,7 +65,7 @@ pub fn App.move_selection(edit self, rows: Int) {
 }
 
 // Returns the work that would be erased if the selected child presented now.
-pub fn App.to_erase(self) -> List<Seat> {
+fn App.to_erase(self) -> List<Seat> {
   if @stage is :making_room(marked) {
     marked
   } else {
@@ -73,9 +73,25 @@ pub fn App.to_erase(self) -> List<Seat> {
   }
 }
 
+// Returns what would happen if the selected child presented now. Every screen's forecast is this.
+pub fn App.forecast(self) -> Presentation { @lesson.preview(@selected_seat(), @to_erase()) }
+
 // Nothing is erased until the player has seen what's marked, and invited the child again.
 pub fn App.invite(edit self) {
+  // The lesson only changes if the class is shown listening, and then just as was forecast.
+  claim @stage is :listening or identical(@lesson, old @lesson)
+  claim if (old self).forecast() returns expected {
+    identical(@lesson, old @lesson)
+      or @lesson.presentations == (old @lesson).presentations + [expected]
+  }
+
+  // Work only leaves the board if it was marked on the erasing screen.
+  claim every work in (old @lesson).board {
+    @lesson.board.has(work) or ((old @stage) is :making_room(chosen) and chosen.has(work))
+  }
+
   marked = if @stage is :making_room(chosen) { chosen } else { [] }
+  prove if @lesson.has_room_for(@selected_seat(), marked) { @to_erase() == marked }
   @lesson.invite(@selected_seat(), marked) catch refusal {
     if refusal is :no_room and @stage is :choosing { return @go_to(:making_room(@to_erase())) }
     return @refuse(refusal)

@@ -293,6 +293,10 @@ pub fn Lesson.invite(edit self, seat: Seat, erasing: [Seat]) {
       and given.beside == kept
   }
 
+  claim if succeeds {
+    @presentations == old @presentations + [before.preview(seat, erasing)]
+  }
+
   claim if succeeds { is_given_back(before, self, seat) }
 
   if not @hand().has(seat) { fail Refusal.not_in_hand }

@@ -1,6 +1,9 @@
 // A Session runs the view with no terminal.
+import random
+import ./catalog
 import ./lesson
 import ./rehearsal
+import ./roster
 import ./samples { sample_lesson }
 
 const up = "\x1b[A"
@@ -83,6 +86,70 @@ test "the numbers choose other work to erase, which has to make enough room" {
   expect lesson_after("{fill_board}i123i").board == [0, 3]
   expect screen_after("{fill_board}i12i").contains("There still isn't room.")
   expect lesson_after("{fill_board}i12i") == lesson_after(fill_board)
+}
+
+test "the forecast on the erasing screen follows the marks" {
+  // Hana's mistake needs the drawing, which is the first work on the board.
+  expect screen_after("{fill_board}mi").contains("│ 12 would follow.")
+  expect screen_after("{fill_board}mi2").contains("│ No room yet.")
+
+  without_drawing = screen_after("{fill_board}mi12")
+  expect without_drawing.contains("│ 1 would follow.") and without_drawing.contains("?_? Hana")
+  expect screen_after("{fill_board}mi12i").contains("│ 1 followed.")
+}
+
+test "a notebook that there's no time for says so, and inviting it costs nothing" {
+  // Emi's G is saved. It takes four minutes, and six presentations leave three.
+  keys = "i\r\ri\r\rs" + "i\r\r".repeat(4) + down
+  expect screen_after(keys).contains("There isn't time for this one.")
+  expect screen_after("{keys}i").contains("There aren't enough minutes left for that one.")
+  expect lesson_after("{keys}i") == lesson_after(keys)
+}
+
+test "whatever keys are pressed, a lesson goes as the screen said that it would" (seed: u32) {
+  keys = ["i", "i", "i", "\r", "s", "m", "1", "2", "3", down, escape]
+  var rng = random.new(seed), session = ui.Session.new((80, 24))
+  var state = App { ..App.new(seed, rng.below(catalog.problems.size)), stage: :choosing }
+  var screen = render(edit session, edit state)
+  while state.stage is not :reviewing(_, _) {
+    (before, screen_before) = (copy state.lesson, copy screen)
+    session.send_keys(keys[rng.below(keys.size)], uses_alt: false)
+    screen = render(edit session, edit state)
+
+    if not state.notice.is_empty() { expect state.lesson == before }
+    if state.lesson.presentations == before.presentations {
+      expect state.lesson.board == before.board
+    } else {
+      expect_as_forecast(before, screen_before, state.lesson, screen)
+    }
+  }
+}
+
+// Compares the screens on either side of a presentation with what it did.
+fn expect_as_forecast(before: lesson.Lesson, forecast: Str, after: lesson.Lesson, outcome: Str) {
+  given = after.presentations[before.presentations.size]
+  for seat in lesson.seats {
+    face = match given.responses[seat] {
+      :followed(_) => "^o^"
+      :already_knew => "-_-"
+      :left_behind(_) => "?_?"
+    }
+
+    desk = "{face} {roster.name(seat)}"
+    expect forecast.contains(desk) and outcome.contains(desk)
+  }
+
+  followers = given.responses.count(response => response is :followed(_))
+  expect forecast.contains("│ {followers} would follow.")
+  expect outcome.contains("│ {followers} followed.")
+
+  unmarked = before.board.filter(work => not forecast.contains("({roster.name(work)}) to erase"))
+  expect after.board == unmarked + [given.presenter]
+
+  free_panels = 7 - after.board.sum(work => Int(after.notebooks[work].panels))
+  minutes = before.minutes_left() - before.notebooks[given.presenter].minutes
+  expect outcome.contains(" {free_panels} of 7 panels free")
+  expect outcome.contains(" {minutes} of {after.problem.minutes} minutes left")
 }
 
 test "the notes come when the notebooks run out, or when the player agrees to end the lesson" {

@@ -15,7 +15,7 @@ const number_keys: [Char; board_panels] = ['1', '2', '3', '4', '5', '6', '7']
 
 fn show_classroom(state: App) {
   seat = state.selected_seat()
-  preview = state.lesson.preview(seat, state.to_erase())
+  preview = state.forecast()
   blackboard.show_clock(state.lesson, state.lesson.notebooks[seat].minutes)
   blackboard.show(state.lesson)
   seating.show(state.lesson, preview, :forecast)
@@ -51,7 +51,7 @@ pub fn show_end_question(edit state: App) {
 pub fn show_erasing(edit state: App, marked: [Seat]) {
   seat = state.selected_seat()
   notebook = state.lesson.notebooks[seat]
-  preview = state.lesson.preview(seat, marked)
+  preview = state.forecast()
   blackboard.show_clock(state.lesson, notebook.minutes)
   blackboard.show(state.lesson, marked)
   seating.show(state.lesson, preview, :forecast)
