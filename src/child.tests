@@ -17,6 +17,11 @@ test "a long step needs the child's idea on the board" {
   expect used_tray.respond(persimmons, :g, [:e]) == :left_behind(:not_on_board(:d))
 }
 
+test "the idea that's missing from the board may be one that was learned today" {
+  learned_tray = Child { ..drew, understood: [:a, :d] }
+  expect learned_tray.respond(persimmons, :g, []) == :left_behind(:not_on_board(:d))
+}
+
 test "work on the board is no help to a child who doesn't understand it" {
   expect drew.respond(persimmons, :g, [:d, :e]) == :left_behind(:nothing_close)
 }

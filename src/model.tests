@@ -2,8 +2,9 @@
 // README.md. It reads a problem's data, and calls none of the game's logic.
 import random
 import ./catalog
-import ./lesson { Lesson, Notebook, Seat }
-import ./notes { Gain }
+import ./child { Obstacle, Response }
+import ./lesson { Lesson, Notebook, Presentation, Seat, seats }
+import ./notes { Entry, Gain, Line }
 import ./problem { Idea, Problem }
 import ./roster
 
@@ -12,18 +13,18 @@ type Model {
   notebooks: List<Notebook>,
   pile: List<Seat>,
   minutes: Int,
-  known: List<Set<Idea>>,
+  // Each child's ideas, in the order that they learned them.
+  known: List<List<Idea>>,
   saved: List<Seat> = [],
   board: List<Seat> = [],
-  steps: Size = 0,
-  // Who learned what, at which step, and each idea that they could have come from.
-  gains: List<(Int, Idea, Size, List<Idea>)> = [],
+  steps: List<Presentation> = [],
+  gains: List<Gain> = [],
 }
 
 fn Model.new(dealt: Lesson) -> Model {
   known = dealt.notebooks.map(notebook => {
     method = dealt.problem.methods.first_where(each => each.idea == notebook.idea)
-    Set.of([method?.grows_from else notebook.idea])
+    List.filled(1, method?.grows_from else notebook.idea)
   })
 
   Model {
@@ -55,22 +56,35 @@ fn Model.invite(edit self, seat: Seat, erasing: [Seat]) -> Bool {
   panels = kept.sum(work => Int(@notebooks[work].panels)) + shown.panels
   if panels > 7 or shown.minutes > @minutes or not @hand_back(seat) { return false }
 
-  for pupil in 0..16 {
-    wrote = @notebooks[pupil].idea
-    is_mistaken = wrote is :x | :y and not @known[pupil].has(wrote)
-    if @known[pupil].has(shown.idea) or (is_mistaken and shown.idea == :g) { continue }
-
-    sources = @known[pupil].filter(from => @can_step(from, shown.idea, kept)).map(from => from)
-    if not sources.is_empty() {
-      @known[pupil].add(shown.idea)
-      @gains.push((pupil, shown.idea, @steps, sources))
+  responses = seats.map(pupil => @response(pupil, shown.idea, kept))
+  for pupil in seats {
+    if responses[pupil] is :followed(from) {
+      @known[pupil].push(shown.idea)
+      @gains.push(Gain { seat: pupil, from, to: shown.idea, step: @steps.size })
     }
   }
 
   @board = kept + [seat]
   @minutes -= shown.minutes
-  @steps += 1
+  @steps.push(Presentation { presenter: seat, beside: kept, responses })
   true
+}
+
+fn Model.response(self, pupil: Seat, shown: Idea, board: [Seat]) -> Response {
+  if @known[pupil].has(shown) { return :already_knew }
+
+  // An idea is close if it would do with every child's work on the board.
+  close = @known[pupil].filter(from => @can_step(from, shown, seats))
+  latest = close.last() else return :left_behind(:nothing_close)
+  if shown == :g and @is_mistaken(pupil) { return :left_behind(:own_mistake) }
+
+  usable = close.filter(from => @can_step(from, shown, board))
+  if usable.last() is some(from) { :followed(from) } else { :left_behind(:not_on_board(latest)) }
+}
+
+fn Model.is_mistaken(self, pupil: Seat) -> Bool {
+  wrote = @notebooks[pupil].idea
+  wrote is :x | :y and not @known[pupil].has(wrote)
 }
 
 fn Model.can_step(self, from: Idea, to: Idea, board: [Seat]) -> Bool {
@@ -113,40 +127,77 @@ test "a lesson and its notes agree with the model after every move" (seed: u32) 
     expect real.minutes_left() == model.minutes
     expect real.is_over()
       == (model.pile + model.saved).all(seat => model.notebooks[seat].minutes > model.minutes)
-    for seat in 0..16 {
-      expect Set.of(real.child(seat).understood) == model.known[seat]
+    expect real.presentations == model.steps
+    for seat in seats { expect real.child(seat).understood == model.known[seat] }
+  }
+
+  expect notes.gains(real) == model.gains
+  expect_steps_written_down(model, notes.step_by_step(real))
+  expect_children_written_down(model, notes.child_by_child(real))
+}
+
+fn wording(obstacle: Obstacle) -> Text {
+  match obstacle {
+    :nothing_close => "understood nothing close to it."
+    :own_mistake => "still believed their own mistake."
+    :not_on_board(idea) => "needed {idea.letter()} on the board beside it."
+  }
+}
+
+// Each step names a child once, with what happened to them, unless they knew it already.
+fn expect_steps_written_down(model: Model, entries: [Entry]) {
+  expect entries.size == max(model.steps.size, 1)
+  for step, given in model.steps {
+    (presenter, shown) = (roster.name(given.presenter), model.notebooks[given.presenter].idea)
+    entry = entries[step]
+    expect entry.heading.starts_with("Step {step + 1}: {presenter} showed {shown.letter()}")
+
+    for pupil in seats {
+      mentions = entry.lines.filter(line => line.text.contains(roster.name(pupil)))
+      expect match given.responses[pupil] {
+        :already_knew => mentions.is_empty()
+        :followed(from) => is_one_line(mentions, :gain, "followed from {from.letter()}.")
+        :left_behind(obstacle) => is_one_line(mentions, :loss, wording(obstacle))
+      }
+    }
+  }
+}
+
+fn is_one_line(lines: [Line], tone: notes.Tone, ending: Str) -> Bool {
+  lines is [line] and line.tone == tone and line.text.ends_with(ending)
+}
+
+fn expect_children_written_down(model: Model, entries: [Entry]) {
+  for pupil in seats {
+    own = entries.filter(entry => entry.heading.starts_with(roster.name(pupil)))
+    expect own.map(entry => entry.lines) == [model.lines_about(pupil)]
+  }
+}
+
+fn Model.lines_about(self, pupil: Seat) -> List<Line> {
+  var lines = @gains.filter(gain => gain.seat == pupil).map(gain => {
+    (from, to) = (gain.from.letter(), gain.to.letter())
+    cause = "at step {gain.step + 1}, when {roster.name(@steps[gain.step].presenter)} presented."
+    text = match gain.to {
+      :x | :y => "Saw through {to} using {from} {cause}"
+      else => "Got to {to} from {from} {cause}"
+    }
+
+    Line { tone: :gain, text }
+  })
+
+  if lines.is_empty() {
+    lines.push(Line { tone: :plain, text: "Learned nothing new today." })
+  }
+
+  if @known[pupil].has(:g) { return lines }
+
+  var why = "nobody presented G."
+  for step, given in @steps {
+    if @notebooks[given.presenter].idea == :g and given.responses[pupil] is :left_behind(obstacle) {
+      why = "at step {step + 1}, {wording(obstacle)}"
     }
   }
 
-  gains = notes.gains(real)
-  expect gains.size == model.gains.size
-  for position, (pupil, idea, step, sources) in model.gains {
-    gain = gains[position]
-    expect (Int(gain.seat), gain.to, gain.step) == (pupil, idea, step) and sources.has(gain.from)
-    expect_written_down(real, gain)
-  }
-
-  written = notes.child_by_child(real).sum(entry => entry.lines.count(line => line.tone == :gain))
-  expect written == model.gains.size
-}
-
-// Both colleagues wrote the gain down, with its step and its presenter.
-fn expect_written_down(real: Lesson, gain: Gain) {
-  pupil = roster.name(gain.seat)
-  presenter = roster.name(real.presentations[gain.step].presenter)
-
-  step = notes.step_by_step(real)[gain.step]
-  expect step.heading.starts_with("Step {gain.step + 1}: {presenter} showed {gain.to.letter()}")
-  expect step.lines.any(
-    line => line.text.contains(pupil) and line.text.ends_with("followed from {gain.from.letter()}.")
-  )
-
-  own = notes.child_by_child(real).first_where(entry => entry.heading.starts_with(pupil))
-    else panic("there's no entry for {pupil}")
-  expect own.lines.any(line => {
-    line.text.contains(" {gain.to.letter()} ")
-      and line.text.ends_with(
-        "{gain.from.letter()} at step {gain.step + 1}, when {presenter} presented."
-      )
-  })
+  lines + [Line { tone: :loss, text: "Didn't reach the aim: {why}" }]
 }

@@ -1,9 +1,10 @@
+import ./rehearsal { teach_in_order }
 import ./samples { sample_lesson, short_lesson }
 
 fn texts(entry: Entry) -> List<Text> { entry.lines.map(line => line.text) }
 
-fn entry_for(name: Str) -> Entry {
-  child_by_child(short_lesson()).first_where(entry => entry.heading.starts_with(name))
+fn entry_for(taught: Lesson, name: Str) -> Entry {
+  child_by_child(taught).first_where(entry => entry.heading.starts_with(name))
     else panic("there's no entry for {name}")
 }
 
@@ -20,12 +21,21 @@ test "a step's entry names who followed, from where, and why the others didn't" 
 }
 
 test "a child's entry names the presentation behind each gain, and what stopped them" {
-  expect entry_for("Hana").heading == "Hana wrote X (Flip the ones), and understood A"
-  expect texts(entry_for("Hana")) == [
+  expect entry_for(short_lesson(), "Hana").heading
+    == "Hana wrote X (Flip the ones), and understood A"
+  expect texts(entry_for(short_lesson(), "Hana")) == [
     "Got to D from A at step 2, when Goro presented.",
     "Didn't reach the aim: at step 3, still believed their own mistake.",
   ]
-  expect texts(entry_for("Emi")) == ["Learned nothing new today."]
+  expect texts(entry_for(short_lesson(), "Emi")) == ["Learned nothing new today."]
+}
+
+test "a child sees through a mistake, and gets from there to a sound method" {
+  taught = teach_in_order(sample_lesson(), [0, 4, 2]) else panic("that order can't be taught")
+  expect texts(entry_for(taught, "Hana")) == [
+    "Saw through X using A at step 2, when Hana presented.",
+    "Got to G from X at step 3, when Emi presented.",
+  ]
 }
 
 test "there are notes even if nobody presented" {
