@@ -24,6 +24,20 @@ test "the comments count who got there, and suggest a better order" {
   ]
 }
 
+test "each verdict begins and ends where it should" {
+  expect verdict(each(-15, -1, 0)).starts_with("A beautiful lesson.")
+  expect verdict(each(1, 2)).starts_with("A fine lesson.")
+  expect verdict(each(3, 6)).starts_with("A good start,")
+  expect verdict(each(7, 15)).starts_with("The steps were too steep today.")
+}
+
+test "another order is suggested even if it brings just one more child to the aim" {
+  comments = text_of(closing(taught_by([3, 2]), taught_by([5, 2])))
+  expect comments[0] == "5 of 16 children reached the aim"
+  expect comments[1].starts_with("A fine lesson.")
+  expect comments.has("E → G would have brought 6 to the aim.")
+}
+
 test "the comments say whether a mistake was well timed" {
   expect text_of(closing(taught_by([0, 4]), short_lesson()))
     .has("At step 2, Hana's mistake, X, helped 11 children.")

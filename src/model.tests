@@ -3,6 +3,7 @@
 import random
 import ./catalog
 import ./child { Obstacle, Response }
+import ./comments
 import ./lesson { Lesson, Notebook, Presentation, Seat, seats }
 import ./notes { Entry, Gain, Line }
 import ./problem { Idea, Problem }
@@ -134,6 +135,7 @@ test "a lesson and its notes agree with the model after every move" (seed: u32) 
   expect notes.gains(real) == model.gains
   expect_steps_written_down(model, notes.step_by_step(real))
   expect_children_written_down(model, notes.child_by_child(real))
+  expect_summed_up(model, comments.closing(real, real))
 }
 
 fn wording(obstacle: Obstacle) -> Text {
@@ -200,4 +202,32 @@ fn Model.lines_about(self, pupil: Seat) -> List<Line> {
   }
 
   lines + [Line { tone: :loss, text: "Didn't reach the aim: {why}" }]
+}
+
+// The adviser names just the children who fell short, and counts those that each mistake helped.
+fn expect_summed_up(model: Model, entries: [Entry]) {
+  texts = entries.flat_map(entry => entry.lines.map(line => line.text))
+  short_of_aim = seats.filter(pupil => not model.known[pupil].has(:g))
+  expect entries[0].heading == "{16 - short_of_aim.size} of 16 children reached the aim"
+  expect named_with(texts, "Left behind:") == short_of_aim
+
+  for idea in Idea.all {
+    expect named_with(texts, "went home believing {idea.letter()}.")
+      == seats.filter(pupil => model.notebooks[pupil].idea == idea and model.is_mistaken(pupil))
+  }
+
+  for step, given in model.steps {
+    remark = texts.first_where(text => text.starts_with("At step {step + 1},"))
+    expect (remark is not none) == (model.notebooks[given.presenter].idea is :x | :y)
+    if remark is some(text) {
+      helped = model.gains.count(gain => gain.step == step)
+      expect text.contains(if helped == 0 { "helped nobody" } else { "helped {helped} child" })
+    }
+  }
+}
+
+fn named_with(texts: [Text], phrase: Str) -> List<Seat> {
+  seats.filter(
+    pupil => texts.any(text => text.contains(phrase) and text.contains(roster.name(pupil)))
+  )
 }
