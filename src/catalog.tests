@@ -17,6 +17,11 @@ test "no step is listed twice, or leads nowhere" {
   expect Set.of(both_ways).size == 2 * steps.size
 }
 
+// The claims allow any steps, so this is what keeps one mistake from explaining the other.
+test "a mistake is only ever compared with a sound method" {
+  expect problems[each(0..problems.size)].reach(:x, :y) == :too_far
+}
+
 test "the aim and both mistakes can be reached from every idea" {
   each_problem = problems[each(0..problems.size)]
   var reached: List<Idea> = [aim]

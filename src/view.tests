@@ -242,10 +242,14 @@ test "a screen of any size can be drawn" (columns: u8, rows: u8) {
   }
 }
 
-test "a small terminal gets a message, and the lesson waits" {
+test "a small terminal gets a message, the lesson waits, and q still quits" {
   var state = sample_app()
   var session = ui.Session.new((79, 24))
   session.send_keys("i")
   expect render(edit session, edit state).contains("needs a terminal of 80 by 24")
   expect state.lesson == sample_lesson()
+
+  session.send_keys("q")
+  _ = render(edit session, edit state)
+  expect session.has_quit()
 }

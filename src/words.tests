@@ -17,3 +17,8 @@ test "a child who made the mistake is the one to speak up, if anyone follows" {
     .starts_with("Hana, slowly: \"We ate some and got more?")
   expect reaction(current, current.preview(4, [0])).starts_with("The room goes quiet.")
 }
+
+test "the class says so when everyone knew it already" {
+  given = Presentation { presenter: 0, beside: [], responses: seats.map(_ => :already_knew) }
+  expect reaction(sample_lesson(), given) == "\"We know that one!\""
+}
