@@ -154,6 +154,10 @@ fn expect_steps_written_down(model: Model, entries: [Entry]) {
     entry = entries[step]
     expect entry.heading.starts_with("Step {step + 1}: {presenter} showed {shown.letter()}")
 
+    setting = entry.heading.cut_text("), beside ").1 else ""
+    expect setting.replace(" and ", ", ")
+      == given.beside.map(work => model.notebooks[work].idea.letter()).join(", ")
+
     for pupil in seats {
       mentions = entry.lines.filter(line => line.text.contains(roster.name(pupil)))
       expect match given.responses[pupil] {
