@@ -1,4 +1,6 @@
 // What the colleagues wrote down: who followed each step, and who was left behind.
+part proofs/notes
+
 import ./lesson { Lesson, Presentation, Seat, seats }
 import ./problem { Idea, aim }
 import ./roster
@@ -43,12 +45,6 @@ spec fn is_in_order(listed: [Gain]) -> Bool {
   }
 }
 
-// An idea that's been gained is held from then on, so no later step can cause it again.
-proof fn is_gained_once(taught: Lesson, first: Gain, second: Gain) {
-  require is_caused(taught, first), is_caused(taught, second)
-  claim if first.seat == second.seat and first.to == second.to { first.step == second.step }
-}
-
 // Returns every gain in the lesson, in order. The notes report gains from this list alone.
 pub fn gains(taught: Lesson) -> List<Gain> {
   // The child lacked the idea before the presentation that's named, which showed it to them. They
@@ -74,17 +70,20 @@ pub fn gains(taught: Lesson) -> List<Gain> {
 
   var found = List<Gain>()
   for step, given in taught.presentations {
-    invariant is_in_order(found)
-    invariant every gain in found { gain.step < step }
-
     for position, seat in seats {
-      invariant is_in_order(found)
+      invariant is_in_order(found) and lists_all_before(taught, found, step)
       invariant every gain in found {
-        gain.step < step or (gain.step == step and gain.seat < position)
+        is_caused(taught, gain)
+          and (gain.step < step or (gain.step == step and gain.seat < position))
+      }
+
+      invariant every done: Seat {
+        if done < position { is_listed(taught, found, given, done) }
       }
 
       if given.responses[seat] is :followed(from) {
-        found.push(Gain { seat, from, to: taught.idea_of(given.presenter), step })
+        gain = Gain { seat, from, to: taught.idea_of(given.presenter), step }
+        found.push(gain)
       }
     }
   }

@@ -1,0 +1,23 @@
+// Steps toward the claims on `gains`.
+part of notes
+
+// Whether the list has this child's gain from `given`, if they made one.
+spec fn is_listed(taught: Lesson, listed: [Gain], given: Presentation, seat: Seat) -> Bool {
+  given.responses[seat] is not :followed(_) or any gain in listed {
+    gain.seat == seat and gain.to == taught.notebooks[given.presenter].idea
+  }
+}
+
+spec fn lists_all_before(taught: Lesson, listed: [Gain], steps: Int) -> Bool {
+  every step, given in taught.presentations {
+    every seat: Seat {
+      if step < steps { is_listed(taught, listed, given, seat) }
+    }
+  }
+}
+
+// An idea that's been gained is held from then on, so no later step can cause it again.
+proof fn is_gained_once(taught: Lesson, first: Gain, second: Gain) {
+  require is_caused(taught, first), is_caused(taught, second)
+  claim if first.seat == second.seat and first.to == second.to { first.step == second.step }
+}
