@@ -2,20 +2,26 @@
 
 ## Open questions about the spec
 - **What does the board do for a child?** The spec says that a child follows only what's close to
-  something they understand, and learns only from ideas held or still on the board. The game asks
-  for both: every step starts from an idea that the child holds, and a long step also needs that
-  idea on the board. Work that a child never followed doesn't help them by staying up.
+  something they understand, and learns only from ideas held or still on the board. In the game,
+  every step starts from an idea that the child holds. A short step needs nothing more, and a long
+  one also needs that idea on the board. Work that a child never followed doesn't help them by
+  staying up.
 - **Is there a limit on saved notebooks?** The spec gives none, but with none a player could save
   them all and the order that they come up in wouldn't matter. The teacher can carry three.
 
 ## Rules that must always hold
-1. A child follows a method only if it's close to one that they already understand, and only with
-   the help of work that's still on the board. A child who can follow does, and never forgets.
+1. A child follows a method only if it's one step from an idea that they already understand. For a
+   long step, or any step to a mistake, that idea also has to be still on the board. A child who can
+   follow does, unless their own mistake keeps them from the aim, and never forgets.
 2. The board never holds more than it has room for, and nothing leaves it unless I erase it.
 3. The lesson never runs past its minutes, and only a presentation uses any.
-4. Every gain in the final notes names the presentation that caused it, and no gain is left out.
+4. Every gain in the final notes names the presentation that caused it, and an idea that the child
+   could step from. No gain is left out or listed twice.
 5. A move that's refused costs me nothing.
 6. A mistake helps when the class can compare it with a method on the board, and not otherwise.
+7. The reason that I'm given for a child being left behind is true. If I'm told that they needed
+   some work on the board, they'd have followed with it there.
+8. The forecast that I see as I invite a child is what then happens.
 
 ## Other rules
 - A child starts out understanding only the method that they wrote. The author of a mistake starts
@@ -31,6 +37,7 @@
 - A lesson ends by itself when no notebook that's left fits in the minutes that are left. Reaching
   the aim doesn't end it.
 - The adviser judges a lesson by how many reached the aim, compared with the best order found for
-  the same notebooks.
+  the same notebooks. It's beautiful if it did as well, fine if it's 1 or 2 short, a good start if
+  it's 3 to 6 short, and otherwise too steep.
 - Nothing is saved, and `q` quits at once, even during a lesson.
 - In a terminal that's too small, the lesson waits, and only `q` works.

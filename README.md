@@ -34,27 +34,45 @@ Bring as many children as you can to the lesson's aim, method G, before the minu
 | `q` | Quits |
 
 ## What's proved
-These hold for any problem, class and sequence of moves. The claims are in src/lesson.stet,
-src/child.stet and src/notes.stet.
+These hold for any problem, class and sequence of moves. `stet prove --list-claims` lists the
+claims.
 
 - The board's panels and the lesson's minutes are never exceeded.
 - A child learns only from an idea that they already hold and that's one step away. For a long step
   or a mistake, that idea was still on the board. Every child who can follow does, unless their own
-  mistake keeps them from the aim, and nobody forgets.
-- A mistake that's alone on the board teaches nobody.
-- Work leaves the board only when an invitation erases it. Saving and moving on take no time.
-- An invitation that fits is accepted, and a move that's refused changes nothing.
-- The list of gains that the notes are written from leaves none out, and each gain names the
-  presentation that caused it. Turning that list into sentences is only tested.
+  mistake keeps them from the aim, and nobody forgets. Which idea a child starts with is only tested.
+- A mistake that's alone on the board teaches nobody. That no lesson has a step from one mistake to
+  the other is only tested.
+- A child is recorded as having known an idea exactly when they did, and the reason that's recorded
+  for leaving one behind is true. A child who "needed D on the board" would have followed with D
+  there.
+- Work leaves the board only when an invitation erases it, and only if it was marked. Saving and
+  moving on take no time, and no move loses or reorders the other notebooks.
+- The lesson accepts every move that the rules allow, and one that's refused changes nothing. It's
+  over exactly when no notebook that's left fits in the minutes. That the keys make those moves,
+  and that the notes then come up, is only tested.
+- An invitation that goes ahead does just what was forecast, whatever is marked for erasing. Drawing
+  the forecast and the marks on the screen is only tested.
+- The list of gains that the notes are written from leaves none out and has none twice. Each names
+  the presentation that caused it, and an idea that the child could step from at the time. Turning
+  the gains and the reasons into sentences is only tested.
+
+It isn't proved that the game never crashes. Indexes and arithmetic that aren't proved safe are
+checked at run time.
 
 ## What's only tested
-- Random lessons, and the wording of their gains, agree with a plain model of the rules. That also
-  covers which idea a child starts with, the order of the notebooks and when a lesson is over.
-- The keys, the screens and their fit in 80 by 24. A script plays the built program on a terminal.
+- Random lessons agree with a plain model of the rules, on every child's response and on what the
+  colleagues write about each child. That includes which idea is named when several would do.
+- The keys, the screens and their fit in 80 by 24. Random keys play whole lessons, in which the
+  faces, counts and marks on the screen are compared with what then happens. A script plays the
+  built program on a terminal.
+- The work that the game marks for erasing lets the most children follow.
 - The balance. In a sample of classes, a good order brings at least 14 children to the aim, and
   inviting them as they come brings fewer than 5 on average.
-- The order that the adviser suggests can be taught. It's the best that a search found, and there
-  may be a better one.
+- The adviser's verdicts, at each edge. The order that the adviser suggests can be taught. It's the
+  best that a search found, and there may be a better one.
+- The arithmetic in the notebooks. Each equation is evaluated, each other line is worked out again
+  from the problem's numbers, and no mistake ends with the right answer.
 
-Indexes and arithmetic that aren't proved safe are checked at run time. The arithmetic in the
-children's notebooks was checked only by reading it.
+The stories, what the children say aloud and the spacing in their drawings were checked only by
+reading them.
