@@ -85,6 +85,14 @@ pub fn App.invite(edit self) {
       or @lesson.presentations == (old @lesson).presentations + [expected]
   }
 
+  // If the marks make room and there's time, the child does present.
+  claim if (old @stage) is :making_room(chosen)
+      and (old self).selected_seat() returns seat
+      and (old @lesson).has_room_for(seat, chosen)
+      and (old @lesson).has_time_for(seat) {
+    @stage is :listening and @lesson.board.last() == seat
+  }
+
   // Work only leaves the board if it was marked on the erasing screen.
   claim every work in (old @lesson).board {
     @lesson.board.has(work) or ((old @stage) is :making_room(chosen) and chosen.has(work))

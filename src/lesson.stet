@@ -174,7 +174,8 @@ pub fn Lesson.new(
 pub fn Lesson.idea_of(self, seat: Seat) -> Idea { @notebooks[seat].idea }
 
 pub fn Lesson.minutes_left(self) -> Int {
-  claim 0 <= result <= @problem.minutes
+  spec spent = @presentations.sum(given => Int(@notebooks[given.presenter].minutes))
+  claim result >= 0 and spent + result == @problem.minutes
 
   @problem.minutes - @presentations.sum(given => Int(@notebooks[given.presenter].minutes))
 }
