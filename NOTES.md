@@ -26,7 +26,8 @@
 ## Other rules
 - A child starts out understanding only the method that they wrote. The author of a mistake starts
   with the sound method that it grew from, and can learn from their own presentation.
-- If several ideas would do, the notes say that a child stepped from, or needed, the one learned last.
+- If several ideas would do, the notes say that a child stepped from, or needed, the one learned
+  last.
 - A child who's left behind gets one reason, the first that applies: nothing that they understand
   is close, their own mistake keeps them from the aim, or an idea wasn't on the board.
 - Every idea is in at least one notebook, and the aim is in exactly one.

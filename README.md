@@ -40,7 +40,8 @@ claims.
 - The board's panels and the lesson's minutes are never exceeded.
 - A child learns only from an idea that they already hold and that's one step away. For a long step
   or a mistake, that idea was still on the board. Every child who can follow does, unless their own
-  mistake keeps them from the aim, and nobody forgets. Which idea a child starts with is only tested.
+  mistake keeps them from the aim, and nobody forgets. Which idea a child starts with is only
+  tested.
 - A mistake that's alone on the board teaches nobody. That no lesson has a step from one mistake to
   the other is only tested.
 - A child is recorded as having known an idea exactly when they did, and the reason that's recorded
