@@ -26,6 +26,17 @@ test "--class chooses the class" {
   expect main() == 0 and Stdout.out.contains("Class 42")
 }
 
+// A slow connection can deliver two keys together, which is also how a terminal sends Alt.
+test "Escape and the key after it both count, even if they arrive together" {
+  run_as_written()
+  Env.arguments = ["--class", "42"]
+  Stdin.after(1s, "\r\ri\ri\ri")  // Taro is third, and there's no room for his work.
+  Stdin.after(2s, "\x1b" + each("s", "m"))
+  Stdin.after(3s, "q")
+  expect main() == 0 and Stdout.out.contains("Taro needs 4 panels")
+  expect Stdout.out.contains("12 still to come")
+}
+
 test "a class number that's out of range is refused" {
   Env.arguments = ["--class", each("-1", "4294967296", "many")]
   expect main() == 2 and Terminal.mode is :normal
