@@ -23,10 +23,13 @@ const random_classes = 9999
 // How long the program has to finish after a signal such as SIGTERM.
 const time_to_stop = 5s
 
+// The game has no Alt keys, so Escape and a key that arrives right behind it count as two.
+const screen_options = ui.Options { uses_alt: false }
+
 // Takes over the terminal, runs the view until it ends, and then puts the terminal back.
 fn run_on_screen(edit app: App) -> ui.Ending {
   (ending, received) = terminal.full_screen(time_to_stop, screen => with ScreenIo = screen.io() {
-    ui.run(edit app, (edit draft, edit provider) => with ui.View = edit provider {
+    ui.run(edit app, screen_options, (edit draft, edit provider) => with ui.View = edit provider {
       view.show(edit draft)
     })
   })
