@@ -50,3 +50,19 @@ test "no other order is suggested to a teacher who did as well or better" {
   expect comments[1].starts_with("A beautiful lesson")
     and not comments.has("Another order, with hindsight")
 }
+
+test "a teacher who had the right order, but erased the wrong work, is told what to erase" {
+  var taught = sample_lesson()
+  taught.invite(0, [])
+  taught.hand_back(1)
+  taught.save()
+  taught.invite(3, [])
+  taught.invite(4, [0, 3])
+  taught.invite(2, [])
+
+  comments = text_of(closing(taught, taught_by([0, 3, 4, 2])))
+  expect comments[0] == "1 of 16 children reached the aim"
+  expect comments.has("A → D → X → G took 14 of your 21 minutes.")
+  expect comments.has("A → D → X → G would have brought 11 to the aim.")
+  expect comments.has("For Hana, erase Aoi's A.")
+}
