@@ -1,3 +1,4 @@
+import ./catalog
 import ./rehearsal { teach_in_order }
 import ./samples { sample_lesson, short_lesson }
 
@@ -65,4 +66,32 @@ test "a teacher who had the right order, but erased the wrong work, is told what
   expect comments.has("A → D → X → G took 14 of your 21 minutes.")
   expect comments.has("A → D → X → G would have brought 11 to the aim.")
   expect comments.has("For Hana, erase Aoi's A.")
+}
+
+// This reads only the adviser's words, as a player would, and erases only what they name.
+test "doing just what the adviser says brings as many to the aim as promised" (class_number: u32) {
+  chosen = catalog.problems[class_number % catalog.problems.size]
+  var current = roster.deal(Frozen.of(chosen), class_number)
+  advice = text_of(closing(current, rehearsal.best_lesson(current))).join(" ")
+
+  presenters = named_after(advice, "That's ")
+  for presenter in presenters {
+    while not current.hand().has(presenter) {
+      up = current.pile[0]
+      if presenters.has(up) { current.save() } else { current.hand_back(up) }
+    }
+
+    erased = named_after(advice, "For {roster.name(presenter)}, erase ")
+    expect current.invite(presenter, erased) succeeds
+  }
+
+  expect advice.contains("would have brought {current.count_understanding(aim)} to the aim.")
+}
+
+// Returns the children in the rest of the sentence that has this opening, in the order named.
+fn named_after(text: Str, opening: Str) -> List<lesson.Seat> {
+  rest = text.cut_text(opening).1 else return []
+  rest.cut('.').0.words().filter_map(word => {
+    seats.first_where(seat => word.starts_with(roster.name(seat)))
+  })
 }
