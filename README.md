@@ -70,8 +70,8 @@ checked at run time.
 - The work that the game marks for erasing lets the most children follow.
 - The balance. In a sample of classes, a good order brings at least 14 children to the aim, and
   inviting them as they come brings fewer than 5 on average.
-- The adviser's verdicts, at each edge. The order that the adviser suggests can be taught. It's the
-  best that a search found, and there may be a better one.
+- The adviser's verdicts, at each edge. Inviting and erasing just as the adviser suggests brings as
+  many to the aim as promised. It's the best order that a search found, and may not be the best.
 - The arithmetic in the notebooks. Each equation is evaluated, each other line is worked out again
   from the problem's numbers, and no mistake ends with the right answer.
 

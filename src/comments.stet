@@ -1,5 +1,5 @@
 // The adviser's closing comments, which sum up the lesson and suggest another order.
-import ./lesson { Lesson, class_size, seats }
+import ./lesson { Lesson, Seat, class_size, seats }
 import ./notes { Entry, Gain, Line }
 import ./problem { Idea, aim }
 import ./roster
@@ -79,14 +79,31 @@ fn mistakes(taught: Lesson, gains: [Gain]) -> Entry {
 
 fn another_order(rehearsed: Lesson) -> Entry {
   presenters = rehearsed.presentations.map(given => given.presenter)
-  text = "{order(rehearsed)} would have brought {rehearsed.count_understanding(aim)} to the aim."
+  summary: List<Text> = [
+    "{order(rehearsed)} would have brought {rehearsed.count_understanding(aim)} to the aim.",
+    "That's {words.names(presenters)}.",
+  ]
+
   Entry {
     heading: "Another order, with hindsight",
-    lines: [
-      Line { tone: :plain, text },
-      Line { tone: :plain, text: "That's {words.names(presenters)}." },
-    ],
+    lines: (summary + erasures(rehearsed)).map(text => Line { tone: :plain, text }),
   }
+}
+
+// Returns a sentence for each presenter who had work erased to make room.
+fn erasures(taught: Lesson) -> List<Text> {
+  var sentences = List<Text>(), board = List<Seat>()
+  for given in taught.presentations {
+    erased = board.filter(work => not given.beside.has(work))
+    if not erased.is_empty() {
+      works = erased.map(work => "{roster.name(work)}'s {taught.idea_of(work).letter()}")
+      sentences.push("For {roster.name(given.presenter)}, erase {words.series(works)}.")
+    }
+
+    board = given.beside + [given.presenter]
+  }
+
+  sentences
 }
 
 fn order(taught: Lesson) -> Text {

@@ -22,6 +22,7 @@ test "the comments count who got there, and suggest a better order" {
     "Another order, with hindsight",
     "A → D → X → G would have brought 11 to the aim.",
     "That's Aoi, Goro, Hana and Emi.",
+    "For Hana, erase Aoi's A.",
   ]
 }
 
