@@ -96,3 +96,8 @@ fn named_after(text: Str, opening: Str) -> List<lesson.Seat> {
     seats.first_where(seat => word.starts_with(roster.name(seat)))
   })
 }
+
+test "a lesson with no steps isn't told that they were too steep" {
+  comments = text_of(closing(sample_lesson(), taught_by([0, 3, 4, 2])))
+  expect comments[1] == "Nobody presented G, so the class never had the chance to reach it."
+}
