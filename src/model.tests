@@ -7,6 +7,7 @@ import ./comments
 import ./lesson { Lesson, Notebook, Presentation, Seat, seats }
 import ./notes { Entry, Gain, Line }
 import ./problem { Idea, Problem }
+import ./rehearsal
 import ./roster
 
 type Model {
@@ -121,7 +122,8 @@ fn move_in_both(edit rng: random.Rng, edit real: Lesson, edit model: Model) {
 test "a lesson and its notes agree with the model after every move" (seed: u32) {
   var rng = random.new(seed)
   chosen = catalog.problems[rng.below(catalog.problems.size)]
-  var real = roster.deal(Frozen.of(chosen), seed), model = Model.new(real)
+  dealt = roster.deal(Frozen.of(chosen), seed)
+  var real = copy dealt, model = Model.new(dealt)
   for _ in 0..40 {
     move_in_both(edit rng, edit real, edit model)
     expect (real.pile, real.saved, real.board) == (model.pile, model.saved, model.board)
@@ -136,6 +138,7 @@ test "a lesson and its notes agree with the model after every move" (seed: u32) 
   expect_steps_written_down(model, notes.step_by_step(real))
   expect_children_written_down(model, notes.child_by_child(real))
   expect_summed_up(model, comments.closing(real, real))
+  expect_summed_up(model, comments.closing(real, rehearsal.best_lesson(dealt)))
 }
 
 fn wording(obstacle: Obstacle) -> Text {
@@ -214,6 +217,10 @@ fn expect_summed_up(model: Model, entries: [Entry]) {
   short_of_aim = seats.filter(pupil => not model.known[pupil].has(:g))
   expect entries[0].heading == "{16 - short_of_aim.size} of 16 children reached the aim"
   expect named_with(texts, "Left behind:") == short_of_aim
+
+  // Without the aim, no steps could have brought anyone there, so they get no blame or praise.
+  was_aim_shown = model.steps.any(given => model.notebooks[given.presenter].idea == :g)
+  expect texts[0].starts_with("Nobody presented G") == not was_aim_shown
 
   for idea in Idea.all {
     expect named_with(texts, "went home believing {idea.letter()}.")
