@@ -39,7 +39,8 @@
   the aim doesn't end it.
 - The adviser judges a lesson by how many reached the aim, compared with the best order found for
   the same notebooks. It's beautiful if it did as well, fine if it's 1 or 2 short, a good start if
-  it's 3 to 6 short, and otherwise too steep.
+  it's 3 to 6 short, and otherwise too steep. If nobody presented the aim, the adviser says that
+  instead.
 - Escape and a key right behind it count as two keys, so Alt and a letter is Escape and that letter.
 - Nothing is saved, and `q` quits at once, even during a lesson.
 - In a terminal that's too small, the lesson waits, and only `q` works.

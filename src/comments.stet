@@ -28,7 +28,14 @@ pub fn closing(taught: Lesson, rehearsed: Lesson) -> List<Entry> {
 
 fn outcome(taught: Lesson, shortfall: Int) -> Entry {
   minutes = taught.problem.minutes - taught.minutes_left()
-  var lines: List<Line> = [Line { tone: :plain, text: verdict(shortfall) }]
+  was_aim_shown = taught.presentations.any(given => taught.idea_of(given.presenter) == aim)
+  opening: Text = if was_aim_shown {
+    verdict(shortfall)
+  } else {
+    "Nobody presented {aim.letter()}, so the class never had the chance to reach it."
+  }
+
+  var lines: List<Line> = [Line { tone: :plain, text: opening }]
   if not taught.presentations.is_empty() {
     text = "{order(taught)} took {minutes} of your {taught.problem.minutes} minutes."
     lines.push(Line { tone: :plain, text })
