@@ -36,6 +36,9 @@ fn play(keys: Str) -> (App, Text) {
 fn lesson_after(keys: Str) -> lesson.Lesson { play(keys).0.lesson }
 fn screen_after(keys: Str) -> Text { play(keys).1 }
 
+// Returns the screen's rows, with single spaces between the words.
+fn rows_of(screen: Str) -> List<Text> { screen.lines().map(line => line.words().list().join(" ")) }
+
 test "the first notebook is up, with who would follow it" {
   screen = screen_after("")
   expect screen.contains("Aoi's notebook") and screen.contains("5 would follow.")
@@ -168,10 +171,18 @@ test "the arrows turn to another colleague's notes, which scroll" {
 }
 
 test "p shows the plan as things stand, and goes back to the same notebook" {
-  rows = screen_after("i\rp").lines().map(line => line.words().list().join(" "))
+  rows = rows_of(screen_after("i\rp"))
   expect rows.has("│ A Draw and cross out 11 2 B D C X Y │")
   expect rows.has("│ X Flip the ones 0 3 A D E G │")
   expect screen_after("s{down}pp") == screen_after("s{down}")
+}
+
+test "the plan counts the first notebook, before the player has seen it" {
+  var state = App.new(11), session = ui.Session.new((80, 24))
+  expect state.lesson.idea_of(state.lesson.pile[0]) == :g
+
+  session.send_keys("\r")
+  expect rows_of(render(edit session, edit state)).has("│ G Take from the ten 1 1 X D E F │")
 }
 
 test "r teaches the same class again" { expect screen_after("si\reyr") == screen_after("") }
