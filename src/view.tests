@@ -185,6 +185,23 @@ test "the plan counts the first notebook, before the player has seen it" {
   expect rows_of(render(edit session, edit state)).has("│ G Take from the ten 1 1 X D E F │")
 }
 
+test "the plan counts every notebook that can still be presented" (seed: u32) {
+  var rng = random.new(seed), session = ui.Session.new((80, 24))
+  var state = App { ..App.new(seed, rng.below(catalog.problems.size)), stage: :choosing }
+  for _ in 0..rng.below(12) { session.send_keys(["s", "m", "i\r\r"][rng.below(3)]) }
+  _ = render(edit session, edit state)
+
+  state.go_to(:reading_plan)
+  rows = rows_of(render(edit session, edit state))
+  current = state.lesson
+  for method in current.problem.methods {
+    understand = current.count_understanding(method.idea)
+    unused = (current.pile + current.saved).count(seat => current.idea_of(seat) == method.idea)
+    start = "│ {method.idea.letter()} {method.title} {understand} {unused} "
+    expect rows.any(row => row.starts_with(start))
+  }
+}
+
 test "r teaches the same class again" { expect screen_after("si\reyr") == screen_after("") }
 
 test "n leads to the menu, where the next class can be taught any lesson" {
