@@ -31,6 +31,7 @@
 - A child who's left behind gets one reason, the first that applies: nothing that they understand
   is close, their own mistake keeps them from the aim, or an idea wasn't on the board.
 - Every idea is in at least one notebook, and the aim is in exactly one.
+- The plan counts a notebook as in play if it's up, saved or still to come.
 - Some children take a minute more or less than their method usually does, or one more panel.
 - The same idea can be presented again by another child, for those who missed it.
 - Work is erased only to make room for an invitation. The game marks the work whose loss lets the

@@ -27,7 +27,7 @@ pub fn show(edit state: App) {
 
   ui.panel("The ideas in their notebooks", padding: (1, 0), () => {
     ui.label(
-      "{" ".repeat(22)}Understand  To come  Short step from  Long step from",
+      "{" ".repeat(22)}Understand  In play  Short step from  Long step from",
       style: styles.muted,
     )
     for idea in Idea.all { show_idea(current, idea) }
@@ -43,11 +43,11 @@ pub fn show(edit state: App) {
 }
 
 fn show_idea(current: Lesson, idea: Idea) {
-  to_come = current.to_come().count(seat => current.idea_of(seat) == idea)
+  in_play = (current.pile + current.saved).count(seat => current.idea_of(seat) == idea)
   ui.row(() => {
     cell(22, [styles.letter(idea), run(" {current.problem.method(idea).title}")])
     cell(12, [run("{current.count_understanding(idea)}".pad_start(6))])
-    cell(9, [run("{to_come}".pad_start(4))])
+    cell(9, [run("{in_play}".pad_start(4))])
     cell(17, styles.letters(current.problem.ways_to(idea, :direct)))
     cell(16, styles.letters(current.problem.ways_to(idea, :side_by_side)))
   })
