@@ -39,7 +39,7 @@ pub data App {
 }
 
 table explain(refusal: Refusal) -> Str {
-  :not_in_hand => "That notebook has been handed back."
+  :not_in_hand => panic("only a notebook in hand can be selected")
   :no_time     => "There aren't enough minutes left for that one."
   :no_room     => "There still isn't room. Mark more to erase."
   :hands_full  => "Your hands are full. Select a saved notebook, and press m to hand it back."
@@ -109,7 +109,7 @@ pub fn App.invite(edit self) {
 }
 
 pub fn App.toggle_mark(edit self, work: Seat) {
-  :making_room(marked) = @stage else return
+  :making_room(marked) = @stage else panic("work is only marked on the erasing screen")
   @go_to(:making_room(@lesson.board.filter(seat => marked.has(seat) != (seat == work))))
 }
 

@@ -30,15 +30,23 @@ pub fn best_lesson(dealt: Lesson) -> Lesson {
 pub fn teach_in_order(dealt: Lesson, order: [Seat]) -> Lesson? {
   var current = dealt
   for presenter in order {
-    while not current.hand().has(presenter) {
-      up = try current.pile.first()
-      (if order.has(up) { current.save() } else { current.hand_back(up) }) catch _ { return none }
+    call_on(edit current, presenter, order) catch refusal {
+      if refusal is :no_time | :hands_full { return none }
+      panic("the presenter's notebook is in hand, and the suggestion makes room")
     }
-
-    current.invite(presenter, erasing.suggestion(current, presenter)) catch _ { return none }
   }
 
   current
+}
+
+// Goes through the pile as far as this presenter, saving the others in `order`, and invites them.
+fn call_on(edit current: Lesson, presenter: Seat, order: [Seat]) {
+  while not current.hand().has(presenter) {
+    up = current.pile.first() else panic("an order names each child at most once")
+    if order.has(up) { current.save() } else { current.hand_back(up) }
+  }
+
+  current.invite(presenter, erasing.suggestion(current, presenter))
 }
 
 fn extensions(dealt: Lesson, opening: [Seat], finale: Seat) -> List<Trial> {
