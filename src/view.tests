@@ -2,9 +2,11 @@
 import random
 import ./catalog
 import ./lesson
+import ./problem { Idea }
 import ./rehearsal
 import ./roster
 import ./samples { sample_lesson }
+import ./words
 
 const up = "\x1b[A"
 const down = "\x1b[B"
@@ -119,6 +121,7 @@ test "whatever keys are pressed, a lesson goes as the screen said that it would"
     session.send_keys(keys[rng.below(keys.size)], uses_alt: false)
     screen = render(edit session, edit state)
 
+    expect_true_to_lesson(state, screen)
     if not state.notice.is_empty() { expect state.lesson == before }
     if state.lesson.presentations == before.presentations {
       expect state.lesson.board == before.board
@@ -126,6 +129,84 @@ test "whatever keys are pressed, a lesson goes as the screen said that it would"
       expect_as_forecast(before, screen_before, state.lesson, screen)
     }
   }
+}
+
+// Compares the facts that a player decides by with the lesson itself.
+fn expect_true_to_lesson(state: App, screen: Str) {
+  expect not screen.contains("…")
+
+  text = rows_of(screen).join(" ")
+  match state.stage {
+    :choosing => expect_notebooks(state.lesson, state.selected_seat(), text)
+    :making_room(marked) => expect_marks(state.lesson, marked, text)
+    :listening => expect_reasons(state.lesson, text)
+    else => return
+  }
+
+  expect_desks(state.lesson, text)
+  expect_board(state.lesson, screen)
+}
+
+fn spaced(ideas: [Idea]) -> Text { ideas.map(idea => idea.letter()).join(" ") }
+
+fn expect_notebooks(current: lesson.Lesson, selected: lesson.Seat, text: Str) {
+  for seat in current.hand() {
+    held = current.notebooks[seat]
+    marker = if seat == selected { "▸" } else { "│" }
+    slot = if current.saved.has(seat) { "Saved" } else { "Now" }
+    expect text.contains(
+      "{marker} {slot} {roster.name(seat)} {held.idea.letter()} {held.minutes} min"
+    )
+  }
+
+  notebook = current.notebooks[selected]
+  expect text.contains("{notebook.minutes} min, {notebook.panels} panels")
+
+  short = spaced(current.problem.ways_to(notebook.idea, :direct))
+  long = spaced(current.problem.ways_to(notebook.idea, :side_by_side))
+  expect text.contains("A short step from {short} │") == not short.is_empty()
+  expect text.contains("A long step from {long} if") == not long.is_empty()
+}
+
+fn expect_marks(current: lesson.Lesson, marked: [lesson.Seat], text: Str) {
+  for position, work in current.board {
+    notebook = current.notebooks[work]
+    mark = if marked.has(work) { "erase" } else { "keep" }
+    title = "{notebook.idea.letter()} {current.problem.method(notebook.idea).title}"
+    helps = Idea.all.filter(to => current.problem.ways_to(to, :side_by_side).has(notebook.idea))
+    purpose = "for the long step to {spaced(helps)}"
+    expect text.contains("│ {position + 1} {mark} {title} {notebook.panels} panels {purpose} │")
+  }
+}
+
+// The three commonest reasons are given, each with its count.
+fn expect_reasons(current: lesson.Lesson, text: Str) {
+  var counts = Map<Text, Int>()
+  for response in current.presentations[current.presentations.size - 1].responses {
+    if response is :left_behind(obstacle) { counts.increment(words.reason(obstacle)) }
+  }
+
+  shown = counts.keys().filter(reason => text.contains("│ {counts[reason]} {reason}."))
+  expect shown.map(reason => counts[reason]).sorted() == counts.values().sorted().last_items(3)
+}
+
+fn expect_desks(current: lesson.Lesson, text: Str) {
+  expect text.contains(" {current.count_understanding(:g)} of 16 at the aim")
+  for seat in lesson.seats {
+    pupil = current.child(seat)
+    var letters = pupil.understood.map(idea => idea.letter()).sorted().join("")
+    if pupil.believes_mistake() { letters.add("!{pupil.wrote.letter()}") }
+    expect text.contains(" {roster.name(seat)} {letters} ")
+  }
+}
+
+// Each work is signed at the start of its own panels, which are 11 columns wide.
+fn expect_board(current: lesson.Lesson, screen: Str) {
+  signatures = current.board.map(work => {
+    " ({roster.name(work)})".pad_end(11 * current.notebooks[work].panels - 1) + "│"
+  })
+
+  expect screen.replace(") to erase", ")         ").contains("║{signatures.join("")}")
 }
 
 // Compares the screens on either side of a presentation with what it did.
