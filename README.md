@@ -57,16 +57,17 @@ claims.
 - The list of gains that the notes are written from leaves none out and has none twice. Each names
   the presentation that caused it, and an idea that the child could step from at the time. Turning
   the gains and the reasons into sentences is only tested.
-
-It isn't proved that the game never crashes. Indexes and arithmetic that aren't proved safe are
-checked at run time.
+- There's always a way to make room for a notebook, and the work that the game marks does make room.
+- Making a move, working out who follows and choosing what to mark never crash. That isn't proved of
+  dealing a class, the keys, the screens, the notes or the adviser's search, where any index or sum
+  that isn't proved safe is checked at run time.
 
 ## What's only tested
 - Random lessons agree with a plain model of the rules, on every child's response and on what the
   colleagues write about each child. That includes which idea is named when several would do.
 - The keys, the screens and their fit in 80 by 24. Random keys play whole lessons, in which the
-  faces, counts and marks on the screen are compared with what then happens. A script plays the
-  built program on a terminal.
+  faces, counts and marks on the screen are compared with what then happens, and the costs, steps,
+  desks and board with the lesson as it stands. A script plays the built program on a terminal.
 - The work that the game marks for erasing lets the most children follow.
 - The balance. In a sample of classes, a good order brings at least 14 children to the aim, and
   inviting them as they come brings fewer than 5 on average.

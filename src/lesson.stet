@@ -1,4 +1,6 @@
 // A lesson in progress: the notebooks, the board, the clock and what each presentation did.
+must not panic
+
 import ./child { Child, Response }
 import ./problem { Idea, Minutes, Panels, Problem, aim, board_panels }
 
