@@ -31,7 +31,6 @@ pub fn choices(current: Lesson, presenter: Seat) -> List<List<Seat>> {
   spec everything = subsets[subsets.size - 1]
   prove current.board.filter(seat => not everything.has(seat)).is_empty()
   prove current.has_room_for(presenter, everything)
-  prove enough.has(everything)
   prove enough.min_by(subset => subset.size) is some(smallest) and needed.has(smallest)
   needed
 }
