@@ -8,6 +8,14 @@
   staying up.
 - **Is there a limit on saved notebooks?** The spec gives none, but with none a player could save
   them all and the order that they come up in wouldn't matter. The teacher can carry three.
+- **Is a mistake always close to the method that it grew from?** Five of the eight are. X and Y in
+  14 × 6, and Y in 72 ÷ 3, aren't, so their authors have to learn another method first. Until then
+  the notes say that they "understood nothing close to" their own work. Three more long steps would
+  end that, and make those two lessons easier.
+- **Does the adviser have to know the very best order?** The search takes about 20 ms. In about one
+  class in eight it's 1 to 3 children short of the best there is, so a lesson that could be bettered
+  can be called beautiful. A `beam_width` of 500 is short in one class in 150, but pauses for up to
+  0.4 s, and judges a little more harshly.
 
 ## Rules that must always hold
 1. A child follows a method only if it's one step from an idea that they already understand. For a
@@ -30,6 +38,7 @@
   last.
 - A child who's left behind gets one reason, the first that applies: nothing that they understand
   is close, their own mistake keeps them from the aim, or an idea wasn't on the board.
+- After a presentation, the classroom shows the three commonest reasons. The notes have them all.
 - Every idea is in at least one notebook, and the aim is in exactly one.
 - The plan counts a notebook as in play if it's up, saved or still to come.
 - Some children take a minute more or less than their method usually does, or one more panel.
