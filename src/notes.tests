@@ -1,3 +1,5 @@
+import ./problem { Problem }
+import ./problems/multiplication { chestnuts }
 import ./rehearsal { teach_in_order }
 import ./samples { sample_lesson, short_lesson }
 
@@ -6,6 +8,16 @@ fn texts(entry: Entry) -> List<Text> { entry.lines.map(line => line.text) }
 fn entry_for(taught: Lesson, name: Str) -> Entry {
   child_by_child(taught).first_where(entry => entry.heading.starts_with(name))
     else panic("there's no entry for {name}")
+}
+
+// Has these children of a class present in this order, saving their notebooks and no others.
+fn taught_to(class_number: Int, chosen: Problem, presenters: [Str]) -> Lesson {
+  order = presenters.map(name => {
+    seats.first_where(seat => roster.name(seat) == name) else panic("nobody is called {name}")
+  })
+
+  teach_in_order(roster.deal(Frozen.of(chosen), class_number), order)
+    else panic("that order can't be taught")
 }
 
 test "a step's entry names who followed, from where, and why the others didn't" {
@@ -43,4 +55,10 @@ test "there are notes even if nobody presented" {
   entries = child_by_child(sample_lesson())
   expect entries[0].lines[1].text == "Didn't reach the aim: nobody presented G."
   expect entries[15].heading.starts_with("Emi wrote G")
+}
+
+test "Hana sees through her own Y beside B, which it grew from" {
+  taught = taught_to(11, chestnuts, ["Umi", "Hana"])
+  expect texts(entry_for(taught, "Hana"))[0]
+    == "Saw through Y using B at step 2, when Hana presented."
 }
