@@ -10,6 +10,14 @@ test "the methods are in order, and each mistake grows from a sound method" {
   }
 }
 
+test "every mistake is one long step from the method that it grew from, in either direction" {
+  each_problem = problems[each(0..problems.size)]
+  mistake = each(Idea.x, Idea.y)
+  origin = each_problem.starting_idea(mistake)
+  expect each_problem.reach(origin, mistake) == :side_by_side
+  expect each_problem.reach(mistake, origin) == :side_by_side
+}
+
 test "no step is listed twice, or leads nowhere" {
   each_problem = problems[each(0..problems.size)]
   steps = each_problem.short_steps + each_problem.long_steps
