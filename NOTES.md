@@ -8,10 +8,6 @@
   staying up.
 - **Is there a limit on saved notebooks?** The spec gives none, but with none a player could save
   them all and the order that they come up in wouldn't matter. The teacher can carry three.
-- **Is a mistake always close to the method that it grew from?** Five of the eight are. X and Y in
-  14 × 6, and Y in 72 ÷ 3, aren't, so their authors have to learn another method first. Until then
-  the notes say that they "understood nothing close to" their own work. Three more long steps would
-  end that, and make those two lessons easier.
 - **Does the adviser have to know the very best order?** The search takes about 20 ms. In about one
   class in eight it's 1 to 3 children short of the best there is, so a lesson that could be bettered
   can be called beautiful. A `beam_width` of 500 is short in one class in 150, but pauses for up to
@@ -30,6 +26,8 @@
 7. The reason that I'm given for a child being left behind is true. If I'm told that they needed
    some work on the board, they'd have followed with it there.
 8. The forecast that I see as I invite a child is what then happens.
+9. Every mistake is one long step from the method that it grew from. So a child who made a mistake
+   sees through it when it's presented beside that method.
 
 ## Other rules
 - A child starts out understanding only the method that they wrote. The author of a mistake starts

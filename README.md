@@ -17,8 +17,9 @@ Bring as many children as you can to the lesson's aim, method G, before the minu
   lists the steps, and the faces in the seating chart show who would follow.
 - For a long step, that idea also has to be still on the board. The board has seven panels, so
   take care what you erase.
-- X and Y are mistakes, and every step to one is long. Beside the right work, a mistake can move
-  most of the class. A child who made one can't reach G until they've seen through it.
+- X and Y are mistakes. Every step to one is long, and there's always one from the method that it
+  grew from. Beside the right work, a mistake can move most of the class. A child who made one can't
+  reach G until they've seen through it.
 - You can carry three saved notebooks. One that you move on from is gone for good.
 
 | Key | What it does |
@@ -42,6 +43,8 @@ claims.
   or a mistake, that idea was still on the board. Every child who can follow does, unless their own
   mistake keeps them from the aim, and nobody forgets. Which idea a child starts with is only
   tested.
+- In each of the four lessons, a child who still believes their mistake sees through it when it's
+  presented beside the method that it grew from.
 - A mistake that's alone on the board teaches nobody. That no lesson has a step from one mistake to
   the other is only tested.
 - A child is recorded as having known an idea exactly when they did, and the reason that's recorded

@@ -1,4 +1,5 @@
 import ./problem { Problem }
+import ./problems/division { origami }
 import ./problems/multiplication { chestnuts }
 import ./rehearsal { teach_in_order }
 import ./samples { sample_lesson, short_lesson }
@@ -61,4 +62,37 @@ test "Hana sees through her own Y beside B, which it grew from" {
   taught = taught_to(11, chestnuts, ["Umi", "Hana"])
   expect texts(entry_for(taught, "Hana"))[0]
     == "Saw through Y using B at step 2, when Hana presented."
+}
+
+// Returns the names of the children who followed this step from this idea, as the notes give them.
+fn followers_from(entry: Entry, letter: Str) -> List<Text> {
+  lines = texts(entry).filter(text => text.ends_with("followed from {letter}."))
+  seats.map(seat => Text(roster.name(seat))).filter(name => lines.any(text => text.contains(name)))
+}
+
+test "in 14 × 6, Y beside B helps everyone who understands B" {
+  entry = step_by_step(taught_to(11, chestnuts, ["Umi", "Hana"]))[1]
+  followers = followers_from(entry, "B")
+  expect followers.size == 12 and followers.has("Hana")
+  expect texts(entry).has("Goro needed E on the board beside it.")
+  expect texts(entry).has("Mei and Nao needed F on the board beside it.")
+}
+
+test "in 14 × 6, X beside D helps everyone who understands D" {
+  entry = step_by_step(taught_to(8, chestnuts, ["Nao", "Riku"]))[1]
+  followers = followers_from(entry, "D")
+  expect followers.size == 12 and ["Riku", "Mei", "Emi"].all(name => followers.has(name))
+  expect texts(entry).has("Daiki and Hana understood nothing close to it.")
+  expect texts(entry).has("Itsuki needed E on the board beside it.")
+}
+
+test "in 72 ÷ 3, Y beside C helps everyone who understands C" {
+  entry = step_by_step(taught_to(4, origami, ["Emi", "Wataru"]))[1]
+  expect texts(entry)[0] == "Emi, Goro, Hana, Jun, Ken, Sora and Wataru followed from C."
+}
+
+test "a mistake on an empty board helps nobody, and its author needed the method behind it" {
+  entry = step_by_step(taught_to(3, chestnuts, ["Riku"]))[0]
+  expect texts(entry)[0] == "Nobody gained anything from it."
+  expect texts(entry).has("Goro, Itsuki, Riku and Wataru needed B on the board beside it.")
 }

@@ -110,6 +110,7 @@ pub const origami = Problem {
     (:a, :x),
     (:c, :x),
     (:d, :x),
+    (:c, :y),
     (:d, :y),
     (:e, :y),
     (:f, :y),

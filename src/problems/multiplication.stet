@@ -105,8 +105,10 @@ pub const chestnuts = Problem {
     (:d, :g),
     (:f, :x),
     (:b, :x),
+    (:d, :x),
     (:e, :x),
     (:a, :y),
+    (:b, :y),
     (:c, :y),
     (:e, :y),
   ],
