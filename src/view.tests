@@ -25,9 +25,12 @@ fn render(edit session: ui.Session, edit state: App) -> Text {
   session.render((edit provider) => with ui.View = edit provider { show(edit state) }).text()
 }
 
-// Types these keys into the sample lesson, and returns the state and the screen.
-fn play(keys: Str) -> (App, Text) {
-  var state = sample_app()
+fn class_app(class_number: u32, problem_number: Size) -> App {
+  App { ..App.new(class_number, problem_number), stage: :choosing }
+}
+
+// Types these keys, and returns the state and the screen.
+fn play(take state: App, keys: Str) -> (App, Text) {
   var session = ui.Session.new((80, 24))
   _ = render(edit session, edit state)
   session.send_keys(keys, uses_alt: false)
@@ -35,8 +38,8 @@ fn play(keys: Str) -> (App, Text) {
   (state, screen)
 }
 
-fn lesson_after(keys: Str) -> lesson.Lesson { play(keys).0.lesson }
-fn screen_after(keys: Str) -> Text { play(keys).1 }
+fn lesson_after(keys: Str) -> lesson.Lesson { play(sample_app(), keys).0.lesson }
+fn screen_after(keys: Str) -> Text { play(sample_app(), keys).1 }
 
 // Returns the screen's rows, with single spaces between the words.
 fn rows_of(screen: Str) -> List<Text> { screen.lines().map(line => line.words().list().join(" ")) }
@@ -60,6 +63,16 @@ test "the class reacts to a presentation, and the next notebook waits for Enter"
   expect screen.contains("5 followed.") and screen.contains("2 needed C on the board beside it.")
   expect lesson_after("iism") == lesson_after("i")
   expect screen_after("i\r").contains("Daiki's notebook")
+}
+
+test "Mei, who wrote the aim, isn't lost or left behind when Taro shows his drawing" {
+  expect not play(class_app(42, 0), each("mm", "mmi")).1.contains("?_? Mei")
+
+  rows = rows_of(play(class_app(42, 0), "mmi\rey{right}").1)
+  expect rows.filter(row => row.starts_with("- ")) == [
+    "- Goro, Jun and Nao understood nothing close to it.",
+    "- Itsuki and Umi needed C on the board beside it.",
+  ]
 }
 
 test "the arrows select a saved notebook, to invite or to hand back" {
