@@ -99,6 +99,17 @@ pub fn gains(taught: Lesson) -> List<Gain> {
   found
 }
 
+// Those who are left behind at a step are just those who need help: they weren't at the aim, and
+// they came away without the idea that was shown.
+pub proof fn left_behind_need_help(taught: Lesson, step: Size, seat: Seat) {
+  require step < taught.presentations.size
+
+  spec given = taught.presentations[step]
+  spec shown = taught.notebooks[given.presenter].idea
+  claim (given.responses[seat] is :left_behind(_))
+    == (not held_after(taught, step, seat, aim) and not held_after(taught, step + 1, seat, shown))
+}
+
 pub fn step_by_step(taught: Lesson) -> List<Entry> {
   if taught.presentations.is_empty() {
     return [Entry { heading: "Nobody went to the board.", lines: [] }]

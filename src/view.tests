@@ -2,6 +2,7 @@
 import random
 import ./catalog
 import ./lesson
+import ./notes
 import ./problem { Idea }
 import ./rehearsal
 import ./roster
@@ -140,6 +141,7 @@ test "whatever keys are pressed, a lesson goes as the screen said that it would"
       expect state.lesson.board == before.board
     } else {
       expect_as_forecast(before, screen_before, state.lesson, screen)
+      expect_fair_to_children(before, state.lesson, screen)
     }
   }
 }
@@ -247,6 +249,23 @@ fn expect_as_forecast(before: lesson.Lesson, forecast: Str, after: lesson.Lesson
   minutes = before.minutes_left() - before.notebooks[given.presenter].minutes
   expect outcome.contains(" {free_panels} of 7 panels free")
   expect outcome.contains(" {minutes} of {after.problem.minutes} minutes left")
+}
+
+// Compares what's said about the children with what they understand, and not with their responses.
+fn expect_fair_to_children(before: lesson.Lesson, after: lesson.Lesson, outcome: Str) {
+  step = before.presentations.size
+  shown = after.idea_of(after.presentations[step].presenter)
+  losses = notes.step_by_step(after)[step].lines.filter(line => line.tone is :loss)
+  for seat in lesson.seats {
+    name = roster.name(seat)
+    knew = before.child(seat).understands(shown)
+    knows = after.child(seat).understands(shown)
+    needs_help = not knows and not before.child(seat).understands(:g)
+    expect outcome.contains("?_? {name}") == needs_help
+    expect losses.any(line => line.text.contains(name)) == needs_help
+    expect outcome.contains("-_- {name}") == knew
+    expect outcome.contains("^o^ {name}") == (knows and not knew)
+  }
 }
 
 test "the notes come when the notebooks run out, or when the player agrees to end the lesson" {

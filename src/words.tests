@@ -1,3 +1,5 @@
+import ./catalog
+import ./rehearsal
 import ./samples { sample_lesson }
 
 expect series([]) == "" and series(["A"]) == "A" and series(["A", "B"]) == "A and B"
@@ -21,4 +23,15 @@ test "a child who made the mistake is the one to speak up, if anyone follows" {
 test "the class says so when everyone knew it already" {
   given = Presentation { presenter: 0, beside: [], responses: seats.map(_ => :already_knew) }
   expect reaction(sample_lesson(), given) == "\"We know that one!\""
+}
+
+// After a good lesson hardly anyone can be left behind, though many ideas are still new to them.
+test "the class never says that it knows an idea that some of them don't" {
+  dealt = roster.deal(Frozen.of(catalog.problems[each(0..catalog.problems.size)]), each(1..4))
+  taught = rehearsal.best_lesson(dealt)
+  for presenter in seats {
+    heard = reaction(taught, taught.preview(presenter, taught.board))
+    expect heard.contains("We know that one!")
+      == (taught.count_understanding(taught.idea_of(presenter)) == lesson.class_size)
+  }
 }
