@@ -1,8 +1,8 @@
 // The board at the front of the room, and the clock above it.
 import extra/term_ui as ui
 import extra/tui { Frame, Style }
-import ../lesson { Lesson, Seat }
-import ../problem { board_panels }
+import ../lesson { Lesson, Seat, class_size }
+import ../problem { aim, board_panels }
 import ../roster
 import ./styles { run }
 
@@ -62,8 +62,10 @@ fn draw_slate(edit frame: Frame, current: Lesson) {
     frame.put(slate_columns + 1, row, "║", wood)
   }
 
+  reached = " {current.count_understanding(aim)} of {class_size} at the aim, {aim.letter()} "
   space = " {free} of {board_panels} panels free "
   frame.put(0, slate_rows + 1, "╚{edge}╝", wood)
+  frame.put(2, slate_rows + 1, reached, Style { ..yellow_chalk, background: wood.background })
   frame.put(slate_columns - space.size, slate_rows + 1, space, wood)
 }
 

@@ -2,7 +2,7 @@
 import extra/term_ui as ui
 import extra/tui { Run, Style }
 import ../child { Child, Response }
-import ../lesson { Lesson, Presentation, Seat, class_size, seats }
+import ../lesson { Lesson, Presentation, Seat, seats }
 import ../problem { Idea, aim }
 import ../roster
 import ./styles { run }
@@ -21,13 +21,7 @@ table face(response: Response) -> (Str, Style) {
 pub type Tense = forecast | outcome
 
 pub fn show(current: Lesson, presentation: Presentation, tense: Tense) {
-  ui.row(() => {
-    reached = current.count_understanding(aim)
-    ui.label("{reached} of {class_size} at the aim, {aim.letter()}", style: styles.of_idea(aim))
-    ui.spacer()
-    ui.styled_text(legend(tense), wraps: false)
-  })
-
+  ui.styled_text(legend(tense), wraps: false)
   for row in seats.chunks(desks_in_row) {
     ui.row(() => {
       for seat in row {
