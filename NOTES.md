@@ -28,6 +28,9 @@
 8. The forecast that I see as I invite a child is what then happens.
 9. Every mistake is one long step from the method that it grew from. So a child who made a mistake
    sees through it when it's presented beside that method.
+10. A child is called lost or left behind at a presentation exactly when they didn't follow it,
+    didn't know it, and weren't at the aim.
+11. Nobody is said to have known or learned an idea that they didn't.
 
 ## Other rules
 - A child starts out understanding only the method that they wrote. The author of a mistake starts
@@ -37,6 +40,8 @@
 - A child who's left behind gets one reason, the first that applies: nothing that they understand
   is close, their own mistake keeps them from the aim, or an idea wasn't on the board.
 - After a presentation, the classroom shows the three commonest reasons. The notes have them all.
+- When nobody follows, the class says "We know that one!" only if every child knew it. Otherwise the
+  room goes quiet, even if those who didn't know it are all at the aim.
 - Every idea is in at least one notebook, and the aim is in exactly one.
 - The plan counts a notebook as in play if it's up, saved or still to come.
 - Some children take a minute more or less than their method usually does, or one more panel.

@@ -20,6 +20,8 @@ Bring as many children as you can to the lesson's aim, method G, before the minu
 - X and Y are mistakes. Every step to one is long, and there's always one from the method that it
   grew from. Beside the right work, a mistake can move most of the class. A child who made one can't
   reach G until they've seen through it.
+- A child who already understands G is never lost or left behind. They still follow what they can.
+  At a new idea that they can't follow, they gain nothing, and their face is `n_n`.
 - You can carry three saved notebooks. One that you move on from is gone for good.
 
 | Key | What it does |
@@ -50,6 +52,8 @@ claims.
 - A child is recorded as having known an idea exactly when they did, and the reason that's recorded
   for leaving one behind is true. A child who "needed D on the board" would have followed with D
   there.
+- A child is recorded as left behind exactly when they didn't follow, didn't know the idea and
+  weren't at the aim. That the faces, the counts and the notes say the same is only tested.
 - Work leaves the board only when an invitation erases it, and only if it was marked. Saving and
   moving on take no time, and no move loses or reorders the other notebooks.
 - The lesson accepts every move that the rules allow, and one that's refused changes nothing. It's
@@ -71,6 +75,7 @@ claims.
 - The keys, the screens and their fit in 80 by 24. Random keys play whole lessons, in which the
   faces, counts and marks on the screen are compared with what then happens, and the costs, steps,
   desks and board with the lesson as it stands. A script plays the built program on a terminal.
+- The class says "We know that one!" only when every child does.
 - The work that the game marks for erasing lets the most children follow.
 - The balance. In a sample of classes, a good order brings at least 14 children to the aim, and
   inviting them as they come brings fewer than 5 on average.

@@ -12,8 +12,13 @@ pub type Obstacle =
   // They were close enough, but still believe in their own mistake.
   | own_mistake
 
-// `followed` holds the idea that the child stepped from.
-pub type Response = already_knew | followed(Idea) | left_behind(Obstacle)
+pub type Response =
+  | already_knew
+  // They stepped from this idea.
+  | followed(Idea)
+  // They gained nothing, but need no help, since they understand the aim already.
+  | at_aim
+  | left_behind(Obstacle)
 
 pub fn Child.understands(self, idea: Idea) -> Bool { @understood.has(idea) }
 
@@ -33,6 +38,9 @@ pub fn Child.respond(self, problem: Problem, idea: Idea, beside: [Idea]) -> Resp
 
   // A child who doesn't follow is given the true reason.
   claim (result is :already_knew) == @understood.has(idea)
+  claim (result is :at_aim)
+    == (@understood.has(aim) and not @understood.has(idea) and result is not :followed(_))
+
   claim if result is :left_behind(obstacle) {
     is_near = any from in @understood { problem.is_close(from, idea) }
     match obstacle {
@@ -47,14 +55,15 @@ pub fn Child.respond(self, problem: Problem, idea: Idea, beside: [Idea]) -> Resp
 
   if @understands(idea) { return :already_knew }
 
+  is_held_back = idea == aim and @believes_mistake()
+  if not is_held_back and @foothold(problem, idea, beside) is some(from) { return :followed(from) }
+  if @understands(aim) { return :at_aim }
+
   close = @understood.last_where(from => problem.reach(from, idea) != :too_far)
     else return :left_behind(:nothing_close)
 
-  // This comes before the board, since no work that's up there would help this child.
-  if idea == aim and @believes_mistake() { return :left_behind(:own_mistake) }
-
-  from = @foothold(problem, idea, beside) else return :left_behind(:not_on_board(close))
-  :followed(from)
+  // Their own mistake comes before the board, since no work that's up there would help this child.
+  :left_behind(if is_held_back { :own_mistake } else { :not_on_board(close) })
 }
 
 // Of several ideas that would do, a child steps from the one that they learned last.

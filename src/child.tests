@@ -53,3 +53,11 @@ test "a child steps from the latest idea that will do" {
   expect child.respond(persimmons, :g, [:e, :f]) == :followed(:f)
   expect child.respond(persimmons, :g, [:e]) == :followed(:e)
 }
+
+test "a child who wrote the aim, or has reached it, is never left behind" {
+  child = each(Child { wrote: :g, understood: [:g] }, Child { wrote: :d, understood: [:d, :g] })
+  expect child.respond(persimmons, :b, []) == :at_aim
+  expect child.respond(persimmons, :f, []) == :at_aim
+  expect child.respond(persimmons, :f, [:g]) == :followed(:g)
+  expect child.respond(persimmons, :g, []) == :already_knew
+}

@@ -133,7 +133,8 @@ spec fn is_fair(
   }
 }
 
-// Whether a child is said to have known an idea just when they did, and any obstacle was real.
+// Whether a child is said to have known an idea just when they did, and to be at the aim only if
+// they were. Any obstacle was real, and stopped a child who wasn't at the aim.
 spec fn has_true_reason(
   problem: Problem,
   notebooks: Notebooks,
@@ -143,6 +144,8 @@ spec fn has_true_reason(
 ) -> Bool {
   (shown, wrote) = (notebooks[given.presenter].idea, notebooks[seat].idea)
   knew = holds(problem, notebooks, earlier, seat, shown)
+  was_at_aim = holds(problem, notebooks, earlier, seat, aim)
+  needs_help = not knew and not was_at_aim
   is_near = any from: Idea {
     holds(problem, notebooks, earlier, seat, from) and problem.is_close(from, shown)
   }
@@ -153,9 +156,10 @@ spec fn has_true_reason(
   match given.responses[seat] {
     :already_knew => knew
     :followed(_) => not knew
-    :left_behind(:nothing_close) => not knew and not is_near
-    :left_behind(:own_mistake) => not knew and is_near and is_held_back
-    :left_behind(:not_on_board(from)) => not knew
+    :at_aim => not knew and was_at_aim
+    :left_behind(:nothing_close) => needs_help and not is_near
+    :left_behind(:own_mistake) => needs_help and is_near and is_held_back
+    :left_behind(:not_on_board(from)) => needs_help
       and not is_held_back
       and holds(problem, notebooks, earlier, seat, from)
       and problem.is_close(from, shown)

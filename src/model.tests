@@ -75,6 +75,11 @@ fn Model.invite(edit self, seat: Seat, erasing: [Seat]) -> Bool {
 fn Model.response(self, pupil: Seat, shown: Idea, board: [Seat]) -> Response {
   if @known[pupil].has(shown) { return :already_knew }
 
+  attempt = @attempt(pupil, shown, board)
+  if attempt is not :followed(_) and @known[pupil].has(:g) { :at_aim } else { attempt }
+}
+
+fn Model.attempt(self, pupil: Seat, shown: Idea, board: [Seat]) -> Response {
   // An idea is close if it would do with every child's work on the board.
   close = @known[pupil].filter(from => @can_step(from, shown, seats))
   latest = close.last() else return :left_behind(:nothing_close)
@@ -149,7 +154,7 @@ fn wording(obstacle: Obstacle) -> Text {
   }
 }
 
-// Each step names a child once, with what happened to them, unless they knew it already.
+// Each step names a child once if they followed or were left behind, and otherwise not at all.
 fn expect_steps_written_down(model: Model, entries: [Entry]) {
   expect entries.size == max(model.steps.size, 1)
   for step, given in model.steps {
@@ -164,7 +169,7 @@ fn expect_steps_written_down(model: Model, entries: [Entry]) {
     for pupil in seats {
       mentions = entry.lines.filter(line => line.text.contains(roster.name(pupil)))
       expect match given.responses[pupil] {
-        :already_knew => mentions.is_empty()
+        :already_knew | :at_aim => mentions.is_empty()
         :followed(from) => is_one_line(mentions, :gain, "followed from {from.letter()}.")
         :left_behind(obstacle) => is_one_line(mentions, :loss, wording(obstacle))
       }

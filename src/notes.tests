@@ -1,6 +1,7 @@
 import ./problem { Problem }
 import ./problems/division { origami }
 import ./problems/multiplication { chestnuts }
+import ./problems/subtraction { persimmons }
 import ./rehearsal { teach_in_order }
 import ./samples { sample_lesson, short_lesson }
 
@@ -95,4 +96,17 @@ test "a mistake on an empty board helps nobody, and its author needed the method
   entry = step_by_step(taught_to(3, chestnuts, ["Riku"]))[0]
   expect texts(entry)[0] == "Nobody gained anything from it."
   expect texts(entry).has("Goro, Itsuki, Riku and Wataru needed B on the board beside it.")
+}
+
+test "Sora, who wrote the aim, is left behind by neither a method nor a mistake" {
+  taught = taught_to(11, chestnuts, ["Umi", "Hana"])
+  expect entry_for(taught, "Sora").heading.starts_with("Sora wrote G")
+  expect not texts(step_by_step(taught)[each(0, 1)]).any(text => text.contains("Sora"))
+}
+
+test "a child at the aim still follows what they can, and the gain is noted" {
+  taught = taught_to(42, persimmons, ["Mei", "Aoi"])
+  expect gains(taught).count(gain => gain.step == 1) == 1
+  expect texts(step_by_step(taught)[1])[0] == "Mei followed from G."
+  expect texts(entry_for(taught, "Mei")) == ["Saw through X using G at step 2, when Aoi presented."]
 }

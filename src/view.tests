@@ -67,13 +67,21 @@ test "the class reacts to a presentation, and the next notebook waits for Enter"
 }
 
 test "Mei, who wrote the aim, isn't lost or left behind when Taro shows his drawing" {
-  expect not play(class_app(42, 0), each("mm", "mmi")).1.contains("?_? Mei")
+  screen = play(class_app(42, 0), each("mm", "mmi")).1
+  expect screen.contains("n_n Mei    G ") and not screen.contains("?_? Mei")
 
   rows = rows_of(play(class_app(42, 0), "mmi\rey{right}").1)
   expect rows.filter(row => row.starts_with("- ")) == [
     "- Goro, Jun and Nao understood nothing close to it.",
     "- Itsuki and Umi needed C on the board beside it.",
   ]
+}
+
+test "the classroom's counts leave out a child who's at the aim already" {
+  screen = play(class_app(42, 0), "mmi").1
+  expect screen.contains("│ 5 followed.") and screen.contains("│ 3 understood nothing close to it.")
+  expect screen.contains("│ 2 needed C on the board beside it.")
+  expect lesson.seats.count(seat => screen.contains("-_- {roster.name(seat)}")) == 5
 }
 
 test "the arrows select a saved notebook, to invite or to hand back" {
@@ -158,6 +166,9 @@ fn expect_true_to_lesson(state: App, screen: Str) {
     else => return
   }
 
+  following = if state.stage is :listening { "followed" } else { "would follow" }
+  expect rows_of(screen)
+    .has("^o^ {following} ?_? lost -_- knew it n_n at the aim already !X believes X")
   expect_desks(state.lesson, text)
   expect_board(state.lesson, screen)
 }
@@ -231,6 +242,7 @@ fn expect_as_forecast(before: lesson.Lesson, forecast: Str, after: lesson.Lesson
     face = match given.responses[seat] {
       :followed(_) => "^o^"
       :already_knew => "-_-"
+      :at_aim => "n_n"
       :left_behind(_) => "?_?"
     }
 

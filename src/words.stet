@@ -68,10 +68,9 @@ pub fn reaction(current: Lesson, given: Presentation) -> Text {
     return "{roster.name(seat)}{manner}: \"{method.insight}\""
   }
 
-  is_confusing = given.responses.any(response => response is :left_behind(_))
-  if is_confusing {
-    "The room goes quiet. Somebody drops a pencil."
-  } else {
+  if given.responses.all(response => response is :already_knew) {
     "\"We know that one!\""
+  } else {
+    "The room goes quiet. Somebody drops a pencil."
   }
 }

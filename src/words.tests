@@ -1,4 +1,5 @@
 import ./catalog
+import ./child { Response }
 import ./rehearsal
 import ./samples { sample_lesson }
 
@@ -34,4 +35,10 @@ test "the class never says that it knows an idea that some of them don't" {
     expect heard.contains("We know that one!")
       == (taught.count_understanding(taught.idea_of(presenter)) == lesson.class_size)
   }
+}
+
+test "the room goes quiet at an idea that's new only to a child who's at the aim" {
+  responses = seats.map(seat => if seat == 2 { Response.at_aim } else { :already_knew })
+  given = Presentation { presenter: 0, beside: [], responses }
+  expect reaction(sample_lesson(), given).starts_with("The room goes quiet.")
 }

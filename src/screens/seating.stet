@@ -15,6 +15,7 @@ const mistaken = Style { color: :red, bold: true }
 table face(response: Response) -> (Str, Style) {
   :followed(_)    => ("^o^", styles.good)
   :already_knew   => ("-_-", styles.muted)
+  :at_aim         => ("n_n", styles.of_idea(aim))
   :left_behind(_) => ("?_?", Style { color: :red })
 }
 
@@ -33,10 +34,11 @@ pub fn show(current: Lesson, presentation: Presentation, tense: Tense) {
 }
 
 fn legend(tense: Tense) -> List<Run> {
-  meanings: [(Response, Str); 3] = [
+  meanings: [(Response, Str); 4] = [
     (:followed(aim), if tense is :forecast { "would follow" } else { "followed" }),
     (:left_behind(:nothing_close), "lost"),
     (:already_knew, "knew it"),
+    (:at_aim, "at the aim already"),
   ]
 
   faces = meanings.flat_map(((response, meaning)) => {
