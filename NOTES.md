@@ -1,17 +1,9 @@
 # Notes
 
 ## Open questions about the spec
-- **What does the board do for a child?** The spec says that a child follows only what's close to
-  something they understand, and learns only from ideas held or still on the board. In the game,
-  every step starts from an idea that the child holds. A short step needs nothing more, and a long
-  one also needs that idea on the board. Work that a child never followed doesn't help them by
-  staying up.
-- **Is there a limit on saved notebooks?** The spec gives none, but with none a player could save
-  them all and the order that they come up in wouldn't matter. The teacher can carry three.
-- **Does the adviser have to know the very best order?** The search takes about 20 ms. In about one
-  class in eight it's 1 to 3 children short of the best there is, so a lesson that could be bettered
-  can be called beautiful. A `beam_width` of 500 is short in one class in 150, but pauses for up to
-  0.4 s, and judges a little more harshly.
+- **Should the suggested order itself be called the best found?** The owner accepts the adviser with
+  no change, so long as the advice says so. The verdicts on a beautiful or a fine lesson do. After
+  the others, it's only called "Another order, with hindsight", and never the best there is.
 
 ## Rules that must always hold
 1. A child follows a method only if it's one step from an idea that they already understand. For a
@@ -33,6 +25,11 @@
 11. Nobody is said to have known or learned an idea that they didn't.
 
 ## Other rules
+- Settled by the owner: every step starts from an idea that the child holds. Work that a child never
+  followed doesn't help them by staying up.
+- Settled by the owner: the teacher carries three saved notebooks.
+- Settled by the owner: the adviser needn't know the very best order, so long as the advice says
+  that it's the best found, and brings what it promises.
 - A child starts out understanding only the method that they wrote. The author of a mistake starts
   with the sound method that it grew from, and can learn from their own presentation.
 - If several ideas would do, the notes say that a child stepped from, or needed, the one learned
