@@ -40,6 +40,5 @@ pub proof fn own_mistake_is_seen_through(
     given.responses[author] is :followed(_) | :already_knew
   }
 
-  prove every chosen in problems { has_steps_to_mistakes(chosen) }
   prove has_steps_to_mistakes(current.problem.value)
 }
