@@ -1,28 +1,36 @@
 # Notes
 
 ## Open questions about the spec
-- **Should the suggested order itself be called the best found?** The owner accepts the adviser with
-  no change, so long as the advice says so. The verdicts on a beautiful or a fine lesson do. After
-  the others, it's only called "Another order, with hindsight", and never the best there is.
+- **Can a partner help with a step that starts from a mistake?** "A partner is no help with a
+  mistake" is taken to be about the work that's talked over. So a child who has seen through X can
+  take the long step from X to a sound method with a partner's help, though X has been erased.
 
 ## Rules that must always hold
 1. A child follows a method only if it's one step from an idea that they already understand. For a
-   long step, or any step to a mistake, that idea also has to be still on the board. A child who can
-   follow does, unless their own mistake keeps them from the aim, and never forgets.
+   long step, or any step to a mistake, that idea also has to be still on the board, unless a
+   partner stands in for it (rule 13). A child who can follow does, unless their own mistake keeps
+   them from the aim, and never forgets.
 2. The board never holds more than it has room for, and nothing leaves it unless I erase it.
-3. The lesson never runs past its minutes, and only a presentation uses any.
-4. Every gain in the final notes names the presentation that caused it, and an idea that the child
-   could step from. No gain is left out or listed twice.
+3. The lesson never runs past its minutes, and only presentations and talks use any. A talk takes one.
+4. Every gain in the final notes names the step that caused it, and an idea that the child could
+   step from. A gain from a talk also names the presentation that was talked over, and the partner
+   if one was needed. No gain is left out or listed twice.
 5. A move that's refused costs me nothing.
 6. A mistake helps when the class can compare it with a method on the board, and not otherwise.
 7. The reason that I'm given for a child being left behind is true. If I'm told that they needed
    some work on the board, they'd have followed with it there.
-8. The forecast that I see as I invite a child is what then happens.
+8. The forecast that I see as I invite a child or call a talk is what then happens.
 9. Every mistake is one long step from the method that it grew from. So a child who made a mistake
    sees through it when it's presented beside that method.
-10. A child is called lost or left behind at a presentation exactly when they didn't follow it,
-    didn't know it, and weren't at the aim.
+10. A child is called lost or left behind at a presentation or a talk exactly when they didn't
+    follow it, didn't know it, and weren't at the aim.
 11. Nobody is said to have known or learned an idea that they didn't.
+12. A talk is about one child's work that's on the board, and teaches only that idea. It changes
+    neither the board nor my notebooks. Each child's work can be talked over once, even if nobody
+    would gain.
+13. In a talk, a child follows if they'd follow that work presented now, beside all the other work
+    that's up. Failing that, a partner who understood the idea before the talk began stands in for
+    the work that a long step lacks, and only then is credited. A partner is no help with X or Y.
 
 ## Other rules
 - Settled by the owner: every step starts from an idea that the child holds. Work that a child never
@@ -32,11 +40,14 @@
   that it's the best found, and brings what it promises.
 - A child starts out understanding only the method that they wrote. The author of a mistake starts
   with the sound method that it grew from, and can learn from their own presentation.
+- Partners are fixed neighbors: Aoi and Daiki, Emi and Goro, and so on through the seating chart.
 - If several ideas would do, the notes say that a child stepped from, or needed, the one learned
   last.
 - A child who's left behind gets one reason, the first that applies: nothing that they understand
   is close, their own mistake keeps them from the aim, or an idea wasn't on the board.
-- After a presentation, the classroom shows the three commonest reasons. The notes have them all.
+- After a presentation or a talk, the classroom shows the three commonest reasons. The notes have
+  them all.
+- A child's reason for missing the aim comes from the last time that G was presented or talked over.
 - When nobody follows, the class says "We know that one!" only if every child knew it. Otherwise the
   room goes quiet, even if those who didn't know it are all at the aim.
 - Every idea is in at least one notebook, and the aim is in exactly one.
@@ -45,12 +56,16 @@
 - The same idea can be presented again by another child, for those who missed it.
 - Work is erased only to make room for an invitation. The game marks the work whose loss lets the
   most children follow that presentation, and the oldest if that's a tie.
-- A lesson ends by itself when no notebook that's left fits in the minutes that are left. Reaching
-  the aim doesn't end it.
+- The list of work for a talk opens on the newest, even if that's been talked over. Such work gets
+  no forecast.
+- A lesson ends by itself when no notebook that's left fits in the minutes that are left, and no
+  talk that I could still hold would bring anyone a new idea. Reaching the aim doesn't end it.
 - The adviser judges a lesson by how many reached the aim, compared with the best order found for
   the same notebooks. It's beautiful if it did as well, fine if it's 1 or 2 short, a good start if
   it's 3 to 6 short, and otherwise too steep. If nobody presented the aim, the adviser says that
   instead.
+- The adviser's order may have talks, each of which teaches somebody. It never brings fewer to the
+  aim than the best order found without talks, and is always called the best that was found.
 - Escape and a key right behind it count as two keys, so Alt and a letter is Escape and that letter.
 - Nothing is saved, and `q` quits at once, even during a lesson.
 - In a terminal that's too small, the lesson waits, and only `q` works.
