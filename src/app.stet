@@ -1,7 +1,7 @@
 // The state of the interface, and what the player can do to it.
 import ./catalog
 import ./erasing
-import ./lesson { Lesson, Presentation, Refusal, Seat }
+import ./lesson { Lesson, Activity, Refusal, Seat }
 import ./rehearsal
 import ./roster
 
@@ -74,15 +74,14 @@ fn App.to_erase(self) -> List<Seat> {
 }
 
 // Returns what would happen if the selected child presented now. Every screen's forecast is this.
-pub fn App.forecast(self) -> Presentation { @lesson.preview(@selected_seat(), @to_erase()) }
+pub fn App.forecast(self) -> Activity { @lesson.preview(@selected_seat(), @to_erase()) }
 
 // Nothing is erased until the player has seen what's marked, and invited the child again.
 pub fn App.invite(edit self) {
   // The lesson only changes if the class is shown listening, and then just as was forecast.
   claim @stage is :listening or identical(@lesson, old @lesson)
   claim if (old self).forecast() returns expected {
-    identical(@lesson, old @lesson)
-      or @lesson.presentations == (old @lesson).presentations + [expected]
+    identical(@lesson, old @lesson) or @lesson.activities == (old @lesson).activities + [expected]
   }
 
   // If the marks make room and there's time, the child does present.

@@ -28,7 +28,7 @@ pub fn closing(taught: Lesson, rehearsed: Lesson) -> List<Entry> {
 
 fn outcome(taught: Lesson, shortfall: Int) -> Entry {
   minutes = taught.problem.minutes - taught.minutes_left()
-  was_aim_shown = taught.presentations.any(given => taught.idea_of(given.presenter) == aim)
+  was_aim_shown = taught.activities.any(given => taught.idea_of(given.presenter) == aim)
   opening: Text = if was_aim_shown {
     verdict(shortfall)
   } else {
@@ -36,7 +36,7 @@ fn outcome(taught: Lesson, shortfall: Int) -> Entry {
   }
 
   var lines: List<Line> = [Line { tone: :plain, text: opening }]
-  if not taught.presentations.is_empty() {
+  if not taught.activities.is_empty() {
     text = "{order(taught)} took {minutes} of your {taught.problem.minutes} minutes."
     lines.push(Line { tone: :plain, text })
   }
@@ -54,7 +54,7 @@ fn outcome(taught: Lesson, shortfall: Int) -> Entry {
 
 fn mistakes(taught: Lesson, gains: [Gain]) -> Entry {
   var lines = List<Line>()
-  for step, given in taught.presentations {
+  for step, given in taught.activities {
     idea = taught.idea_of(given.presenter)
     if not idea.is_mistake() { continue }
 
@@ -85,7 +85,7 @@ fn mistakes(taught: Lesson, gains: [Gain]) -> Entry {
 }
 
 fn another_order(rehearsed: Lesson) -> Entry {
-  presenters = rehearsed.presentations.map(given => given.presenter)
+  presenters = rehearsed.activities.map(given => given.presenter)
   summary: List<Text> = [
     "{order(rehearsed)} would have brought {rehearsed.count_understanding(aim)} to the aim.",
     "That's {words.names(presenters)}.",
@@ -100,7 +100,7 @@ fn another_order(rehearsed: Lesson) -> Entry {
 // Returns a sentence for each presenter who had work erased to make room.
 fn erasures(taught: Lesson) -> List<Text> {
   var sentences = List<Text>(), board = List<Seat>()
-  for given in taught.presentations {
+  for given in taught.activities {
     erased = board.filter(work => not given.beside.has(work))
     if not erased.is_empty() {
       works = erased.map(work => "{roster.name(work)}'s {taught.idea_of(work).letter()}")
@@ -114,5 +114,5 @@ fn erasures(taught: Lesson) -> List<Text> {
 }
 
 fn order(taught: Lesson) -> Text {
-  taught.presentations.map(given => taught.idea_of(given.presenter).letter()).join(" → ")
+  taught.activities.map(given => taught.idea_of(given.presenter).letter()).join(" → ")
 }

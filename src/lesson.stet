@@ -19,14 +19,14 @@ pub data Notebook { idea: Idea, minutes: Minutes, panels: Panels }
 pub type Notebooks = List<Notebook> where it.size == class_size
 pub type Responses = List<Response> where it.size == class_size
 
-pub data Presentation {
+pub data Activity {
   presenter: Seat,
   // The earlier work that was still on the board.
   beside: List<Seat>,
   responses: Responses,
 }
 
-pub fn Presentation.followers(self) -> List<Seat> {
+pub fn Activity.followers(self) -> List<Seat> {
   claim every seat: Seat { result.has(seat) == (@responses[seat] is :followed(_)) }
 
   seats.filter(seat => @responses[seat] is :followed(_))
@@ -42,29 +42,29 @@ pub type Lesson {
   pub readonly saved: List<Seat> = [],
   pub readonly board: List<Seat> = [],
   // What the children have learned is read from these, and isn't stored anywhere else.
-  pub readonly presentations: List<Presentation> = [],
+  pub readonly activities: List<Activity> = [],
 }
   // The board's space and the lesson's minutes are never exceeded.
   claim @board.sum(seat => Int(@notebooks[seat].panels)) <= board_panels
-  claim @presentations.sum(given => Int(@notebooks[given.presenter].minutes)) <= @problem.minutes
+  claim @activities.sum(given => Int(@notebooks[given.presenter].minutes)) <= @problem.minutes
   claim @saved.size <= max_saved
 
   // Only presented work is on the board.
   claim every seat in @board {
-    any given in @presentations { given.presenter == seat }
+    any given in @activities { given.presenter == seat }
   }
 
   // Every presentation taught just the children who could follow it at the time.
-  claim every step, given in @presentations {
+  claim every step, given in @activities {
     every seat: Seat {
-      is_fair(@problem.value, @notebooks, @presentations[..step], given, seat)
+      is_fair(@problem.value, @notebooks, @activities[..step], given, seat)
     }
   }
 
   // The reason that's recorded for each of the others was true at the time.
-  claim every step, given in @presentations {
+  claim every step, given in @activities {
     every seat: Seat {
-      has_true_reason(@problem.value, @notebooks, @presentations[..step], given, seat)
+      has_true_reason(@problem.value, @notebooks, @activities[..step], given, seat)
     }
   }
 
@@ -76,9 +76,9 @@ pub type Lesson {
   // A move leaves the board and the record alone, or else adds one presentation to both, beside
   // work that really was up. So nobody forgets, and minutes that are spent never come back.
   claim every method {
-    (@presentations == old @presentations and @board == old @board)
-      or (@presentations.last() is some(given)
-        and @presentations == old @presentations + [given]
+    (@activities == old @activities and @board == old @board)
+      or (@activities.last() is some(given)
+        and @activities == old @activities + [given]
         and @board == given.beside + [given.presenter]
         and every work in given.beside { (old @board).has(work) })
   }
@@ -87,7 +87,7 @@ pub type Lesson {
 pub spec fn holds(
   problem: Problem,
   notebooks: Notebooks,
-  earlier: [Presentation],
+  earlier: [Activity],
   seat: Seat,
   idea: Idea,
 ) -> Bool {
@@ -101,8 +101,8 @@ pub spec fn holds(
 pub spec fn is_foothold(
   problem: Problem,
   notebooks: Notebooks,
-  earlier: [Presentation],
-  given: Presentation,
+  earlier: [Activity],
+  given: Activity,
   seat: Seat,
   from: Idea,
 ) -> Bool {
@@ -115,8 +115,8 @@ pub spec fn is_foothold(
 spec fn is_fair(
   problem: Problem,
   notebooks: Notebooks,
-  earlier: [Presentation],
-  given: Presentation,
+  earlier: [Activity],
+  given: Activity,
   seat: Seat,
 ) -> Bool {
   (shown, wrote) = (notebooks[given.presenter].idea, notebooks[seat].idea)
@@ -138,8 +138,8 @@ spec fn is_fair(
 spec fn has_true_reason(
   problem: Problem,
   notebooks: Notebooks,
-  earlier: [Presentation],
-  given: Presentation,
+  earlier: [Activity],
+  given: Activity,
   seat: Seat,
 ) -> Bool {
   (shown, wrote) = (notebooks[given.presenter].idea, notebooks[seat].idea)
@@ -172,7 +172,7 @@ pub fn Lesson.new(
   take notebooks: Notebooks,
   take pile: List<Seat>,
 ) -> Lesson {
-  claim result.saved.is_empty() and result.board.is_empty() and result.presentations.is_empty()
+  claim result.saved.is_empty() and result.board.is_empty() and result.activities.is_empty()
 
   Lesson { problem, notebooks, pile }
 }
@@ -180,10 +180,10 @@ pub fn Lesson.new(
 pub fn Lesson.idea_of(self, seat: Seat) -> Idea { @notebooks[seat].idea }
 
 pub fn Lesson.minutes_left(self) -> Int {
-  spec spent = @presentations.sum(given => Int(@notebooks[given.presenter].minutes))
+  spec spent = @activities.sum(given => Int(@notebooks[given.presenter].minutes))
   claim result >= 0 and spent + result == @problem.minutes
 
-  @problem.minutes - @presentations.sum(given => Int(@notebooks[given.presenter].minutes))
+  @problem.minutes - @activities.sum(given => Int(@notebooks[given.presenter].minutes))
 }
 
 pub fn Lesson.panels_used(self, works: [Seat]) -> Int {
@@ -194,12 +194,12 @@ pub fn Lesson.panels_used(self, works: [Seat]) -> Int {
 pub fn Lesson.child(self, seat: Seat) -> Child {
   claim result.wrote == @notebooks[seat].idea
   claim every idea: Idea {
-    result.understood.has(idea) == holds(@problem.value, @notebooks, @presentations, seat, idea)
+    result.understood.has(idea) == holds(@problem.value, @notebooks, @activities, seat, idea)
   }
 
   wrote = @idea_of(seat)
   var understood: List<Idea> = [@problem.starting_idea(wrote)]
-  for given in @presentations {
+  for given in @activities {
     if given.responses[seat] is :followed(_) { understood.push(@idea_of(given.presenter)) }
   }
 
@@ -230,7 +230,7 @@ pub fn Lesson.has_room_for(self, seat: Seat, erasing: [Seat]) -> Bool {
 
 // A lesson is over when nothing that's left could be presented.
 pub fn Lesson.is_over(self) -> Bool {
-  spec spent = @presentations.sum(given => Int(@notebooks[given.presenter].minutes))
+  spec spent = @activities.sum(given => Int(@notebooks[given.presenter].minutes))
   claim result
     == every seat in @pile + @saved { spent + @notebooks[seat].minutes > @problem.minutes }
 
@@ -241,13 +241,13 @@ pub fn Lesson.is_over(self) -> Bool {
 }
 
 // Returns what would happen if this child presented now.
-pub fn Lesson.preview(self, presenter: Seat, erasing: [Seat]) -> Presentation {
+pub fn Lesson.preview(self, presenter: Seat, erasing: [Seat]) -> Activity {
   claim every seat: Seat {
-    is_fair(@problem.value, @notebooks, @presentations, result, seat)
+    is_fair(@problem.value, @notebooks, @activities, result, seat)
   }
 
   claim every seat: Seat {
-    has_true_reason(@problem.value, @notebooks, @presentations, result, seat)
+    has_true_reason(@problem.value, @notebooks, @activities, result, seat)
   }
 
   // A wrong answer with nothing to compare it with teaches nobody.
@@ -261,7 +261,7 @@ pub fn Lesson.preview(self, presenter: Seat, erasing: [Seat]) -> Presentation {
     @child(Seat(seat)).respond(@problem.value, @idea_of(presenter), ideas)
   })
 
-  Presentation { presenter, beside, responses }
+  Activity { presenter, beside, responses }
 }
 
 // Whether just this notebook has left the teacher's hands, and the others are in the same order.
@@ -281,7 +281,7 @@ pub fn Lesson.invite(edit self, seat: Seat, erasing: [Seat]) {
   spec is_in_hand = before.pile.first() == seat or before.saved.has(seat)
   spec panels = (kept + [seat]).sum(work => Int(before.notebooks[work].panels))
   spec minutes = before.notebooks[seat].minutes
-    + before.presentations.sum(given => Int(before.notebooks[given.presenter].minutes))
+    + before.activities.sum(given => Int(before.notebooks[given.presenter].minutes))
 
   // An invitation that fits is accepted, and one that's refused costs nothing.
   claim succeeds == (is_in_hand and panels <= board_panels and minutes <= @problem.minutes)
@@ -294,14 +294,14 @@ pub fn Lesson.invite(edit self, seat: Seat, erasing: [Seat]) {
   // Only the chosen work is erased. The presentation is recorded with what was left beside it.
   claim if succeeds { @board == kept + [seat] }
   claim if succeeds {
-    @presentations.last() is some(given)
-      and @presentations == old @presentations + [given]
+    @activities.last() is some(given)
+      and @activities == old @activities + [given]
       and given.presenter == seat
       and given.beside == kept
   }
 
   claim if succeeds {
-    @presentations == old @presentations + [before.preview(seat, erasing)]
+    @activities == old @activities + [before.preview(seat, erasing)]
   }
 
   claim if succeeds { is_given_back(before, self, seat) }
@@ -313,12 +313,12 @@ pub fn Lesson.invite(edit self, seat: Seat, erasing: [Seat]) {
   given = @preview(seat, erasing)
   @hand_back(seat)
   @board = given.beside + [seat]
-  @presentations.push(given)
+  @activities.push(given)
 }
 
 // Keeps the notebook that's up for later, which brings up the next.
 pub fn Lesson.save(edit self) {
-  claim @board == old @board and @presentations == old @presentations
+  claim @board == old @board and @activities == old @activities
   claim if fails { identical(self, old self) }
   claim succeeds == (not (old @pile).is_empty() and (old @saved).size < max_saved)
   claim if succeeds {
@@ -332,7 +332,7 @@ pub fn Lesson.save(edit self) {
 
 // Gives a notebook back to its author for good.
 pub fn Lesson.hand_back(edit self, seat: Seat) {
-  claim @board == old @board and @presentations == old @presentations
+  claim @board == old @board and @activities == old @activities
   claim if fails { identical(self, old self) }
   claim succeeds == ((old @pile).first() == seat or (old @saved).has(seat))
   claim if succeeds { is_given_back(old self, self, seat) }

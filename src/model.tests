@@ -4,7 +4,7 @@ import random
 import ./catalog
 import ./child { Obstacle, Response }
 import ./comments
-import ./lesson { Lesson, Notebook, Presentation, Seat, seats }
+import ./lesson { Lesson, Notebook, Activity, Seat, seats }
 import ./notes { Entry, Gain, Line }
 import ./problem { Idea, Problem }
 import ./rehearsal
@@ -19,7 +19,7 @@ type Model {
   known: List<List<Idea>>,
   saved: List<Seat> = [],
   board: List<Seat> = [],
-  steps: List<Presentation> = [],
+  steps: List<Activity> = [],
   gains: List<Gain> = [],
 }
 
@@ -68,7 +68,7 @@ fn Model.invite(edit self, seat: Seat, erasing: [Seat]) -> Bool {
 
   @board = kept + [seat]
   @minutes -= shown.minutes
-  @steps.push(Presentation { presenter: seat, beside: kept, responses })
+  @steps.push(Activity { presenter: seat, beside: kept, responses })
   true
 }
 
@@ -135,7 +135,7 @@ test "a lesson and its notes agree with the model after every move" (seed: u32) 
     expect real.minutes_left() == model.minutes
     expect real.is_over()
       == (model.pile + model.saved).all(seat => model.notebooks[seat].minutes > model.minutes)
-    expect real.presentations == model.steps
+    expect real.activities == model.steps
     for seat in seats { expect real.child(seat).understood == model.known[seat] }
   }
 

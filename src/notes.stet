@@ -1,7 +1,7 @@
 // What the colleagues wrote down: who followed each step, and who was left behind.
 part proofs/notes
 
-import ./lesson { Lesson, Presentation, Seat, seats }
+import ./lesson { Lesson, Activity, Seat, seats }
 import ./problem { Idea, aim }
 import ./roster
 import ./words
@@ -18,15 +18,15 @@ spec fn held_after(taught: Lesson, steps: Int, seat: Seat, idea: Idea) -> Bool {
   lesson.holds(
     taught.problem.value,
     taught.notebooks,
-    taught.presentations.first_items(steps),
+    taught.activities.first_items(steps),
     seat,
     idea,
   )
 }
 
 spec fn is_caused(taught: Lesson, gain: Gain) -> Bool {
-  given = taught.presentations.get(gain.step) else return false
-  earlier = taught.presentations[..gain.step]
+  given = taught.activities.get(gain.step) else return false
+  earlier = taught.activities[..gain.step]
   taught.notebooks[given.presenter].idea == gain.to
     and lesson.is_foothold(
       taught.problem.value, taught.notebooks, earlier, given, gain.seat, gain.from,
@@ -61,7 +61,7 @@ pub fn gains(taught: Lesson) -> List<Gain> {
   // Whatever a child understands at the end, and didn't at the start, is listed.
   claim every seat: Seat {
     every idea: Idea {
-      if held_after(taught, taught.presentations.size, seat, idea)
+      if held_after(taught, taught.activities.size, seat, idea)
           and not held_after(taught, 0, seat, idea) {
         any gain in result { gain.seat == seat and gain.to == idea }
       }
@@ -69,7 +69,7 @@ pub fn gains(taught: Lesson) -> List<Gain> {
   }
 
   var found = List<Gain>()
-  for step, given in taught.presentations {
+  for step, given in taught.activities {
     for position, seat in seats {
       invariant is_in_order(found) and lists_all_before(taught, found, step)
       invariant every gain in found {
@@ -102,27 +102,27 @@ pub fn gains(taught: Lesson) -> List<Gain> {
 // Those who are left behind at a step are just those who need help: they weren't at the aim, and
 // they came away without the idea that was shown.
 pub proof fn left_behind_need_help(taught: Lesson, step: Size, seat: Seat) {
-  require step < taught.presentations.size
+  require step < taught.activities.size
 
-  spec given = taught.presentations[step]
+  spec given = taught.activities[step]
   spec shown = taught.notebooks[given.presenter].idea
   claim (given.responses[seat] is :left_behind(_))
     == (not held_after(taught, step, seat, aim) and not held_after(taught, step + 1, seat, shown))
 }
 
 pub fn step_by_step(taught: Lesson) -> List<Entry> {
-  if taught.presentations.is_empty() {
+  if taught.activities.is_empty() {
     return [Entry { heading: "Nobody went to the board.", lines: [] }]
   }
 
   all_gains = gains(taught)
-  List.filled_by(taught.presentations.size, step => {
+  List.filled_by(taught.activities.size, step => {
     step_entry(taught, step, all_gains.filter(gain => gain.step == step))
   })
 }
 
 fn step_entry(taught: Lesson, step: Size, caused: [Gain]) -> Entry {
-  given = taught.presentations[step]
+  given = taught.activities[step]
   beside = words.letters(given.beside.map(seat => taught.idea_of(seat)))
   setting: Text = if beside.is_empty() { "alone on the board" } else { "beside {beside}" }
 
@@ -180,7 +180,7 @@ fn child_entry(taught: Lesson, seat: Seat, own: [Gain]) -> Entry {
 }
 
 fn describe(taught: Lesson, gain: Gain) -> Text {
-  presenter = roster.name(taught.presentations[gain.step].presenter)
+  presenter = roster.name(taught.activities[gain.step].presenter)
   letter = gain.to.letter()
   progress = if gain.to.is_mistake() {
     "Saw through {letter} using"
@@ -193,10 +193,10 @@ fn describe(taught: Lesson, gain: Gain) -> Text {
 
 // Says what stopped a child the last time that the aim was presented.
 fn shortfall(taught: Lesson, seat: Seat) -> Text {
-  step = taught.presentations.find_last_where(given => taught.idea_of(given.presenter) == aim)
+  step = taught.activities.find_last_where(given => taught.idea_of(given.presenter) == aim)
     else return "nobody presented {aim.letter()}"
   :left_behind(obstacle) =
-    taught.presentations[step].responses[seat] else panic("this child reached the aim")
+    taught.activities[step].responses[seat] else panic("this child reached the aim")
   "at step {step + 1}, {words.reason(obstacle)}"
 }
 

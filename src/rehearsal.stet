@@ -57,7 +57,7 @@ fn extensions(dealt: Lesson, opening: [Seat], finale: Seat) -> List<Trial> {
 // Reaching the aim counts first, then every other gain, and then time to spare.
 fn try_opening(dealt: Lesson, take opening: List<Seat>, finale: Seat) -> Trial? {
   outcome = try teach_in_order(dealt, opening + [finale])
-  gains = outcome.presentations.sum(given => given.followers().size)
+  gains = outcome.activities.sum(given => given.followers().size)
   score = (outcome.count_understanding(aim), gains, outcome.minutes_left())
   Trial { opening, outcome, score }
 }

@@ -2,7 +2,7 @@ import ./catalog
 import ./roster
 import ./samples { sample_lesson, short_lesson }
 
-fn presenters(taught: Lesson) -> List<Seat> { taught.presentations.map(given => given.presenter) }
+fn presenters(taught: Lesson) -> List<Seat> { taught.activities.map(given => given.presenter) }
 
 test "an order is taught by saving the notebooks that come up too early" {
   expect teach_in_order(sample_lesson(), [0, 3, 2]) == short_lesson()

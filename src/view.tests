@@ -145,7 +145,7 @@ test "whatever keys are pressed, a lesson goes as the screen said that it would"
 
     expect_true_to_lesson(state, screen)
     if not state.notice.is_empty() { expect state.lesson == before }
-    if state.lesson.presentations == before.presentations {
+    if state.lesson.activities == before.activities {
       expect state.lesson.board == before.board
     } else {
       expect_as_forecast(before, screen_before, state.lesson, screen)
@@ -208,7 +208,7 @@ fn expect_marks(current: lesson.Lesson, marked: [lesson.Seat], text: Str) {
 // The three commonest reasons are given, each with its count.
 fn expect_reasons(current: lesson.Lesson, text: Str) {
   var counts = Map<Text, Int>()
-  for response in current.presentations[current.presentations.size - 1].responses {
+  for response in current.activities[current.activities.size - 1].responses {
     if response is :left_behind(obstacle) { counts.increment(words.reason(obstacle)) }
   }
 
@@ -237,7 +237,7 @@ fn expect_board(current: lesson.Lesson, screen: Str) {
 
 // Compares the screens on either side of a presentation with what it did.
 fn expect_as_forecast(before: lesson.Lesson, forecast: Str, after: lesson.Lesson, outcome: Str) {
-  given = after.presentations[before.presentations.size]
+  given = after.activities[before.activities.size]
   for seat in lesson.seats {
     face = match given.responses[seat] {
       :followed(_) => "^o^"
@@ -265,8 +265,8 @@ fn expect_as_forecast(before: lesson.Lesson, forecast: Str, after: lesson.Lesson
 
 // Compares what's said about the children with what they understand, and not with their responses.
 fn expect_fair_to_children(before: lesson.Lesson, after: lesson.Lesson, outcome: Str) {
-  step = before.presentations.size
-  shown = after.idea_of(after.presentations[step].presenter)
+  step = before.activities.size
+  shown = after.idea_of(after.activities[step].presenter)
   losses = notes.step_by_step(after)[step].lines.filter(line => line.tone is :loss)
   for seat in lesson.seats {
     name = roster.name(seat)
@@ -351,7 +351,7 @@ test "any keys can be pressed on any screen, and nothing is cut off" (
 
 test "every screen of a well-taught lesson fits in 80 by 24" {
   var state = App.new(u32(each(1..4)), each(0..4)), session = ui.Session.new((80, 24))
-  order = rehearsal.best_lesson(state.dealt).presentations.map(given => given.presenter)
+  order = rehearsal.best_lesson(state.dealt).activities.map(given => given.presenter)
   var screen = render(edit session, edit state)
   while state.stage is not :reviewing(_, _) {
     session.send_keys(next_key(state, order))
@@ -381,7 +381,7 @@ fn next_key(state: App, order: [lesson.Seat]) -> Str {
   if state.stage is :confirming_end { return "y" }
   if state.stage is not :choosing { return "\r" }
 
-  wanted = order.get(state.lesson.presentations.size) else return "e"
+  wanted = order.get(state.lesson.activities.size) else return "e"
   if state.selected_seat() == wanted { return "i" }
   if state.lesson.saved.has(wanted) { return down }
   if order.has(state.selected_seat()) { "s" } else { "m" }

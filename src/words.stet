@@ -1,6 +1,6 @@
 // Sentences about children and presentations, for the classroom and the colleagues' notes.
 import ./child { Obstacle }
-import ./lesson { Lesson, Presentation, Seat, seats }
+import ./lesson { Lesson, Activity, Seat, seats }
 import ./problem { Idea }
 import ./roster
 
@@ -24,7 +24,7 @@ pub fn reason(obstacle: Obstacle) -> Text {
 
 // Returns the children who were left behind, grouped by what stopped them. The largest group is
 // first.
-pub fn left_behind(given: Presentation) -> List<(Obstacle, List<Seat>)> {
+pub fn left_behind(given: Activity) -> List<(Obstacle, List<Seat>)> {
   claim every group in result {
     every seat in group.1 { given.responses[seat] == :left_behind(group.0) }
   }
@@ -56,7 +56,7 @@ pub fn left_behind(given: Presentation) -> List<(Obstacle, List<Seat>)> {
 }
 
 // Returns what's heard in the room after a presentation.
-pub fn reaction(current: Lesson, given: Presentation) -> Text {
+pub fn reaction(current: Lesson, given: Activity) -> Text {
   method = current.problem.method(current.idea_of(given.presenter))
   followers = given.followers()
 

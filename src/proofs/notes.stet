@@ -2,14 +2,14 @@
 part of notes
 
 // Whether the list has this child's gain from `given`, if they made one.
-spec fn is_listed(taught: Lesson, listed: [Gain], given: Presentation, seat: Seat) -> Bool {
+spec fn is_listed(taught: Lesson, listed: [Gain], given: Activity, seat: Seat) -> Bool {
   given.responses[seat] is not :followed(_) or any gain in listed {
     gain.seat == seat and gain.to == taught.notebooks[given.presenter].idea
   }
 }
 
 spec fn lists_all_before(taught: Lesson, listed: [Gain], steps: Int) -> Bool {
-  every step, given in taught.presentations {
+  every step, given in taught.activities {
     every seat: Seat {
       if step < steps { is_listed(taught, listed, given, seat) }
     }

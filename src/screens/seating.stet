@@ -2,7 +2,7 @@
 import extra/term_ui as ui
 import extra/tui { Run, Style }
 import ../child { Child, Response }
-import ../lesson { Lesson, Presentation, Seat, seats }
+import ../lesson { Lesson, Activity, Seat, seats }
 import ../problem { Idea, aim }
 import ../roster
 import ./styles { run }
@@ -21,12 +21,12 @@ table face(response: Response) -> (Str, Style) {
 
 pub type Tense = forecast | outcome
 
-pub fn show(current: Lesson, presentation: Presentation, tense: Tense) {
+pub fn show(current: Lesson, given: Activity, tense: Tense) {
   ui.styled_text(legend(tense), wraps: false)
   for row in seats.chunks(desks_in_row) {
     ui.row(() => {
       for seat in row {
-        runs = desk(seat, current.child(seat), presentation.responses[seat])
+        runs = desk(seat, current.child(seat), given.responses[seat])
         ui.styled_text(runs, wraps: false, width: :fixed(desk_columns))
       }
     })

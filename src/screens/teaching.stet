@@ -2,7 +2,7 @@
 import extra/term_ui as ui
 import extra/tui { Run, Style }
 import ../app { App }
-import ../lesson { Lesson, Presentation, Seat, max_saved }
+import ../lesson { Lesson, Activity, Seat, max_saved }
 import ../problem { Idea, board_panels }
 import ../roster
 import ../words
@@ -80,7 +80,7 @@ pub fn show_erasing(edit state: App, marked: [Seat]) {
 }
 
 pub fn show_reaction(edit state: App) {
-  given = state.lesson.presentations.last() else panic("nobody has presented")
+  given = state.lesson.activities.last() else panic("nobody has presented")
   method = state.lesson.problem.method(state.lesson.idea_of(given.presenter))
   presenter = roster.name(given.presenter)
   blackboard.show_clock(state.lesson, 0)
@@ -149,7 +149,7 @@ fn show_slot(current: Lesson, title: Str, holds: Seat?, selected: Seat) {
   )
 }
 
-fn show_notebook(current: Lesson, preview: Presentation) {
+fn show_notebook(current: Lesson, preview: Activity) {
   notebook = current.notebooks[preview.presenter]
   method = current.problem.method(notebook.idea)
   ui.panel("{roster.name(preview.presenter)}'s notebook", width: :fill, padding: (1, 0), () => {
@@ -190,7 +190,7 @@ fn ways_in(current: Lesson, idea: Idea) -> List<Run> {
   runs
 }
 
-fn forecast(current: Lesson, preview: Presentation) -> Text {
+fn forecast(current: Lesson, preview: Activity) -> Text {
   if not current.has_time_for(preview.presenter) { return "There isn't time for this one." }
   erased = current.board.filter(seat => not preview.beside.has(seat))
   letters = words.letters(erased.map(seat => current.idea_of(seat)))
