@@ -16,9 +16,14 @@ pub type Response =
   | already_knew
   // They stepped from this idea.
   | followed(Idea)
+  // They stepped from this idea in a talk, where their partner stood in for the work that showed
+  // it.
+  | helped(Idea)
   // They gained nothing, but need no help, since they understand the aim already.
   | at_aim
   | left_behind(Obstacle)
+
+pub fn Response.has_followed(self) -> Bool { self is :followed(_) | :helped(_) }
 
 pub fn Child.understands(self, idea: Idea) -> Bool { @understood.has(idea) }
 
@@ -31,6 +36,7 @@ pub fn Child.respond(self, problem: Problem, idea: Idea, beside: [Idea]) -> Resp
     @understood.has(from) and problem.allows_step(from, idea, beside.has(from))
   }
 
+  claim result is not :helped(_)
   claim (result is :followed(_))
     == (not @understood.has(idea)
       and not (idea == aim and is_mistaken)
@@ -64,6 +70,38 @@ pub fn Child.respond(self, problem: Problem, idea: Idea, beside: [Idea]) -> Resp
 
   // Their own mistake comes before the board, since no work that's up there would help this child.
   :left_behind(if is_held_back { :own_mistake } else { :not_on_board(close) })
+}
+
+// Returns how the child takes a talk about `idea`, with the ideas in `beside` in the other work on
+// the board. `partner` is as they were before the talk began.
+pub fn Child.respond_in_talk(
+  self,
+  problem: Problem,
+  idea: Idea,
+  beside: [Idea],
+  partner: Child,
+) -> Response {
+  spec presented = @respond(problem, idea, beside)
+  spec is_held_back = idea == aim and @wrote is :x | :y and not @understood.has(@wrote)
+  claim result is :helped(_) or result == presented
+
+  // A partner helps just when they can, and the second look wasn't enough.
+  claim (result is :helped(_))
+    == (presented is not :followed(_) | :already_knew
+      and partner.understood.has(idea)
+      and idea is not :x | :y
+      and not is_held_back
+      and any from in @understood { problem.is_close(from, idea) })
+
+  claim if result is :helped(from) { @understood.has(from) and problem.is_close(from, idea) }
+
+  second_look = @respond(problem, idea, beside)
+  if second_look is :followed(_) or idea.is_mistake() or not partner.understands(idea) {
+    return second_look
+  }
+
+  // A partner is as good as having any work on the board, and no better.
+  if @respond(problem, idea, Idea.all) is :followed(from) { :helped(from) } else { second_look }
 }
 
 // Of several ideas that would do, a child steps from the one that they learned last.

@@ -61,3 +61,42 @@ test "a child who wrote the aim, or has reached it, is never left behind" {
   expect child.respond(persimmons, :f, [:g]) == :followed(:g)
   expect child.respond(persimmons, :g, []) == :already_knew
 }
+
+const wrote_aim = Child { wrote: :g, understood: [:g] }
+
+test "in a talk, a second look is enough if the work is there, and no partner is credited" {
+  expect used_tray.respond_in_talk(persimmons, :g, [:d], each(drew, wrote_aim)) == :followed(:d)
+  expect drew.respond_in_talk(persimmons, :d, [], each(drew, used_tray)) == :followed(:a)
+}
+
+test "a partner who understands the idea stands in for missing work" {
+  expect used_tray.respond_in_talk(persimmons, :g, [], wrote_aim) == :helped(:d)
+  expect used_tray.respond_in_talk(persimmons, :g, [], used_tray) == :left_behind(:not_on_board(:d))
+}
+
+test "a partner can't make up for an idea that the child doesn't hold" {
+  partner = Child { wrote: :d, understood: [:d, :g] }
+  expect drew.respond_in_talk(persimmons, :g, [:d], partner) == :left_behind(:nothing_close)
+}
+
+test "a partner is no help with a mistake, or past a child's own" {
+  partner = Child { wrote: :x, understood: [:a, :x, :g] }
+  expect drew.respond_in_talk(persimmons, :x, [], partner) == :left_behind(:not_on_board(:a))
+
+  halfway = Child { ..flipped, understood: [:a, :d] }
+  expect halfway.respond_in_talk(persimmons, :g, [], partner) == :left_behind(:own_mistake)
+}
+
+test "a partner helps a child who's at the aim, or who steps from a mistake, like any other" {
+  expect wrote_aim.respond_in_talk(persimmons, :d, [], used_tray) == :helped(:g)
+  expect wrote_aim.respond_in_talk(persimmons, :d, [], drew) == :at_aim
+
+  corrected = Child { wrote: :g, understood: [:g, :x] }
+  expect corrected.respond_in_talk(persimmons, :a, [], drew) == :helped(:x)
+}
+
+test "a talk names the latest idea that does without the partner, or else the latest of all" {
+  child = Child { wrote: :b, understood: [:b, :e, :f] }
+  expect child.respond_in_talk(persimmons, :g, [:e], wrote_aim) == :followed(:e)
+  expect child.respond_in_talk(persimmons, :g, [], wrote_aim) == :helped(:f)
+}

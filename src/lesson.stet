@@ -155,7 +155,7 @@ spec fn has_true_reason(
 
   match given.responses[seat] {
     :already_knew => knew
-    :followed(_) => not knew
+    :followed(_) | :helped(_) => not knew
     :at_aim => not knew and was_at_aim
     :left_behind(:nothing_close) => needs_help and not is_near
     :left_behind(:own_mistake) => needs_help and is_near and is_held_back

@@ -171,6 +171,7 @@ fn expect_steps_written_down(model: Model, entries: [Entry]) {
       expect match given.responses[pupil] {
         :already_knew | :at_aim => mentions.is_empty()
         :followed(from) => is_one_line(mentions, :gain, "followed from {from.letter()}.")
+        :helped(_) => false
         :left_behind(obstacle) => is_one_line(mentions, :loss, wording(obstacle))
       }
     }

@@ -240,7 +240,7 @@ fn expect_as_forecast(before: lesson.Lesson, forecast: Str, after: lesson.Lesson
   given = after.activities[before.activities.size]
   for seat in lesson.seats {
     face = match given.responses[seat] {
-      :followed(_) => "^o^"
+      :followed(_) | :helped(_) => "^o^"
       :already_knew => "-_-"
       :at_aim => "n_n"
       :left_behind(_) => "?_?"

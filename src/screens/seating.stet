@@ -13,10 +13,10 @@ const desk_columns = 20
 const mistaken = Style { color: :red, bold: true }
 
 table face(response: Response) -> (Str, Style) {
-  :followed(_)    => ("^o^", styles.good)
-  :already_knew   => ("-_-", styles.muted)
-  :at_aim         => ("n_n", styles.of_idea(aim))
-  :left_behind(_) => ("?_?", Style { color: :red })
+  :followed(_) or :helped(_) => ("^o^", styles.good)
+  :already_knew              => ("-_-", styles.muted)
+  :at_aim                    => ("n_n", styles.of_idea(aim))
+  :left_behind(_)            => ("?_?", Style { color: :red })
 }
 
 pub type Tense = forecast | outcome
