@@ -39,10 +39,12 @@ pub data App {
 }
 
 table explain(refusal: Refusal) -> Str {
-  :not_in_hand => panic("only a notebook in hand can be selected")
-  :no_time     => "There aren't enough minutes left for that one."
-  :no_room     => "There still isn't room. Mark more to erase."
-  :hands_full  => "Your hands are full. Select a saved notebook, and press m to hand it back."
+  :not_in_hand  => panic("only a notebook in hand can be selected")
+  :no_time      => "There aren't enough minutes left for that one."
+  :no_room      => "There still isn't room. Mark more to erase."
+  :hands_full   => "Your hands are full. Select a saved notebook, and press m to hand it back."
+  :not_on_board => panic("only work on the board can be selected")
+  :talked_over  => "That work has been talked over already."
 }
 
 pub fn App.new(class_number: u32, problem_number: Size = 0) -> App {

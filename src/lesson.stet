@@ -1,4 +1,4 @@
-// A lesson in progress: the notebooks, the board, the clock and what each presentation did.
+// A lesson in progress: the notebooks, the board, the clock and what each step did.
 must not panic
 
 import ./child { Child, Response }
@@ -6,11 +6,19 @@ import ./problem { Idea, Minutes, Panels, Problem, aim, board_panels }
 
 pub const class_size = 16
 pub const max_saved = 3
+pub const talk_minutes = 1
 
 // A seat stands for a child, and for that child's notebook and work.
 pub type Seat = Int where 0 <= it < class_size
 
 pub const seats: List<Seat> = List.filled_by(class_size, seat => Seat(seat))
+
+// Partners are fixed neighbors: the first two seats, the next two, and so on.
+pub fn partner_of(seat: Seat) -> Seat {
+  claim result != seat and result / 2 == seat / 2
+
+  if seat % 2 == 0 { seat + 1 } else { seat - 1 }
+}
 
 // A child's solution, with the time and the space that they'd need to present it.
 pub data Notebook { idea: Idea, minutes: Minutes, panels: Panels }
@@ -19,20 +27,28 @@ pub data Notebook { idea: Idea, minutes: Minutes, panels: Panels }
 pub type Notebooks = List<Notebook> where it.size == class_size
 pub type Responses = List<Response> where it.size == class_size
 
+// In a talk, partners go over work that was presented earlier and is still on the board.
+pub type Kind = presentation | talk
+
+// One numbered step of a lesson.
 pub data Activity {
+  kind: Kind,
+  // The child whose work it's about.
   presenter: Seat,
-  // The earlier work that was still on the board.
+  // The other work that was on the board.
   beside: List<Seat>,
   responses: Responses,
 }
 
 pub fn Activity.followers(self) -> List<Seat> {
-  claim every seat: Seat { result.has(seat) == (@responses[seat] is :followed(_)) }
+  claim every seat: Seat {
+    result.has(seat) == (@responses[seat] is :followed(_) | :helped(_))
+  }
 
-  seats.filter(seat => @responses[seat] is :followed(_))
+  seats.filter(seat => @responses[seat].has_followed())
 }
 
-pub type Refusal = not_in_hand | no_time | no_room | hands_full
+pub type Refusal = not_in_hand | no_time | no_room | hands_full | not_on_board | talked_over
 
 pub type Lesson {
   pub readonly problem: Frozen<Problem>,
@@ -46,15 +62,21 @@ pub type Lesson {
 }
   // The board's space and the lesson's minutes are never exceeded.
   claim @board.sum(seat => Int(@notebooks[seat].panels)) <= board_panels
-  claim @activities.sum(given => Int(@notebooks[given.presenter].minutes)) <= @problem.minutes
+  claim minutes_spent(@notebooks, @activities) <= @problem.minutes
   claim @saved.size <= max_saved
 
   // Only presented work is on the board.
-  claim every seat in @board {
-    any given in @activities { given.presenter == seat }
+  claim every seat in @board { is_recorded(@activities, :presentation, seat) }
+
+  // A talk is about work that had been presented, and hadn't been talked over.
+  claim every step, given in @activities {
+    if given.kind is :talk {
+      is_recorded(@activities[..step], :presentation, given.presenter)
+        and not is_recorded(@activities[..step], :talk, given.presenter)
+    }
   }
 
-  // Every presentation taught just the children who could follow it at the time.
+  // Every step taught just the children who could follow it at the time.
   claim every step, given in @activities {
     every seat: Seat {
       is_fair(@problem.value, @notebooks, @activities[..step], given, seat)
@@ -73,17 +95,34 @@ pub type Lesson {
     identical(@problem, old @problem) and @notebooks == old @notebooks
   }
 
-  // A move leaves the board and the record alone, or else adds one presentation to both, beside
-  // work that really was up. So nobody forgets, and minutes that are spent never come back.
+  // A move leaves the board and the record alone, or else records one step, about work that's up
+  // and beside work that really was. So nobody forgets, and minutes that are spent never come back.
   claim every method {
     (@activities == old @activities and @board == old @board)
       or (@activities.last() is some(given)
         and @activities == old @activities + [given]
-        and @board == given.beside + [given.presenter]
-        and every work in given.beside { (old @board).has(work) })
+        and (every work in given.beside { (old @board).has(work) })
+        and match given.kind {
+          :presentation => @board == given.beside + [given.presenter]
+          :talk => @board == old @board
+            and @board.has(given.presenter)
+            and given.beside == @board.filter(work => work != given.presenter)
+        })
   }
 
-// Whether a child understands an idea after the `earlier` presentations.
+spec fn minutes_spent(notebooks: Notebooks, activities: [Activity]) -> Int {
+  activities.sum(given => match given.kind {
+    :presentation => Int(notebooks[given.presenter].minutes)
+    :talk => 1
+  })
+}
+
+// Whether one of these steps is a presentation of this work, or a talk about it, as `kind` says.
+spec fn is_recorded(activities: [Activity], kind: Kind, work: Seat) -> Bool {
+  any given in activities { given.kind == kind and given.presenter == work }
+}
+
+// Whether a child understands an idea after the `earlier` steps.
 pub spec fn holds(
   problem: Problem,
   notebooks: Notebooks,
@@ -92,7 +131,7 @@ pub spec fn holds(
   idea: Idea,
 ) -> Bool {
   idea == problem.starting_idea(notebooks[seat].idea) or any given in earlier {
-    notebooks[given.presenter].idea == idea and given.responses[seat] is :followed(_)
+    notebooks[given.presenter].idea == idea and given.responses[seat] is :followed(_) | :helped(_)
   }
 }
 
@@ -111,7 +150,26 @@ pub spec fn is_foothold(
     and problem.allows_step(from, notebooks[given.presenter].idea, is_on_board)
 }
 
-// Whether a child followed from a foothold, or else had a good reason not to.
+// Whether a child could take that step in a talk, whatever is on the board: they hold the idea,
+// it's close, and their partner already held the one in `given`, which isn't a mistake.
+pub spec fn is_foothold_with_partner(
+  problem: Problem,
+  notebooks: Notebooks,
+  earlier: [Activity],
+  given: Activity,
+  seat: Seat,
+  from: Idea,
+) -> Bool {
+  shown = notebooks[given.presenter].idea
+  given.kind is :talk
+    and shown is not :x | :y
+    and holds(problem, notebooks, earlier, partner_of(seat), shown)
+    and holds(problem, notebooks, earlier, seat, from)
+    and problem.is_close(from, shown)
+}
+
+// Whether a child followed from a foothold, with their partner's help only if they needed it, or
+// else had a good reason not to.
 spec fn is_fair(
   problem: Problem,
   notebooks: Notebooks,
@@ -124,12 +182,19 @@ spec fn is_fair(
   is_open =
     not holds(problem, notebooks, earlier, seat, shown) and not (shown == aim and is_mistaken)
 
-  if given.responses[seat] is :followed(from) {
-    is_open and is_foothold(problem, notebooks, earlier, given, seat, from)
-  } else {
-    not is_open or every from: Idea {
-      not is_foothold(problem, notebooks, earlier, given, seat, from)
-    }
+  has_none_alone = every from: Idea {
+    not is_foothold(problem, notebooks, earlier, given, seat, from)
+  }
+
+  match given.responses[seat] {
+    :followed(from) => is_open and is_foothold(problem, notebooks, earlier, given, seat, from)
+    :helped(from) => is_open
+      and has_none_alone
+      and is_foothold_with_partner(problem, notebooks, earlier, given, seat, from)
+    else => not is_open
+      or (has_none_alone and every from: Idea {
+        not is_foothold_with_partner(problem, notebooks, earlier, given, seat, from)
+      })
   }
 }
 
@@ -167,6 +232,13 @@ spec fn has_true_reason(
   }
 }
 
+// Whether this work is on the board and hasn't been talked over, and a minute is left.
+spec fn allows_talk(current: Lesson, work: Seat) -> Bool {
+  current.board.has(work)
+    and not is_recorded(current.activities, :talk, work)
+    and minutes_spent(current.notebooks, current.activities) < current.problem.minutes
+}
+
 pub fn Lesson.new(
   take problem: Frozen<Problem>,
   take notebooks: Notebooks,
@@ -180,10 +252,12 @@ pub fn Lesson.new(
 pub fn Lesson.idea_of(self, seat: Seat) -> Idea { @notebooks[seat].idea }
 
 pub fn Lesson.minutes_left(self) -> Int {
-  spec spent = @activities.sum(given => Int(@notebooks[given.presenter].minutes))
-  claim result >= 0 and spent + result == @problem.minutes
+  claim result >= 0 and minutes_spent(@notebooks, @activities) + result == @problem.minutes
 
-  @problem.minutes - @activities.sum(given => Int(@notebooks[given.presenter].minutes))
+  @problem.minutes - @activities.sum(given => match given.kind {
+    :presentation => Int(@notebooks[given.presenter].minutes)
+    :talk => talk_minutes
+  })
 }
 
 pub fn Lesson.panels_used(self, works: [Seat]) -> Int {
@@ -200,7 +274,7 @@ pub fn Lesson.child(self, seat: Seat) -> Child {
   wrote = @idea_of(seat)
   var understood: List<Idea> = [@problem.starting_idea(wrote)]
   for given in @activities {
-    if given.responses[seat] is :followed(_) { understood.push(@idea_of(given.presenter)) }
+    if given.responses[seat].has_followed() { understood.push(@idea_of(given.presenter)) }
   }
 
   Child { wrote, understood }
@@ -230,7 +304,7 @@ pub fn Lesson.has_room_for(self, seat: Seat, erasing: [Seat]) -> Bool {
 
 // A lesson is over when nothing that's left could be presented.
 pub fn Lesson.is_over(self) -> Bool {
-  spec spent = @activities.sum(given => Int(@notebooks[given.presenter].minutes))
+  spec spent = minutes_spent(@notebooks, @activities)
   claim result
     == every seat in @pile + @saved { spent + @notebooks[seat].minutes > @problem.minutes }
 
@@ -252,7 +326,7 @@ pub fn Lesson.preview(self, presenter: Seat, erasing: [Seat]) -> Activity {
 
   // A wrong answer with nothing to compare it with teaches nobody.
   claim if @notebooks[presenter].idea is :x | :y and @board.all(work => erasing.has(work)) {
-    every seat: Seat { result.responses[seat] is not :followed(_) }
+    every seat: Seat { not result.responses[seat].has_followed() }
   }
 
   beside = @board_without(erasing)
@@ -261,7 +335,42 @@ pub fn Lesson.preview(self, presenter: Seat, erasing: [Seat]) -> Activity {
     @child(Seat(seat)).respond(@problem.value, @idea_of(presenter), ideas)
   })
 
-  Activity { presenter, beside, responses }
+  Activity { kind: :presentation, presenter, beside, responses }
+}
+
+// Returns what would happen if partners talked over this work now.
+pub fn Lesson.preview_talk(self, work: Seat) -> Activity {
+  claim every seat: Seat {
+    is_fair(@problem.value, @notebooks, @activities, result, seat)
+  }
+
+  claim every seat: Seat {
+    has_true_reason(@problem.value, @notebooks, @activities, result, seat)
+  }
+
+  // Talking about a wrong answer with nothing to compare it with teaches nobody.
+  claim if @notebooks[work].idea is :x | :y and @board.all(other => other == work) {
+    every seat: Seat { not result.responses[seat].has_followed() }
+  }
+
+  beside = @board_without([work])
+  ideas = beside.map(seat => @idea_of(seat))
+  responses = List.filled_by(class_size, seat => {
+    partner = @child(partner_of(Seat(seat)))
+    @child(Seat(seat)).respond_in_talk(@problem.value, @idea_of(work), ideas, partner)
+  })
+
+  Activity { kind: :talk, presenter: work, beside, responses }
+}
+
+// Returns why this work can't be talked over now, or none if it can.
+pub fn Lesson.talk_refusal(self, work: Seat) -> Refusal? {
+  if not @board.has(work) { return :not_on_board }
+  if @activities.any(given => given.kind is :talk and given.presenter == work) {
+    return :talked_over
+  }
+
+  if @minutes_left() < talk_minutes { :no_time } else { none }
 }
 
 // Whether just this notebook has left the teacher's hands, and the others are in the same order.
@@ -280,8 +389,7 @@ pub fn Lesson.invite(edit self, seat: Seat, erasing: [Seat]) {
   spec kept = before.board.filter(work => not erasing.has(work))
   spec is_in_hand = before.pile.first() == seat or before.saved.has(seat)
   spec panels = (kept + [seat]).sum(work => Int(before.notebooks[work].panels))
-  spec minutes = before.notebooks[seat].minutes
-    + before.activities.sum(given => Int(before.notebooks[given.presenter].minutes))
+  spec minutes = before.notebooks[seat].minutes + minutes_spent(before.notebooks, before.activities)
 
   // An invitation that fits is accepted, and one that's refused costs nothing.
   claim succeeds == (is_in_hand and panels <= board_panels and minutes <= @problem.minutes)
@@ -296,6 +404,7 @@ pub fn Lesson.invite(edit self, seat: Seat, erasing: [Seat]) {
   claim if succeeds {
     @activities.last() is some(given)
       and @activities == old @activities + [given]
+      and given.kind is :presentation
       and given.presenter == seat
       and given.beside == kept
   }
@@ -314,6 +423,18 @@ pub fn Lesson.invite(edit self, seat: Seat, erasing: [Seat]) {
   @hand_back(seat)
   @board = given.beside + [seat]
   @activities.push(given)
+}
+
+// Has partners talk over this work, whether or not anyone would gain.
+pub fn Lesson.talk_over(edit self, work: Seat) {
+  spec before = old self
+  claim succeeds == allows_talk(before, work)
+  claim if fails { identical(self, old self) }
+  claim if succeeds { @activities == old @activities + [before.preview_talk(work)] }
+  claim @board == old @board and @pile == old @pile and @saved == old @saved
+
+  if @talk_refusal(work) is some(refusal) { fail refusal }
+  @activities.push(@preview_talk(work))
 }
 
 // Keeps the notebook that's up for later, which brings up the next.

@@ -1,4 +1,5 @@
-import ./samples { sample_lesson }
+import ./roster
+import ./samples { class_42_after, sample_lesson, seat_of }
 
 test "a presentation takes its minutes and its panels, and teaches those who can follow" {
   var lesson = sample_lesson()
@@ -82,4 +83,91 @@ test "the lesson is over when the notebooks run out, but not while one is saved"
   expect not lesson.is_over()
   lesson.hand_back(0)
   expect lesson.is_over()
+}
+
+// Returns the names of the children who took the latest step in this way.
+fn who(taught: Lesson, response: Response) -> Text {
+  given = taught.activities[taught.activities.size - 1]
+  seats.filter(seat => given.responses[seat] == response).map(seat => roster.name(seat)).join(" ")
+}
+
+test "a talk takes a minute, and partners stand in for work that isn't on the board" {
+  taught = class_42_after(["invite Taro", "talk Taro"])
+  expect who(taught, :helped(:c)) == "Itsuki Umi" and taught.activities[1].followers().size == 2
+  expect who(taught, :left_behind(:nothing_close)) == "Goro Jun Nao"
+  expect who(taught, :at_aim) == "Mei"
+  expect taught.minutes_left() == 17
+  expect taught.hand() == [seat_of("Wataru")] and taught.board == [seat_of("Taro")]
+}
+
+test "a talk is a second look, beside work that went up later" {
+  taught = class_42_after(["invite Mei", "invite Yui", "talk Mei"])
+  expect taught.activities[0].followers().is_empty()
+  expect who(taught, :followed(:d)) == "Riku Sora Taro Yui" and who(taught, :helped(:e)) == "Nao"
+  expect who(taught, :left_behind(:own_mistake)) == "Aoi Ken"
+  expect who(taught, :left_behind(:not_on_board(:f))) == "Goro"
+  expect who(taught, :left_behind(:not_on_board(:e))) == "Jun"
+  expect taught.count_understanding(aim) == 6 and taught.minutes_left() == 12
+}
+
+test "a talk rescues a mistake that went up too early" {
+  taught = class_42_after(["invite Aoi", "invite Taro", "talk Aoi"])
+  expect taught.activities[0].followers().is_empty()
+  expect who(taught, :followed(:a)) == "Aoi Daiki Emi Hana Ken Riku Sora Taro Wataru Yui"
+  expect who(taught, :left_behind(:not_on_board(:e))) == "Jun Nao"
+}
+
+test "a partner who has seen through a mistake is no help with it" {
+  taught = class_42_after(["save Aoi", "invite Nao", "invite Aoi", "talk Aoi"])
+  expect taught.activities[2].followers().is_empty() and taught.minutes_left() == 14
+  expect who(taught, :left_behind(:not_on_board(:a))) == "Aoi Ken Riku Sora Taro"
+  expect who(taught, :left_behind(:not_on_board(:d))) == "Yui"
+  expect taught.child(seat_of(each("Daiki", "Jun", "Wataru"))).understands(:x)
+}
+
+test "a partner who's at the aim can't get a child past their own mistake" {
+  taught = class_42_after(["invite Nao", "invite Mei", "talk Mei"])
+  expect taught.activities[2].followers().is_empty()
+  expect taught.activities[2].responses[seat_of("Emi")] == :left_behind(:own_mistake)
+  expect taught.child(seat_of("Goro")).understands(aim)
+}
+
+test "a partner doesn't pass on what they only learn in the same talk" {
+  taught = class_42_after(["invite Itsuki", "invite Goro", "talk Itsuki"])
+  expect who(taught, :followed(:f)) == "Jun Nao" and who(taught, :helped(:a)) == "Aoi Taro"
+  expect who(taught, :left_behind(:not_on_board(:a))) == "Ken Riku Sora"
+  expect who(taught, :left_behind(:nothing_close)) == "Yui"
+}
+
+test "each child's work can be talked over once, while it's on the board" {
+  var lesson = sample_lesson()
+  expect lesson.talk_over(0) fails :not_on_board
+  lesson.invite(0, [])
+  lesson.talk_over(0)
+  expect lesson.talk_over(0) fails :talked_over
+  expect lesson.minutes_left() == 17
+
+  lesson.invite(1, [])
+  for seat in 2..9 { lesson.hand_back(seat) }
+  lesson.invite(9, [1])
+  expect lesson.talk_over(1) fails :not_on_board
+  expect lesson.talk_over(9) succeeds  // Nao wrote A too.
+}
+
+test "a talk can take the last minute, and no more" {
+  var lesson = sample_lesson()
+  for seat in 0..7 {
+    if seat == 2 { lesson.save() } else { lesson.invite(seat, copy lesson.board) }
+    if seat is 0 | 1 { lesson.talk_over(seat) }
+  }
+
+  lesson.talk_over(6)
+  expect lesson.minutes_left() == 0
+
+  var full = sample_lesson()
+  for seat in 0..8 {
+    if seat == 2 { full.save() } else { full.invite(seat, copy full.board) }
+  }
+
+  expect full.talk_over(7) fails :no_time
 }

@@ -68,7 +68,7 @@ fn Model.invite(edit self, seat: Seat, erasing: [Seat]) -> Bool {
 
   @board = kept + [seat]
   @minutes -= shown.minutes
-  @steps.push(Activity { presenter: seat, beside: kept, responses })
+  @steps.push(Activity { kind: :presentation, presenter: seat, beside: kept, responses })
   true
 }
 

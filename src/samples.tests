@@ -1,7 +1,8 @@
-// A class that the tests share.
+// Classes that the tests share.
 import ./lesson { Lesson, Notebook, Seat, class_size, seats }
 import ./problem { Idea }
 import ./problems/subtraction { persimmons }
+import ./roster
 
 // By seat. The first three fill the board, and so do the next three.
 const ideas: [Idea; class_size] = [:a, :b, :g, :d, :x, :e, :y, :f, :c, :a, :a, :b, :b, :c, :x, :x]
@@ -24,5 +25,29 @@ pub fn short_lesson() -> Lesson {
   taught.save()
   taught.invite(3, [])
   taught.invite(2, [0])
+  taught
+}
+
+pub fn seat_of(name: Str) -> Seat {
+  seats.first_where(seat => roster.name(seat) == name) else panic("nobody is called {name}")
+}
+
+// Returns class 42 of 13 - 9 after these moves, each a verb and a name, such as "invite Taro". The
+// teacher moves on from any notebook that isn't named, and erases nothing.
+pub fn class_42_after(moves: [Str]) -> Lesson {
+  var taught = roster.deal(Frozen.of(persimmons), 42)
+  for move in moves {
+    (verb, some(name)) = move.cut(' ') else panic("{move} names nobody")
+    seat = seat_of(name)
+    while verb != "talk" and not taught.hand().has(seat) { taught.hand_back(taught.pile[0]) }
+
+    match verb {
+      "invite" => taught.invite(seat, [])
+      "save" => taught.save()
+      "talk" => taught.talk_over(seat)
+      else => panic("{verb} isn't a move")
+    }
+  }
+
   taught
 }

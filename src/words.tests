@@ -22,7 +22,13 @@ test "a child who made the mistake is the one to speak up, if anyone follows" {
 }
 
 test "the class says so when everyone knew it already" {
-  given = Activity { presenter: 0, beside: [], responses: seats.map(_ => :already_knew) }
+  given = Activity {
+    kind: :presentation,
+    presenter: 0,
+    beside: [],
+    responses: seats.map(_ => :already_knew),
+  }
+
   expect reaction(sample_lesson(), given) == "\"We know that one!\""
 }
 
@@ -39,6 +45,6 @@ test "the class never says that it knows an idea that some of them don't" {
 
 test "the room goes quiet at an idea that's new only to a child who's at the aim" {
   responses = seats.map(seat => if seat == 2 { Response.at_aim } else { :already_knew })
-  given = Activity { presenter: 0, beside: [], responses }
+  given = Activity { kind: :presentation, presenter: 0, beside: [], responses }
   expect reaction(sample_lesson(), given).starts_with("The room goes quiet.")
 }
