@@ -20,6 +20,8 @@ type Model {
   saved: List<Seat> = [],
   board: List<Seat> = [],
   steps: List<Activity> = [],
+  presented_at: Map<Seat, Size> = Map(),
+  talked_over: List<Seat> = [],
   gains: List<Gain> = [],
 }
 
@@ -59,17 +61,50 @@ fn Model.invite(edit self, seat: Seat, erasing: [Seat]) -> Bool {
   if panels > 7 or shown.minutes > @minutes or not @hand_back(seat) { return false }
 
   responses = seats.map(pupil => @response(pupil, shown.idea, kept))
+  @board = kept + [seat]
+  @minutes -= shown.minutes
+  @presented_at[seat] = @steps.size
+  @record(Activity { kind: :presentation, presenter: seat, beside: kept, responses })
+  true
+}
+
+fn Model.talk_over(edit self, work: Seat) -> Bool {
+  if not @board.has(work) or @talked_over.has(work) or @minutes == 0 { return false }
+
+  others = @board.filter(other => other != work)
+  responses = seats.map(pupil => @response_in_talk(pupil, @notebooks[work].idea, others))
+  @minutes -= 1
+  @talked_over.push(work)
+  @record(Activity { kind: :talk, presenter: work, beside: others, responses })
+  true
+}
+
+fn Model.record(edit self, take given: Activity) {
+  (to, presentation) = (@notebooks[given.presenter].idea, @presented_at[given.presenter])
   for pupil in seats {
-    if responses[pupil] is :followed(from) {
-      @known[pupil].push(shown.idea)
-      @gains.push(Gain { seat: pupil, from, to: shown.idea, step: @steps.size })
+    if given.responses[pupil] is :followed(from) | :helped(from) {
+      partner = if given.responses[pupil] is :helped(_) { some(neighbor(pupil)) } else { none }
+      @known[pupil].push(to)
+      @gains.push(Gain { seat: pupil, from, to, step: @steps.size, presentation, partner })
     }
   }
 
-  @board = kept + [seat]
-  @minutes -= shown.minutes
-  @steps.push(Activity { kind: :presentation, presenter: seat, beside: kept, responses })
-  true
+  @steps.push(given)
+}
+
+const neighbors: [Seat; 16] = [1, 0, 3, 2, 5, 4, 7, 6, 9, 8, 11, 10, 13, 12, 15, 14]
+
+fn neighbor(pupil: Seat) -> Seat { neighbors[pupil] }
+
+fn Model.response_in_talk(self, pupil: Seat, shown: Idea, board: [Seat]) -> Response {
+  can_help = @known[neighbor(pupil)].has(shown) and shown is not :x | :y
+  if can_help
+      and not @known[pupil].has(shown)
+      and @attempt(pupil, shown, board) is :left_behind(:not_on_board(from)) {
+    return :helped(from)
+  }
+
+  @response(pupil, shown, board)
 }
 
 fn Model.response(self, pupil: Seat, shown: Idea, board: [Seat]) -> Response {
@@ -101,17 +136,21 @@ fn Model.can_step(self, from: Idea, to: Idea, board: [Seat]) -> Bool {
   (is_short and to is not :x | :y) or ((is_short or is_long) and is_up)
 }
 
-// Makes one random move in both. It's usually with a notebook in hand, so that lessons get far.
+// Makes one random move in both. It's usually with a notebook in hand, or with work that's on the
+// board, so that lessons get far.
 fn move_in_both(edit rng: random.Rng, edit real: Lesson, edit model: Model) {
   in_hand = copy model.pile.first_items(1) + model.saved
   seat = (if rng.below(8) > 0 { rng.choice(in_hand) } else { none }) else Seat(rng.below(16))
   erasing = model.board.filter(_ => rng.below(3) == 0)
 
-  kind = rng.below(4)
+  work = (if rng.below(8) > 0 { rng.choice(model.board) } else { none }) else Seat(rng.below(16))
+
+  kind = rng.below(5)
   var succeeded = true
   match kind {
     0 => real.save()
     1 => real.hand_back(seat)
+    2 => real.talk_over(work)
     else => real.invite(seat, erasing)
   } catch _ {
     succeeded = false
@@ -120,6 +159,7 @@ fn move_in_both(edit rng: random.Rng, edit real: Lesson, edit model: Model) {
   expect succeeded == match kind {
     0 => model.save()
     1 => model.hand_back(seat)
+    2 => model.talk_over(work)
     else => model.invite(seat, erasing)
   }
 }
@@ -129,7 +169,7 @@ test "a lesson and its notes agree with the model after every move" (seed: u32) 
   chosen = catalog.problems[rng.below(catalog.problems.size)]
   dealt = roster.deal(Frozen.of(chosen), seed)
   var real = copy dealt, model = Model.new(dealt)
-  for _ in 0..40 {
+  for _ in 0..50 {
     move_in_both(edit rng, edit real, edit model)
     expect (real.pile, real.saved, real.board) == (model.pile, model.saved, model.board)
     expect real.minutes_left() == model.minutes
@@ -154,24 +194,39 @@ fn wording(obstacle: Obstacle) -> Text {
   }
 }
 
-// Each step names a child once if they followed or were left behind, and otherwise not at all.
+// Each step names a child once if they followed or were left behind, and otherwise only as a
+// helper.
 fn expect_steps_written_down(model: Model, entries: [Entry]) {
   expect entries.size == max(model.steps.size, 1)
   for step, given in model.steps {
     (presenter, shown) = (roster.name(given.presenter), model.notebooks[given.presenter].idea)
     entry = entries[step]
-    expect entry.heading.starts_with("Step {step + 1}: {presenter} showed {shown.letter()}")
+    event = match given.kind {
+      :presentation => "{presenter} showed"
+      :talk => "Partners talked over {presenter}'s"
+    }
+
+    expect entry.heading.starts_with("Step {step + 1}: {event} {shown.letter()}")
 
     setting = entry.heading.cut_text("), beside ").1 else ""
     expect setting.replace(" and ", ", ")
       == given.beside.map(work => model.notebooks[work].idea.letter()).join(", ")
 
     for pupil in seats {
-      mentions = entry.lines.filter(line => line.text.contains(roster.name(pupil)))
+      as_helper = "with {roster.name(pupil)}'s help."
+      expect entry.lines.any(line => line.text.ends_with(as_helper))
+        == (given.responses[neighbor(pupil)] is :helped(_))
+
+      mentions =
+        entry.lines.filter(line => line.text.trim_suffix(as_helper).contains(roster.name(pupil)))
       expect match given.responses[pupil] {
         :already_knew | :at_aim => mentions.is_empty()
         :followed(from) => is_one_line(mentions, :gain, "followed from {from.letter()}.")
-        :helped(_) => false
+        :helped(from) => is_one_line(
+          mentions,
+          :gain,
+          "followed from {from.letter()} with {roster.name(neighbor(pupil))}'s help.",
+        )
         :left_behind(obstacle) => is_one_line(mentions, :loss, wording(obstacle))
       }
     }
@@ -192,7 +247,17 @@ fn expect_children_written_down(model: Model, entries: [Entry]) {
 fn Model.lines_about(self, pupil: Seat) -> List<Line> {
   var lines = @gains.filter(gain => gain.seat == pupil).map(gain => {
     (from, to) = (gain.from.letter(), gain.to.letter())
-    cause = "at step {gain.step + 1}, when {roster.name(@steps[gain.step].presenter)} presented."
+    presenter = roster.name(@steps[gain.step].presenter)
+    talk = "in the talk about what {presenter} presented at step {gain.presentation + 1}"
+    cause = "at step {gain.step + 1}, "
+      + if gain.partner is some(partner) {
+        "{talk}, with {roster.name(partner)} as their partner."
+      } else if gain.presentation < gain.step {
+        "{talk}."
+      } else {
+        "when {presenter} presented."
+      }
+
     text = match gain.to {
       :x | :y => "Saw through {to} using {from} {cause}"
       else => "Got to {to} from {from} {cause}"

@@ -1,13 +1,23 @@
 // What the colleagues wrote down: who followed each step, and who was left behind.
 part proofs/notes
 
-import ./lesson { Lesson, Activity, Seat, seats }
+import ./lesson { Lesson, Activity, Seat, partner_of, seats }
 import ./problem { Idea, aim }
 import ./roster
 import ./words
 
-// A child got from one idea to another. `step` is the position of the presentation that caused it.
-pub data Gain { seat: Seat, from: Idea, to: Idea, step: Size }
+// A child got from one idea to another.
+pub data Gain {
+  seat: Seat,
+  from: Idea,
+  to: Idea,
+  // The position of the presentation or the talk that caused it.
+  step: Size,
+  // The position of the work's presentation. It's earlier than `step` if that was a talk.
+  presentation: Size,
+  // The partner, if one was needed.
+  partner: Seat?,
+}
 
 pub type Tone = plain | gain | loss
 
@@ -24,13 +34,35 @@ spec fn held_after(taught: Lesson, steps: Int, seat: Seat, idea: Idea) -> Bool {
   )
 }
 
+// Whether `presentation` is where the work of this step was put on the board.
+spec fn is_presentation_of(taught: Lesson, step: Size, presentation: Size) -> Bool {
+  given = taught.activities.get(step) else return false
+  shown = taught.activities.get(presentation) else return false
+  shown.kind is :presentation
+    and shown.presenter == given.presenter
+    and if given.kind is :talk { presentation < step } else { presentation == step }
+}
+
+// Whether the child could take this step alone, or else only with the partner who's named.
+spec fn is_truly_credited(taught: Lesson, gain: Gain) -> Bool {
+  given = taught.activities.get(gain.step) else return false
+  (chosen, notebooks) = (taught.problem.value, taught.notebooks)
+  earlier = taught.activities[..gain.step]
+  partner = gain.partner
+    else return lesson.is_foothold(chosen, notebooks, earlier, given, gain.seat, gain.from)
+
+  partner == partner_of(gain.seat)
+    and lesson.is_foothold_with_partner(chosen, notebooks, earlier, given, gain.seat, gain.from)
+    and every from: Idea {
+      not lesson.is_foothold(chosen, notebooks, earlier, given, gain.seat, from)
+    }
+}
+
 spec fn is_caused(taught: Lesson, gain: Gain) -> Bool {
   given = taught.activities.get(gain.step) else return false
-  earlier = taught.activities[..gain.step]
   taught.notebooks[given.presenter].idea == gain.to
-    and lesson.is_foothold(
-      taught.problem.value, taught.notebooks, earlier, given, gain.seat, gain.from,
-    )
+    and is_presentation_of(taught, gain.step, gain.presentation)
+    and is_truly_credited(taught, gain)
     and not held_after(taught, gain.step, gain.seat, gain.to)
     and held_after(taught, gain.step + 1, gain.seat, gain.to)
 }
@@ -47,8 +79,9 @@ spec fn is_in_order(listed: [Gain]) -> Bool {
 
 // Returns every gain in the lesson, in order. The notes report gains from this list alone.
 pub fn gains(taught: Lesson) -> List<Gain> {
-  // The child lacked the idea before the presentation that's named, which showed it to them. They
-  // held the idea that they came from, which was close, and on the board if it had to be.
+  // The child lacked the idea before the step that's named, which showed it to them. They held the
+  // idea that they came from, which was close, and on the board if it had to be and no partner is
+  // named.
   claim every gain in result { is_caused(taught, gain) }
 
   // No child is said to gain the same idea twice.
@@ -81,10 +114,7 @@ pub fn gains(taught: Lesson) -> List<Gain> {
         if done < position { is_listed(taught, found, given, done) }
       }
 
-      if given.responses[seat] is :followed(from) {
-        gain = Gain { seat, from, to: taught.idea_of(given.presenter), step }
-        found.push(gain)
-      }
+      if gain_at(taught, step, seat) is some(gain) { found.push(gain) }
     }
   }
 
@@ -97,6 +127,37 @@ pub fn gains(taught: Lesson) -> List<Gain> {
   }
 
   found
+}
+
+fn gain_at(taught: Lesson, step: Size, seat: Seat) -> Gain? {
+  require step < taught.activities.size
+  claim (result is not none) == taught.activities[step].responses[seat].has_followed()
+  claim if result is some(gain) {
+    gain.seat == seat and gain.step == step and is_caused(taught, gain)
+  }
+
+  given = taught.activities[step]
+  (from, partner): (Idea, Seat?) = match given.responses[seat] {
+    :followed(idea) => (idea, none)
+    :helped(idea) => (idea, partner_of(seat))
+    :already_knew | :at_aim | :left_behind(_) => return none
+  }
+
+  to = taught.idea_of(given.presenter)
+  Gain { seat, from, to, step, presentation: presentation_of(taught, step), partner }
+}
+
+// Returns the position of the presentation that put this step's work on the board.
+fn presentation_of(taught: Lesson, step: Size) -> Size {
+  require step < taught.activities.size
+  claim is_presentation_of(taught, step, result)
+
+  given = taught.activities[step]
+  if given.kind is :presentation { return step }
+
+  taught.activities[..step].find_last_where(
+    shown => shown.kind is :presentation and shown.presenter == given.presenter
+  ) else panic("only presented work is talked over")
 }
 
 // Those who are left behind at a step are just those who need help: they weren't at the aim, and
@@ -128,12 +189,21 @@ fn step_entry(taught: Lesson, step: Size, caused: [Gain]) -> Entry {
 
   var lines = List<Line>()
   for from in Idea.all {
-    followers = caused.filter(gain => gain.from == from).map(gain => gain.seat)
+    followers =
+      caused.filter(gain => gain.from == from and gain.partner is none).map(gain => gain.seat)
     if not followers.is_empty() {
       lines.push(Line {
         tone: :gain,
         text: "{words.names(followers)} followed from {from.letter()}.",
       })
+    }
+  }
+
+  for gain in caused {
+    if gain.partner is some(partner) {
+      help = "with {roster.name(partner)}'s help"
+      text = "{roster.name(gain.seat)} followed from {gain.from.letter()} {help}."
+      lines.push(Line { tone: :gain, text })
     }
   }
 
@@ -146,10 +216,13 @@ fn step_entry(taught: Lesson, step: Size, caused: [Gain]) -> Entry {
   }
 
   work = titled(taught, taught.idea_of(given.presenter))
-  Entry {
-    heading: "Step {step + 1}: {roster.name(given.presenter)} showed {work}, {setting}",
-    lines,
+  presenter = roster.name(given.presenter)
+  event = match given.kind {
+    :presentation => "{presenter} showed {work}"
+    :talk => "Partners talked over {presenter}'s {work}"
   }
+
+  Entry { heading: "Step {step + 1}: {event}, {setting}", lines }
 }
 
 // The children who didn't reach the aim come first.
@@ -180,7 +253,7 @@ fn child_entry(taught: Lesson, seat: Seat, own: [Gain]) -> Entry {
 }
 
 fn describe(taught: Lesson, gain: Gain) -> Text {
-  presenter = roster.name(taught.activities[gain.step].presenter)
+  presenter = roster.name(taught.activities[gain.presentation].presenter)
   letter = gain.to.letter()
   progress = if gain.to.is_mistake() {
     "Saw through {letter} using"
@@ -188,10 +261,16 @@ fn describe(taught: Lesson, gain: Gain) -> Text {
     "Got to {letter} from"
   }
 
-  "{progress} {gain.from.letter()} at step {gain.step + 1}, when {presenter} presented."
+  var cause = match taught.activities[gain.step].kind {
+    :presentation => "when {presenter} presented"
+    :talk => "in the talk about what {presenter} presented at step {gain.presentation + 1}"
+  }
+
+  if gain.partner is some(partner) { cause.add(", with {roster.name(partner)} as their partner") }
+  "{progress} {gain.from.letter()} at step {gain.step + 1}, {cause}."
 }
 
-// Says what stopped a child the last time that the aim was presented.
+// Says what stopped a child the last time that the aim was presented or talked over.
 fn shortfall(taught: Lesson, seat: Seat) -> Text {
   step = taught.activities.find_last_where(given => taught.idea_of(given.presenter) == aim)
     else return "nobody presented {aim.letter()}"

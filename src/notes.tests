@@ -3,7 +3,7 @@ import ./problems/division { origami }
 import ./problems/multiplication { chestnuts }
 import ./problems/subtraction { persimmons }
 import ./rehearsal { teach_in_order }
-import ./samples { sample_lesson, short_lesson }
+import ./samples { class_42_after, sample_lesson, seat_of, short_lesson }
 
 fn texts(entry: Entry) -> List<Text> { entry.lines.map(line => line.text) }
 
@@ -14,10 +14,7 @@ fn entry_for(taught: Lesson, name: Str) -> Entry {
 
 // Has these children of a class present in this order, saving their notebooks and no others.
 fn taught_to(class_number: Int, chosen: Problem, presenters: [Str]) -> Lesson {
-  order = presenters.map(name => {
-    seats.first_where(seat => roster.name(seat) == name) else panic("nobody is called {name}")
-  })
-
+  order = presenters.map(name => seat_of(name))
   teach_in_order(roster.deal(Frozen.of(chosen), class_number), order)
     else panic("that order can't be taught")
 }
@@ -109,4 +106,29 @@ test "a child at the aim still follows what they can, and the gain is noted" {
   expect gains(taught).count(gain => gain.step == 1) == 1
   expect texts(step_by_step(taught)[1])[0] == "Mei followed from G."
   expect texts(entry_for(taught, "Mei")) == ["Saw through X using G at step 2, when Aoi presented."]
+}
+
+test "a talk is a step, and a gain from it names the presentation and the partner" {
+  taught = class_42_after(["invite Taro", "talk Taro"])
+  entry = step_by_step(taught)[1]
+  expect entry.heading
+    == "Step 2: Partners talked over Taro's A (Draw and cross out), alone on the board"
+  expect texts(entry) == [
+    "Itsuki followed from C with Hana's help.",
+    "Umi followed from C with Taro's help.",
+    "Goro, Jun and Nao understood nothing close to it.",
+  ]
+  expect texts(entry_for(taught, "Umi"))[0]
+    == "Got to A from C at step 2, in the talk about what Taro presented at step 1, with Taro as "
+      + "their partner."
+}
+
+test "a second look credits no partner, and a talk about the aim gives the reason for missing it" {
+  taught = class_42_after(["invite Mei", "invite Yui", "talk Mei"])
+  expect texts(step_by_step(taught)[2])[..2]
+    == ["Riku, Sora, Taro and Yui followed from D.", "Nao followed from E with Mei's help."]
+  expect texts(entry_for(taught, "Yui"))
+    == ["Got to G from D at step 3, in the talk about what Mei presented at step 1."]
+  expect texts(entry_for(taught, "Ken"))
+    .has("Didn't reach the aim: at step 3, still believed their own mistake.")
 }

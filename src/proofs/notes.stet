@@ -3,7 +3,7 @@ part of notes
 
 // Whether the list has this child's gain from `given`, if they made one.
 spec fn is_listed(taught: Lesson, listed: [Gain], given: Activity, seat: Seat) -> Bool {
-  given.responses[seat] is not :followed(_) or any gain in listed {
+  given.responses[seat] is not :followed(_) | :helped(_) or any gain in listed {
     gain.seat == seat and gain.to == taught.notebooks[given.presenter].idea
   }
 }
