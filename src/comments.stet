@@ -59,7 +59,12 @@ fn mistakes(taught: Lesson, gains: [Gain]) -> Entry {
     if not idea.is_mistake() { continue }
 
     helped = gains.count(gain => gain.step == step)
-    showing = "At step {step + 1}, {roster.name(given.presenter)}'s mistake, {idea.letter()},"
+    work = "{roster.name(given.presenter)}'s mistake, {idea.letter()},"
+    showing = match given.kind {
+      :presentation => "At step {step + 1}, {work}"
+      :talk => "At step {step + 1}, the talk about {work}"
+    }
+
     lines.push(
       if helped == 0 {
         Line { tone: :loss, text: "{showing} helped nobody." }
@@ -85,34 +90,54 @@ fn mistakes(taught: Lesson, gains: [Gain]) -> Entry {
 }
 
 fn another_order(rehearsed: Lesson) -> Entry {
-  presenters = rehearsed.activities.map(given => given.presenter)
   summary: List<Text> = [
     "{order(rehearsed)} would have brought {rehearsed.count_understanding(aim)} to the aim.",
-    "That's {words.names(presenters)}.",
+    "That's {words.names(rehearsed.presenters())}.",
   ]
 
   Entry {
     heading: "Another order, with hindsight",
-    lines: (summary + erasures(rehearsed)).map(text => Line { tone: :plain, text }),
+    lines: (summary + instructions(rehearsed)).map(text => Line { tone: :plain, text }),
   }
 }
 
-// Returns a sentence for each presenter who had work erased to make room.
-fn erasures(taught: Lesson) -> List<Text> {
+// Returns a sentence for each talk, and for each presenter who had work erased to make room.
+fn instructions(taught: Lesson) -> List<Text> {
   var sentences = List<Text>(), board = List<Seat>()
-  for given in taught.activities {
-    erased = board.filter(work => not given.beside.has(work))
-    if not erased.is_empty() {
-      works = erased.map(work => "{roster.name(work)}'s {taught.idea_of(work).letter()}")
-      sentences.push("For {roster.name(given.presenter)}, erase {words.series(works)}.")
-    }
+  for step, given in taught.activities {
+    match given.kind {
+      :presentation => {
+        erased = board.filter(work => not given.beside.has(work)).map(work => label(taught, work))
+        if not erased.is_empty() {
+          sentences.push("For {roster.name(given.presenter)}, erase {words.series(erased)}.")
+        }
 
-    board = given.beside + [given.presenter]
+        board = given.beside + [given.presenter]
+      }
+      :talk => {
+        previous = taught.activities[step - 1]
+        moment: Text = match previous.kind {
+          :presentation => "After {roster.name(previous.presenter)} presents,"
+          :talk => "Then"
+        }
+
+        sentences.push("{moment} talk over {label(taught, given.presenter)}.")
+      }
+    }
   }
 
   sentences
 }
 
+fn label(taught: Lesson, work: Seat) -> Text {
+  "{roster.name(work)}'s {taught.idea_of(work).letter()}"
+}
+
 fn order(taught: Lesson) -> Text {
-  taught.activities.map(given => taught.idea_of(given.presenter).letter()).join(" → ")
+  steps = taught.activities.map(given => {
+    letter = taught.idea_of(given.presenter).letter()
+    if given.kind is :talk { "talk about {letter}" } else { letter }
+  })
+
+  steps.join(" → ")
 }

@@ -1,6 +1,6 @@
 import ./catalog
 import ./rehearsal { teach_in_order }
-import ./samples { sample_lesson, short_lesson }
+import ./samples { class_42_after, sample_lesson, short_lesson }
 
 fn taught_by(order: [lesson.Seat]) -> Lesson {
   teach_in_order(sample_lesson(), order) else panic("that order can't be taught")
@@ -100,4 +100,28 @@ fn named_after(text: Str, opening: Str) -> List<lesson.Seat> {
 test "a lesson with no steps isn't told that they were too steep" {
   comments = text_of(closing(sample_lesson(), taught_by([0, 3, 4, 2])))
   expect comments[1] == "Nobody presented G, so the class never had the chance to reach it."
+}
+
+test "the comments count a talk in the order, in the minutes and in what a mistake did" {
+  taught = class_42_after(["invite Aoi", "invite Taro", "talk Aoi"])
+  comments = text_of(closing(taught, taught))
+  expect comments.has("X → A → talk about X took 7 of your 21 minutes.")
+  expect comments.has("At step 1, Aoi's mistake, X, helped nobody.")
+  expect comments.has("At step 3, the talk about Aoi's mistake, X, helped 10 children.")
+  expect not comments.any(text => text.contains("believing X"))
+}
+
+test "the advice says when to hold each talk, and about whose work" {
+  var rehearsed = taught_by([0, 2, 3])
+  rehearsed.talk_over(2)
+  rehearsed.talk_over(3)
+  rehearsed.invite(4, [2])
+  expect text_of(closing(sample_lesson(), rehearsed)).last_items(6) == [
+    "A → G → D → talk about G → talk about D → X would have brought 8 to the aim.",
+    "That's Aoi, Emi, Goro and Hana.",
+    "For Goro, erase Aoi's A.",
+    "After Goro presents, talk over Emi's G.",
+    "Then talk over Goro's D.",
+    "For Hana, erase Emi's G.",
+  ]
 }

@@ -260,6 +260,11 @@ pub fn Lesson.minutes_left(self) -> Int {
   })
 }
 
+// Returns the children who have been to the board, in order.
+pub fn Lesson.presenters(self) -> List<Seat> {
+  @activities.filter(given => given.kind is :presentation).map(given => given.presenter)
+}
+
 pub fn Lesson.panels_used(self, works: [Seat]) -> Int {
   works.sum(seat => Int(@notebooks[seat].panels))
 }

@@ -289,6 +289,14 @@ fn expect_summed_up(model: Model, entries: [Entry]) {
   expect entries[0].heading == "{16 - short_of_aim.size} of 16 children reached the aim"
   expect named_with(texts, "Left behind:") == short_of_aim
 
+  spent = " took {model.problem.minutes - model.minutes} of your {model.problem.minutes} minutes."
+  order = model.steps.map(given => {
+    (if given.kind is :talk { "talk about " } else { "" })
+      + model.notebooks[given.presenter].idea.letter()
+  })
+
+  expect texts.has(order.join(" → ") + spent) == not model.steps.is_empty()
+
   // Without the aim, no steps could have brought anyone there, so they get no blame or praise.
   was_aim_shown = model.steps.any(given => model.notebooks[given.presenter].idea == :g)
   expect texts[0].starts_with("Nobody presented G") == not was_aim_shown
@@ -302,6 +310,7 @@ fn expect_summed_up(model: Model, entries: [Entry]) {
     remark = texts.first_where(text => text.starts_with("At step {step + 1},"))
     expect (remark is not none) == (model.notebooks[given.presenter].idea is :x | :y)
     if remark is some(text) {
+      expect text.contains("the talk about") == (given.kind is :talk)
       helped = model.gains.count(gain => gain.step == step)
       expect text.contains(if helped == 0 { "helped nobody" } else { "helped {helped} child" })
     }
