@@ -48,8 +48,17 @@ fn rows_of(screen: Str) -> List<Text> { screen.lines().map(line => line.words().
 test "the first notebook is up, with who would follow it" {
   screen = screen_after("")
   expect screen.contains("Aoi's notebook") and screen.contains("5 would follow.")
-  expect screen.contains("^o^ Daiki  B") and screen.contains("-_- Hana   A!X")
-  expect screen.contains("?_? Mei    C") and screen.contains("AABBBCCDEFGXXXY")
+  expect screen.contains("^o^ Daiki  B") and screen.contains("-_- Hana A!X")
+  expect screen.contains("?_? Mei  C") and screen.contains("AABBBCCDEFGXXXY")
+}
+
+test "the seating chart shows the pairs" {
+  expect screen_after("").lines()[9..13] == [
+    "[-_- Aoi  A        ^o^ Daiki  B        ][n_n Emi    G        ^o^ Goro D        ]",
+    "[-_- Hana A!X      ?_? Itsuki E        ][^o^ Jun    B!Y      ?_? Ken  F        ]",
+    "[?_? Mei  C        -_- Nao    A        ][-_- Riku   A        ^o^ Sora B        ]",
+    "[^o^ Taro B        ?_? Umi    C        ][-_- Wataru A!X      -_- Yui  A!X      ]",
+  ]
 }
 
 test "i puts the work on the board, and uses its minutes" {
@@ -68,7 +77,7 @@ test "the class reacts to a presentation, and the next notebook waits for Enter"
 
 test "Mei, who wrote the aim, isn't lost or left behind when Taro shows his drawing" {
   screen = play(class_app(42, 0), each("mm", "mmi")).1
-  expect screen.contains("n_n Mei    G ") and not screen.contains("?_? Mei")
+  expect screen.contains("n_n Mei  G ") and not screen.contains("?_? Mei")
 
   rows = rows_of(play(class_app(42, 0), "mmi\rey{right}").1)
   expect rows.filter(row => row.starts_with("- ")) == [

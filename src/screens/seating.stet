@@ -1,14 +1,14 @@
-// The seating chart: what each child understands, and how they take a presentation.
+// The seating chart: who is whose partner, what each child understands, and how they take a step.
 import extra/term_ui as ui
 import extra/tui { Run, Style }
 import ../child { Child, Response }
-import ../lesson { Lesson, Activity, Seat, seats }
+import ../lesson { Lesson, Activity, Seat, partner_of, seats }
 import ../problem { Idea, aim }
 import ../roster
 import ./styles { run }
 
 const desks_in_row = 4
-const desk_columns = 20
+const face_columns = 4
 
 const mistaken = Style { color: :red, bold: true }
 
@@ -26,8 +26,11 @@ pub fn show(current: Lesson, given: Activity, tense: Tense) {
   for row in seats.chunks(desks_in_row) {
     ui.row(() => {
       for seat in row {
+        if seat < partner_of(seat) { ui.label("[", style: styles.muted) }
         runs = desk(seat, current.child(seat), given.responses[seat])
-        ui.styled_text(runs, wraps: false, width: :fixed(desk_columns))
+        columns = face_columns + name_columns(seat) + Idea.all.size
+        ui.styled_text(runs, wraps: false, width: :fixed(columns))
+        if seat > partner_of(seat) { ui.label("]", style: styles.muted) }
       }
     })
   }
@@ -49,10 +52,19 @@ fn legend(tense: Tense) -> List<Run> {
   faces + [run("!X", mistaken), run(" believes X", styles.muted)]
 }
 
+// A name gets only as much room as the longest in its column, which leaves some for the brackets.
+fn name_columns(seat: Seat) -> Int {
+  column = seats.filter(other => other % desks_in_row == seat % desks_in_row)
+  1 + (column.map(other => roster.name(other).size).max() else panic("a seat is in its own column"))
+}
+
 fn desk(seat: Seat, pupil: Child, response: Response) -> List<Run> {
   (text, style) = face(response)
   name_style = if pupil.understands(aim) { styles.of_idea(aim) } else { Style {} }
-  var runs: List<Run> = [run("{text} ", style), run(roster.name(seat).pad_end(7), name_style)]
+  var runs: List<Run> = [
+    run("{text} ", style),
+    run(roster.name(seat).pad_end(name_columns(seat)), name_style),
+  ]
   for idea in Idea.all {
     if pupil.understands(idea) { runs.push(styles.letter(idea)) }
   }
