@@ -18,7 +18,9 @@ pub type Stage =
   | choosing
   // The selected child is waiting while the player marks what to erase.
   | making_room(List<Seat>)
-  // The class is taking in the latest presentation.
+  // The player is choosing what partners will talk over, and this work is selected.
+  | calling_talk(Seat)
+  // The class is taking in the latest presentation or talk.
   | listening
   | confirming_end
   // `rehearsed` is the best lesson that the colleagues found.
@@ -75,7 +77,8 @@ fn App.to_erase(self) -> List<Seat> {
   }
 }
 
-// Returns what would happen if the selected child presented now. Every screen's forecast is this.
+// Returns what would happen if the selected child presented now. Every screen's forecast of a
+// presentation is this.
 pub fn App.forecast(self) -> Activity { @lesson.preview(@selected_seat(), @to_erase()) }
 
 // Nothing is erased until the player has seen what's marked, and invited the child again.
@@ -112,6 +115,42 @@ pub fn App.invite(edit self) {
 pub fn App.toggle_mark(edit self, work: Seat) {
   :making_room(marked) = @stage else panic("work is only marked on the erasing screen")
   @go_to(:making_room(@lesson.board.filter(seat => marked.has(seat) != (seat == work))))
+}
+
+pub fn App.call_talk(edit self) {
+  claim identical(@lesson, old @lesson)
+
+  newest = @lesson.board.last() else {
+    @notice = "There's no work on the board to talk over yet."
+    return
+  }
+
+  @go_to(:calling_talk(newest))
+}
+
+fn App.selected_work(self) -> Seat {
+  :calling_talk(work) = @stage else panic("work is only selected while a talk is being called")
+  work
+}
+
+// Returns what a talk about the selected work would do, or none if it would be refused.
+pub fn App.talk_forecast(self) -> Activity? {
+  work = @selected_work()
+  if @lesson.talk_refusal(work) is none { @lesson.preview_talk(work) } else { none }
+}
+
+pub fn App.hold_talk(edit self) {
+  // A talk that was forecast is held, just as it was forecast. Any other costs nothing.
+  claim if (old self).talk_forecast() returns forecast {
+    match forecast {
+      some(expected) =>
+        @stage is :listening and @lesson.activities == (old @lesson).activities + [expected]
+      none => identical(@lesson, old @lesson)
+    }
+  }
+
+  @lesson.talk_over(@selected_work()) catch refusal { return @refuse(refusal) }
+  @go_to(:listening)
 }
 
 pub fn App.go_to(edit self, take stage: Stage) {

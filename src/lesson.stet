@@ -48,6 +48,9 @@ pub fn Activity.followers(self) -> List<Seat> {
   seats.filter(seat => @responses[seat].has_followed())
 }
 
+// Returns the followers who needed their partner.
+pub fn Activity.helped(self) -> List<Seat> { seats.filter(seat => @responses[seat] is :helped(_)) }
+
 pub type Refusal = not_in_hand | no_time | no_room | hands_full | not_on_board | talked_over
 
 pub type Lesson {

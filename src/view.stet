@@ -34,6 +34,7 @@ fn show_stage(edit state: App) {
     :reading_plan => plan.show(edit state)
     :choosing => teaching.show_choice(edit state)
     :making_room(marked) => teaching.show_erasing(edit state, copy marked)
+    :calling_talk(work) => teaching.show_talk_choice(edit state, work)
     :listening => teaching.show_reaction(edit state)
     :confirming_end => teaching.show_end_question(edit state)
     :reviewing(page, rehearsed) => review.show(edit state, page, rehearsed)

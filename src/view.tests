@@ -142,8 +142,43 @@ test "a notebook that there's no time for says so, and inviting it costs nothing
   expect lesson_after("{keys}i") == lesson_after(keys)
 }
 
+fn class_42_screen(keys: Str) -> Text { play(class_app(42, 0), keys).1 }
+
+// In class 42, Taro's notebook is the third.
+const taro_presents = "mmi\r"
+
+test "t forecasts a talk, with who would need their partner, and a second t holds it" {
+  forecast = class_42_screen("{taro_presents}t")
+  expect forecast.contains("▸ 1  A Draw and cross out (Taro)") and forecast.contains("18 of 21")
+  expect forecast.contains("│ 2 would follow.") and forecast.contains("^o^ Itsuki C ")
+  expect forecast.contains("│ Itsuki and Umi would need a partner.")
+
+  outcome = class_42_screen("{taro_presents}tt")
+  expect outcome.contains("Partners talk over Taro's A") and outcome.contains("^o^ Itsuki AC")
+  expect outcome.contains("│ 2 followed.") and outcome.contains("Itsuki and Umi needed a partner.")
+  expect outcome.contains("│ 3 understood nothing close to it.") and outcome.contains("n_n Mei")
+
+  afterward = class_42_screen("{taro_presents}tt\r")
+  expect afterward.contains("17 of 21 minutes left") and afterward.contains("Wataru's notebook")
+}
+
+test "the newest work is selected for a talk, a number selects another, and Escape costs nothing" {
+  expect lesson_after("{fill_board}tt").activities[3].presenter == 2
+  expect lesson_after("{fill_board}t14t").activities[3].presenter == 0
+  expect screen_after("{fill_board}s{down}t1{escape}") == screen_after("{fill_board}s{down}")
+}
+
+test "a talk is refused with a reason if the board is empty, or the work was talked over" {
+  empty = class_42_screen("t")
+  expect empty.contains("There's no work on the board") and empty.contains("21 of 21 minutes left")
+
+  again = class_42_screen("{taro_presents}tt\rtt")
+  expect again.contains("That work has been talked over already.")
+  expect again.contains("17 of 21 minutes left") and not again.contains("^o^ Itsuki")
+}
+
 test "whatever keys are pressed, a lesson goes as the screen said that it would" (seed: u32) {
-  keys = ["i", "i", "i", "\r", "s", "m", "1", "2", "3", down, escape]
+  keys = ["i", "i", "i", "\r", "s", "m", "t", "t", "1", "2", "3", down, escape]
   var rng = random.new(seed), session = ui.Session.new((80, 24))
   var state = App { ..App.new(seed, rng.below(catalog.problems.size)), stage: :choosing }
   var screen = render(edit session, edit state)
@@ -171,6 +206,7 @@ fn expect_true_to_lesson(state: App, screen: Str) {
   match state.stage {
     :choosing => expect_notebooks(state.lesson, state.selected_seat(), text)
     :making_room(marked) => expect_marks(state.lesson, marked, text)
+    :calling_talk(work) => expect_topics(state.lesson, work, text)
     :listening => expect_reasons(state.lesson, text)
     else => return
   }
@@ -214,6 +250,18 @@ fn expect_marks(current: lesson.Lesson, marked: [lesson.Seat], text: Str) {
   }
 }
 
+fn expect_topics(current: lesson.Lesson, selected: lesson.Seat, text: Str) {
+  for position, work in current.board {
+    method = current.problem.method(current.idea_of(work))
+    marker = if work == selected { "▸" } else { "│" }
+    title = "{method.idea.letter()} {method.title} ({roster.name(work)})"
+    is_used = current.activities.any(given => given.kind is :talk and given.presenter == work)
+    remark = if is_used { ", talked over already" } else { "" }
+    expect text.contains("{marker} {position + 1} {title}{remark} │")
+    if work == selected { expect text.contains("would follow.") == not is_used }
+  }
+}
+
 // The three commonest reasons are given, each with its count.
 fn expect_reasons(current: lesson.Lesson, text: Str) {
   var counts = Map<Text, Int>()
@@ -244,7 +292,7 @@ fn expect_board(current: lesson.Lesson, screen: Str) {
   expect screen.replace(") to erase", ")         ").contains("║{signatures.join("")}")
 }
 
-// Compares the screens on either side of a presentation with what it did.
+// Compares the screens on either side of a presentation or a talk with what it did.
 fn expect_as_forecast(before: lesson.Lesson, forecast: Str, after: lesson.Lesson, outcome: Str) {
   given = after.activities[before.activities.size]
   for seat in lesson.seats {
@@ -259,15 +307,25 @@ fn expect_as_forecast(before: lesson.Lesson, forecast: Str, after: lesson.Lesson
     expect forecast.contains(desk) and outcome.contains(desk)
   }
 
-  followers = given.responses.count(response => response is :followed(_))
+  followers = given.responses.count(response => response is :followed(_) | :helped(_))
   expect forecast.contains("│ {followers} would follow.")
   expect outcome.contains("│ {followers} followed.")
 
-  unmarked = before.board.filter(work => not forecast.contains("({roster.name(work)}) to erase"))
-  expect after.board == unmarked + [given.presenter]
+  helped = words.names(lesson.seats.filter(seat => given.responses[seat] is :helped(_)))
+  expect forecast.contains("│ {helped} would need a partner.") == not helped.is_empty()
+  expect outcome.contains("│ {helped} needed a partner.") == not helped.is_empty()
+
+  is_talk = forecast.contains("Turn to your partner")
+  if is_talk {
+    expect (after.board, after.pile, after.saved) == (before.board, before.pile, before.saved)
+  } else {
+    unmarked = before.board.filter(work => not forecast.contains("({roster.name(work)}) to erase"))
+    expect after.board == unmarked + [given.presenter]
+  }
 
   free_panels = 7 - after.board.sum(work => Int(after.notebooks[work].panels))
-  minutes = before.minutes_left() - before.notebooks[given.presenter].minutes
+  spent = if is_talk { 1 } else { before.notebooks[given.presenter].minutes }
+  minutes = before.minutes_left() - spent
   expect outcome.contains(" {free_panels} of 7 panels free")
   expect outcome.contains(" {minutes} of {after.problem.minutes} minutes left")
 }

@@ -21,13 +21,14 @@ table face(response: Response) -> (Str, Style) {
 
 pub type Tense = forecast | outcome
 
-pub fn show(current: Lesson, given: Activity, tense: Tense) {
+// With no activity to take, the children have no faces.
+pub fn show(current: Lesson, given: Activity?, tense: Tense) {
   ui.styled_text(legend(tense), wraps: false)
   for row in seats.chunks(desks_in_row) {
     ui.row(() => {
       for seat in row {
         if seat < partner_of(seat) { ui.label("[", style: styles.muted) }
-        runs = desk(seat, current.child(seat), given.responses[seat])
+        runs = desk(seat, current.child(seat), given.map(activity => activity.responses[seat]))
         columns = face_columns + name_columns(seat) + Idea.all.size
         ui.styled_text(runs, wraps: false, width: :fixed(columns))
         if seat > partner_of(seat) { ui.label("]", style: styles.muted) }
@@ -58,11 +59,11 @@ fn name_columns(seat: Seat) -> Int {
   1 + (column.map(other => roster.name(other).size).max() else panic("a seat is in its own column"))
 }
 
-fn desk(seat: Seat, pupil: Child, response: Response) -> List<Run> {
-  (text, style) = face(response)
+fn desk(seat: Seat, pupil: Child, response: Response?) -> List<Run> {
+  (text, style) = if response is some(taken) { face(taken) } else { ("", Style {}) }
   name_style = if pupil.understands(aim) { styles.of_idea(aim) } else { Style {} }
   var runs: List<Run> = [
-    run("{text} ", style),
+    run(text.pad_end(face_columns), style),
     run(roster.name(seat).pad_end(name_columns(seat)), name_style),
   ]
   for idea in Idea.all {

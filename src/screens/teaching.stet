@@ -2,7 +2,7 @@
 import extra/term_ui as ui
 import extra/tui { Run, Style }
 import ../app { App }
-import ../lesson { Lesson, Activity, Seat, max_saved }
+import ../lesson { Lesson, Activity, Seat, max_saved, talk_minutes }
 import ../problem { Idea, board_panels }
 import ../roster
 import ../words
@@ -30,6 +30,7 @@ pub fn show_choice(edit state: App) {
   if ui.is_pressed(:char('i'), help: "invite") { state.invite() }
   if ui.is_pressed(:char('s'), help: "save") { state.save() }
   if ui.is_pressed(:char('m'), help: "move on") { state.move_on() }
+  if ui.is_pressed(:char('t'), help: "talk") { state.call_talk() }
   if ui.is_pressed(:char('p'), help: "plan and rules") { state.go_to(:reading_plan) }
   if ui.is_pressed(:char('e'), help: "end lesson") { state.go_to(:confirming_end) }
   if ui.is_pressed(:down) { state.move_selection(1) }
@@ -79,18 +80,52 @@ pub fn show_erasing(edit state: App, marked: [Seat]) {
   if ui.is_pressed(:escape, help: "go back") { state.go_to(:choosing) }
 }
 
+pub fn show_talk_choice(edit state: App, selected: Seat) {
+  preview = state.talk_forecast()
+  blackboard.show_clock(state.lesson, if preview is none { 0 } else { talk_minutes })
+  blackboard.show(state.lesson)
+  seating.show(state.lesson, preview, :forecast)
+  ui.panel("Turn to your partner", height: :fixed(lower_rows), padding: (1, 0), () => {
+    ui.label("Press a number to choose the work to talk over. A talk takes {talk_minutes} minute.")
+    for position, work in state.lesson.board { show_topic(state.lesson, position, work, selected) }
+    ui.spacer()
+    if preview is some(talk) {
+      ui.label("{talk.followers().size} would follow.", style: styles.heading)
+      if not talk.helped().is_empty() {
+        ui.label("{words.names(talk.helped())} would need a partner.")
+      }
+    }
+  })
+
+  for position, work in copy state.lesson.board {
+    if ui.is_pressed(:char(number_keys[position])) { state.go_to(:calling_talk(work)) }
+  }
+
+  if ui.is_pressed(:char('t'), help: "hold the talk") { state.hold_talk() }
+  if ui.is_pressed(:escape, help: "go back") { state.go_to(:choosing) }
+}
+
 pub fn show_reaction(edit state: App) {
   given = state.lesson.activities.last() else panic("nobody has presented")
   method = state.lesson.problem.method(state.lesson.idea_of(given.presenter))
   presenter = roster.name(given.presenter)
+  (title, opening) = match given.kind {
+    :presentation => ("{presenter} at the board", "{presenter}: \"{method.explanation}\"")
+    :talk => (
+      "Partners talk over {presenter}'s {method.idea.letter()}",
+      "You: \"Look at {presenter}'s work again, and talk it over with your partner.\"",
+    )
+  }
+
   blackboard.show_clock(state.lesson, 0)
   blackboard.show(state.lesson)
   seating.show(state.lesson, given, :outcome)
-  ui.panel("{presenter} at the board", height: :fixed(lower_rows), padding: (1, 0), () => {
-    ui.text("{presenter}: \"{method.explanation}\"")
+  ui.panel(title, height: :fixed(lower_rows), padding: (1, 0), () => {
+    ui.text(opening)
     ui.text(words.reaction(state.lesson, given))
     ui.spacer()
     ui.label("{given.followers().size} followed.", style: styles.heading)
+    if not given.helped().is_empty() { ui.label("{words.names(given.helped())} needed a partner.") }
 
     // The colleagues' notes have every reason, and there's room here for the main ones.
     for (obstacle, children) in words.left_behind(given).first_items(3) {
@@ -114,6 +149,16 @@ fn show_mark(current: Lesson, position: Size, work: Seat, marked: [Seat]) {
     ] + styles.letters(helps),
     wraps: false,
   )
+}
+
+fn show_topic(current: Lesson, position: Size, work: Seat, selected: Seat) {
+  idea = current.idea_of(work)
+  marker = if work == selected { "▸" } else { " " }
+  title = "{idea.letter()} {current.problem.method(idea).title} ({roster.name(work)})"
+  remark = if current.talk_refusal(work) == :talked_over { ", talked over already" } else { "" }
+  ui.label("{marker} {number_keys[position]}  {title}{remark}", style: Style {
+    reverse: work == selected,
+  })
 }
 
 fn show_hand(current: Lesson, selected: Seat) {
