@@ -310,16 +310,32 @@ pub fn Lesson.has_room_for(self, seat: Seat, erasing: [Seat]) -> Bool {
   @panels_used(@board_without(erasing)) + @notebooks[seat].panels <= board_panels
 }
 
-// A lesson is over when nothing that's left could be presented.
+pub fn Lesson.has_time_for_a_notebook(self) -> Bool {
+  @pile.any(seat => @has_time_for(seat)) or @saved.any(seat => @has_time_for(seat))
+}
+
+// Returns whether this work can be talked over now, and that would bring somebody a new idea.
+pub fn Lesson.is_worth_a_talk(self, work: Seat) -> Bool {
+  claim result
+    == (allows_talk(self, work) and any seat: Seat {
+      @preview_talk(work).responses[seat] is :followed(_) | :helped(_)
+    })
+
+  @talk_refusal(work) is none and not @preview_talk(work).followers().is_empty()
+}
+
+// A lesson is over when nothing that's left could be presented, and no talk would help.
 pub fn Lesson.is_over(self) -> Bool {
   spec spent = minutes_spent(@notebooks, @activities)
+  spec is_talk_left = any work in @board { @is_worth_a_talk(work) }
   claim result
-    == every seat in @pile + @saved { spent + @notebooks[seat].minutes > @problem.minutes }
+    == (not is_talk_left
+      and every seat in @pile + @saved { spent + @notebooks[seat].minutes > @problem.minutes })
 
-  // A lesson that goes on always has a notebook to act on.
-  claim result or not @hand().is_empty()
+  // A lesson that goes on always has a notebook to act on, or a talk to hold.
+  claim result or not @hand().is_empty() or is_talk_left
 
-  not @pile.any(seat => @has_time_for(seat)) and not @saved.any(seat => @has_time_for(seat))
+  not @has_time_for_a_notebook() and not @board.any(work => @is_worth_a_talk(work))
 }
 
 // Returns what would happen if this child presented now.

@@ -79,6 +79,13 @@ fn Model.talk_over(edit self, work: Seat) -> Bool {
   true
 }
 
+fn Model.is_over(self) -> Bool {
+  (@pile + @saved).all(seat => @notebooks[seat].minutes > @minutes) and seats.all(work => {
+    var tried = copy self
+    not tried.talk_over(work) or tried.known == @known
+  })
+}
+
 fn Model.record(edit self, take given: Activity) {
   (to, presentation) = (@notebooks[given.presenter].idea, @presented_at[given.presenter])
   for pupil in seats {
@@ -173,8 +180,7 @@ test "a lesson and its notes agree with the model after every move" (seed: u32) 
     move_in_both(edit rng, edit real, edit model)
     expect (real.pile, real.saved, real.board) == (model.pile, model.saved, model.board)
     expect real.minutes_left() == model.minutes
-    expect real.is_over()
-      == (model.pile + model.saved).all(seat => model.notebooks[seat].minutes > model.minutes)
+    expect real.is_over() == model.is_over()
     expect real.activities == model.steps
     for seat in seats { expect real.child(seat).understood == model.known[seat] }
   }

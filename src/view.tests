@@ -6,7 +6,7 @@ import ./notes
 import ./problem { Idea }
 import ./rehearsal
 import ./roster
-import ./samples { sample_lesson }
+import ./samples { sample_lesson, seat_of }
 import ./words
 
 const up = "\x1b[A"
@@ -177,6 +177,62 @@ test "a talk is refused with a reason if the board is empty, or the work was tal
   expect again.contains("17 of 21 minutes left") and not again.contains("^o^ Itsuki")
 }
 
+test "with no notebook left, the lesson goes on until the talk that would help has been held" {
+  keys = taro_presents + "m".repeat(13)
+  screen = class_42_screen(keys)
+  expect screen.contains("No notebooks left") and screen.contains("Press t to call a talk, or e")
+  expect class_42_screen(keys + each("i", "s", "m", up, down, "\r", "pp", "en", "t{escape}"))
+    == screen
+  expect class_42_screen("{keys}ey").contains("A took 3 of your 21 minutes.")
+  expect class_42_screen("{keys}tt").contains("Itsuki and Umi needed a partner.")
+  expect class_42_screen("{keys}tt\r").contains("A → talk about A took 4 of your 21 minutes.")
+}
+
+// Returns the keys that move on from every notebook before this child's.
+fn keys_to_reach(state: App, name: Str) -> Text {
+  "m".repeat(state.lesson.pile.find(seat_of(name)) else panic("{name}'s notebook has gone by"))
+}
+
+test "with no notebook left, the lesson ends at once if no talk would help" {
+  skipped = keys_to_reach(class_app(42, 0), "Aoi")
+  first_try = taro_presents + "m".repeat(13) + "tt\r"
+  screen = class_42_screen("{first_try}r{skipped}i\r" + "m".repeat(15 - skipped.size))
+  expect screen.contains("X took 3 of your 21 minutes.")
+}
+
+test "when no notebook fits, the lesson goes on for as long as a talk would help anyone" {
+  var state = class_app(3, 2)
+  for name in ["Daiki", "Yui", "Riku", "Ken", "Taro"] {
+    while not state.lesson.hand().has(seat_of(name)) {
+      is_wanted = ["Taro", "Riku", "Ken"].has(roster.name(state.lesson.pile[0]))
+      state = play(state, if is_wanted { "s" } else { "m" }).0
+    }
+
+    while state.selected_seat() != seat_of(name) { state = play(state, down).0 }
+    state = play(state, "i").0
+    if state.stage is :making_room(_) {
+      erased: [Str] = if name == "Ken" { ["Daiki", "Yui"] } else { ["Ken"] }
+      state.go_to(:making_room(erased.map(author => seat_of(author))))
+      state = play(state, "i").0
+    }
+
+    state = play(state, "\r").0
+  }
+
+  screen = play(state, "").1
+  expect screen.contains("15 of 16 at the aim") and screen.contains("2 of 20 minutes left")
+  expect screen.contains("Only a talk fits now.")
+
+  after_g = play(state, "tt\r").0
+  expect after_g.stage is :choosing and after_g.lesson.count_understanding(:g) == 16
+  expect notes.step_by_step(after_g.lesson)[5].lines.map(line => line.text)
+    == ["Umi followed from F with Taro's help."]
+
+  (after_d, comments) = play(after_g, "t1t\r")
+  expect notes.step_by_step(after_d.lesson)[6].lines[0].text == "Taro and Umi followed from G."
+  expect comments.contains("took 20 of your 20 minutes.")
+}
+
 test "whatever keys are pressed, a lesson goes as the screen said that it would" (seed: u32) {
   keys = ["i", "i", "i", "\r", "s", "m", "t", "t", "1", "2", "3", down, escape]
   var rng = random.new(seed), session = ui.Session.new((80, 24))
@@ -204,6 +260,7 @@ fn expect_true_to_lesson(state: App, screen: Str) {
 
   text = rows_of(screen).join(" ")
   match state.stage {
+    :choosing if state.lesson.hand().is_empty() => expect text.contains("No notebooks left")
     :choosing => expect_notebooks(state.lesson, state.selected_seat(), text)
     :making_room(marked) => expect_marks(state.lesson, marked, text)
     :calling_talk(work) => expect_topics(state.lesson, work, text)
@@ -221,6 +278,10 @@ fn expect_true_to_lesson(state: App, screen: Str) {
 fn spaced(ideas: [Idea]) -> Text { ideas.map(idea => idea.letter()).join(" ") }
 
 fn expect_notebooks(current: lesson.Lesson, selected: lesson.Seat, text: Str) {
+  expect text.contains("Only a talk fits now.") == (current.pile + current.saved).all(
+    seat => current.notebooks[seat].minutes > current.minutes_left()
+  )
+
   for seat in current.hand() {
     held = current.notebooks[seat]
     marker = if seat == selected { "▸" } else { "│" }

@@ -14,6 +14,8 @@ const lower_rows = 9
 const number_keys: [Char; board_panels] = ['1', '2', '3', '4', '5', '6', '7']
 
 fn show_classroom(state: App) {
+  if state.lesson.hand().is_empty() { return show_empty_hands(state.lesson) }
+
   seat = state.selected_seat()
   preview = state.forecast()
   blackboard.show_clock(state.lesson, state.lesson.notebooks[seat].minutes)
@@ -25,14 +27,28 @@ fn show_classroom(state: App) {
   })
 }
 
+fn show_empty_hands(current: Lesson) {
+  blackboard.show_clock(current, 0)
+  blackboard.show(current)
+  seating.show(current, none, :forecast)
+  ui.panel("No notebooks left", height: :fixed(lower_rows), padding: (1, 0), () => {
+    ui.label("A talk about work on the board would still bring somebody a new idea.")
+    ui.label("Press t to call a talk, or e to end the lesson.")
+  })
+}
+
 pub fn show_choice(edit state: App) {
   show_classroom(state)
-  if ui.is_pressed(:char('i'), help: "invite") { state.invite() }
-  if ui.is_pressed(:char('s'), help: "save") { state.save() }
-  if ui.is_pressed(:char('m'), help: "move on") { state.move_on() }
+  if not state.lesson.hand().is_empty() { take_notebook_keys(edit state) }
   if ui.is_pressed(:char('t'), help: "talk") { state.call_talk() }
   if ui.is_pressed(:char('p'), help: "plan and rules") { state.go_to(:reading_plan) }
   if ui.is_pressed(:char('e'), help: "end lesson") { state.go_to(:confirming_end) }
+}
+
+fn take_notebook_keys(edit state: App) {
+  if ui.is_pressed(:char('i'), help: "invite") { state.invite() }
+  if ui.is_pressed(:char('s'), help: "save") { state.save() }
+  if ui.is_pressed(:char('m'), help: "move on") { state.move_on() }
   if ui.is_pressed(:down) { state.move_selection(1) }
   if ui.is_pressed(:up) { state.move_selection(-1) }
 }
@@ -171,6 +187,10 @@ fn show_hand(current: Lesson, selected: Seat) {
     // The teacher has walked among the desks, and knows what's coming but not in what order.
     to_come = current.to_come().map(seat => current.idea_of(seat)).sorted_by(idea => Int(idea))
     ui.spacer()
+    if not current.has_time_for_a_notebook() {
+      ui.label("Only a talk fits now.", style: styles.warning)
+    }
+
     ui.label("{to_come.size} still to come", style: styles.muted)
     ui.styled_text(to_come.map(idea => styles.letter(idea)), wraps: false)
   })
