@@ -69,11 +69,12 @@ test "a teacher who had the right order, but erased the wrong work, is told what
   expect comments.has("For Hana, erase Aoi's A.")
 }
 
-// This reads only the adviser's words, as a player would, and erases only what they name.
+// This reads only the adviser's words, as a player would, and does only what they say.
 test "doing just what the adviser says brings as many to the aim as promised" (class_number: u32) {
   chosen = catalog.problems[class_number % catalog.problems.size]
   var current = roster.deal(Frozen.of(chosen), class_number)
-  advice = text_of(closing(current, rehearsal.best_lesson(current))).join(" ")
+  sentences = text_of(closing(current, rehearsal.best_lesson(current)))
+  advice = sentences.join(" ")
 
   presenters = named_after(advice, "That's ")
   for presenter in presenters {
@@ -84,9 +85,26 @@ test "doing just what the adviser says brings as many to the aim as promised" (c
 
     erased = named_after(advice, "For {roster.name(presenter)}, erase ")
     expect current.invite(presenter, erased) succeeds
+
+    for work in talks_after(sentences, presenter) {
+      expect not current.is_over()
+      expect current.talk_over(work) succeeds
+    }
   }
 
   expect advice.contains("would have brought {current.count_understanding(aim)} to the aim.")
+}
+
+// Returns the work that the advice says to talk over once this child has presented.
+fn talks_after(sentences: [Text], presenter: lesson.Seat) -> List<lesson.Seat> {
+  var works = List<lesson.Seat>(), is_due = false
+  for sentence in sentences {
+    is_due = sentence.starts_with("After {roster.name(presenter)} presents,")
+      or (is_due and sentence.starts_with("Then "))
+    if is_due { works += named_after(sentence, "talk over ") }
+  }
+
+  works
 }
 
 // Returns the children in the rest of the sentence that has this opening, in the order named.

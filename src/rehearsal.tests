@@ -2,7 +2,9 @@ import ./catalog
 import ./roster
 import ./samples { sample_lesson, short_lesson }
 
-fn presenters(taught: Lesson) -> List<Seat> { taught.activities.map(given => given.presenter) }
+fn deal(problem_number: Size, class_number: Int) -> Lesson {
+  roster.deal(Frozen.of(catalog.problems[problem_number]), class_number)
+}
 
 test "an order is taught by saving the notebooks that come up too early" {
   expect teach_in_order(sample_lesson(), [0, 3, 2]) == short_lesson()
@@ -14,13 +16,31 @@ test "an order can't be taught if it needs a fourth saved notebook, or more minu
   expect teach_in_order(sample_lesson(), [0, 1, 2, 3, 4, 5, 6]) is none
 }
 
+test "in class 3 of 72 ÷ 3, a talk brings the last child to the aim" {
+  expect search(deal(2, 3), [:presentation]).outcome.count_understanding(aim) == 15
+  expect best_lesson(deal(2, 3)).count_understanding(aim) == 16
+}
+
+test "an order without talks is kept where talks crowd it out of the search" {
+  (dealt, reached) = each((deal(0, 71), 16), (deal(3, 19), 15))
+  expect search(dealt, Kind.all).outcome.count_understanding(aim) < reached
+  expect best_lesson(dealt).count_understanding(aim) == reached
+}
+
+test "talks never make the advice worse, and each one teaches somebody" (class_number: u32) {
+  dealt = deal(class_number % catalog.problems.size, class_number)
+  (best, plain) = (best_lesson(dealt), search(dealt, [:presentation]).outcome)
+  expect best.count_understanding(aim) >= plain.count_understanding(aim)
+  expect best.activities.all(given => given.kind is :presentation or given.followers().size > 0)
+}
+
 // These two keep the game worth playing when a problem's steps or minutes are changed.
 test "a good order brings nearly everyone to the aim, and has a mistake in it" {
-  dealt = roster.deal(Frozen.of(catalog.problems[each(0..catalog.problems.size)]), each(1..4))
+  dealt = deal(each(0..catalog.problems.size), each(1..4))
   best = best_lesson(dealt)
   expect best.count_understanding(aim) >= 14
-  expect presenters(best).any(seat => dealt.idea_of(seat).is_mistake())
-  expect teach_in_order(dealt, presenters(best)) == best
+  expect best.presenters().any(seat => dealt.idea_of(seat).is_mistake())
+  expect teach(dealt, best.activities.map(given => (given.kind, given.presenter))) == best
 }
 
 test "inviting children as they come brings few to the aim" {

@@ -479,7 +479,7 @@ test "any keys can be pressed on any screen, and nothing is cut off" (
 
 test "every screen of a well-taught lesson fits in 80 by 24" {
   var state = App.new(u32(each(1..4)), each(0..4)), session = ui.Session.new((80, 24))
-  order = rehearsal.best_lesson(state.dealt).activities.map(given => given.presenter)
+  order = rehearsal.best_lesson(state.dealt).activities
   var screen = render(edit session, edit state)
   while state.stage is not :reviewing(_, _) {
     session.send_keys(next_key(state, order))
@@ -487,7 +487,7 @@ test "every screen of a well-taught lesson fits in 80 by 24" {
     expect not screen.contains("…")
   }
 
-  expect screen.contains("A beautiful lesson.")
+  expect screen.contains("A beautiful lesson.") and state.lesson.activities == order
 }
 
 test "every notebook, and whatever is said about it, fits in 80 by 24" {
@@ -504,15 +504,21 @@ test "every notebook, and whatever is said about it, fits in 80 by 24" {
   }
 }
 
-// Returns the key that a player would press to have these children present in this order.
-fn next_key(state: App, order: [lesson.Seat]) -> Str {
+// Returns the key that a player would press to take these steps in this order.
+fn next_key(state: App, order: [lesson.Activity]) -> Text {
   if state.stage is :confirming_end { return "y" }
-  if state.stage is not :choosing { return "\r" }
+  if state.stage is not :choosing | :calling_talk(_) { return "\r" }
 
   wanted = order.get(state.lesson.activities.size) else return "e"
-  if state.selected_seat() == wanted { return "i" }
-  if state.lesson.saved.has(wanted) { return down }
-  if order.has(state.selected_seat()) { "s" } else { "m" }
+  if wanted.kind is :talk {
+    position = state.lesson.board.find(wanted.presenter) else panic("that work isn't up")
+    is_other_selected = state.stage is :calling_talk(work) and work != wanted.presenter
+    return if is_other_selected { "{position + 1}" } else { "t" }
+  }
+
+  if state.selected_seat() == wanted.presenter { return "i" }
+  if state.lesson.saved.has(wanted.presenter) { return down }
+  if order.any(given => given.presenter == state.selected_seat()) { "s" } else { "m" }
 }
 
 test "a screen of any size can be drawn" (columns: u8, rows: u8) {
