@@ -96,7 +96,7 @@ fn another_order(rehearsed: Lesson) -> Entry {
   ]
 
   Entry {
-    heading: "Another order, with hindsight",
+    heading: "Another order, with hindsight: the best that we found",
     lines: (summary + instructions(rehearsed)).map(text => Line { tone: :plain, text }),
   }
 }

@@ -19,7 +19,7 @@ test "the comments count who got there, and suggest a better order" {
     "The mistakes",
     "Hana, Wataru and Yui went home believing X.",
     "Jun went home believing Y.",
-    "Another order, with hindsight",
+    "Another order, with hindsight: the best that we found",
     "A → D → X → G would have brought 11 to the aim.",
     "That's Aoi, Goro, Hana and Emi.",
     "For Hana, erase Aoi's A.",
@@ -50,7 +50,7 @@ test "the comments say whether a mistake was well timed" {
 test "no other order is suggested to a teacher who did as well or better" {
   comments = text_of(closing(each(short_lesson(), taught_by([0, 3, 4, 2])), short_lesson()))
   expect comments[1].starts_with("A beautiful lesson")
-    and not comments.has("Another order, with hindsight")
+    and not comments.any(text => text.starts_with("Another order"))
 }
 
 test "a teacher who had the right order, but erased the wrong work, is told what to erase" {

@@ -233,6 +233,12 @@ test "when no notebook fits, the lesson goes on for as long as a talk would help
   expect comments.contains("took 20 of your 20 minutes.")
 }
 
+test "with nobody invited in class 3 of 72 ÷ 3, the best order that was found brings all 16" {
+  screen = rows_of(play(class_app(3, 2), "ey").1).join(" ")
+  expect screen.contains("the best that we found") and screen.contains("talk over Taro's G.")
+  expect screen.contains("would have brought 16 to the aim.")
+}
+
 test "whatever keys are pressed, a lesson goes as the screen said that it would" (seed: u32) {
   keys = ["i", "i", "i", "\r", "s", "m", "t", "t", "1", "2", "3", down, escape]
   var rng = random.new(seed), session = ui.Session.new((80, 24))
