@@ -2,18 +2,18 @@
 import extra/term_ui as ui
 import extra/tui { Run }
 import ../app { App }
-import ../lesson { Lesson, max_saved }
+import ../lesson { Lesson, max_saved, talk_minutes }
 import ../problem { Idea, aim }
 import ./styles { run }
 
 const rules: List<Text> = [
-  "Notebooks come up one by one. Invite the child, save the notebook or move on.",
+  "Invite, save (up to {max_saved}) or move on. Only one notebook has {aim.letter()}, so don't miss it.",
   "A child follows a method that's one step from an idea that they understand.",
   "A long step also needs that idea to be still on the board, to compare with.",
   "X and Y are mistakes. Shown beside the right work, they teach a great deal.",
   "A child who made one can't reach the aim until they've seen through it.",
-  "Only one child wrote {aim.letter()}, so don't let that notebook go by.",
-  "You can carry {max_saved} saved notebooks. Only presentations take time.",
+  "A talk (t, {talk_minutes} minute) is a second look at work on the board, once for each.",
+  "A partner who already knew it stands in for missing work, but not with X or Y.",
 ]
 
 pub fn show(edit state: App) {
