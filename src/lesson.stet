@@ -366,6 +366,8 @@ pub fn Lesson.preview(self, presenter: Seat, erasing: [Seat]) -> Activity {
 pub fn Lesson.preview_talk(self, work: Seat) -> Activity {
   claim every seat: Seat {
     is_fair(@problem.value, @notebooks, @activities, result, seat)
+  } by {
+    cases result.responses[seat]
   }
 
   claim every seat: Seat {
@@ -379,6 +381,10 @@ pub fn Lesson.preview_talk(self, work: Seat) -> Activity {
 
   beside = @board_without([work])
   ideas = beside.map(seat => @idea_of(seat))
+  prove every idea: Idea {
+    ideas.has(idea) == any other in beside { @notebooks[other].idea == idea }
+  }
+
   responses = List.filled_by(class_size, seat => {
     partner = @child(partner_of(Seat(seat)))
     @child(Seat(seat)).respond_in_talk(@problem.value, @idea_of(work), ideas, partner)
@@ -455,6 +461,10 @@ pub fn Lesson.talk_over(edit self, work: Seat) {
   claim succeeds == allows_talk(before, work)
   claim if fails { identical(self, old self) }
   claim if succeeds { @activities == old @activities + [before.preview_talk(work)] }
+  claim if succeeds {
+    @activities.last() is some(given) and given.kind is :talk and given.presenter == work
+  }
+
   claim @board == old @board and @pile == old @pile and @saved == old @saved
 
   if @talk_refusal(work) is some(refusal) { fail refusal }
