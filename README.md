@@ -23,12 +23,18 @@ Bring as many children as you can to the lesson's aim, method G, before the minu
 - A child who already understands G is never lost or left behind. They still follow what they can.
   At a new idea that they can't follow, they gain nothing, and their face is `n_n`.
 - You can carry three saved notebooks. One that you move on from is gone for good.
+- A talk takes a minute, and gives everyone a second look at one child's work on the board, beside
+  whatever is up now. Each child's work can be talked over once.
+- In a talk, a partner who already understood the idea stands in for the work that a long step
+  lacks, but is no help with X or Y. Partners are fixed, and the seating chart brackets each pair.
+- The lesson ends when no notebook that's left fits, and no talk would bring anyone a new idea.
 
 | Key | What it does |
 |-|-|
 | `i` | Invites the child to the board. If there's no room, choose what to erase by number, and press `i` again |
 | `s` | Saves the notebook for later |
 | `m` | Moves on, or hands a saved notebook back |
+| `t` | Calls a talk. Choose the work by number, and press `t` again to hold it, or Escape to go back |
 | `↑` `↓` | Selects a saved notebook, or scrolls the notes |
 | `p` | Shows the lesson plan and the rules |
 | `e` | Ends the lesson early |
@@ -40,11 +46,15 @@ Bring as many children as you can to the lesson's aim, method G, before the minu
 These hold for any problem, class and sequence of moves. `stet prove --list-claims` lists the
 claims.
 
-- The board's panels and the lesson's minutes are never exceeded.
+- The board's panels and the lesson's minutes are never exceeded, counting a minute for each talk.
 - A child learns only from an idea that they already hold and that's one step away. For a long step
-  or a mistake, that idea was still on the board. Every child who can follow does, unless their own
-  mistake keeps them from the aim, and nobody forgets. Which idea a child starts with is only
-  tested.
+  or a mistake, that idea was still on the board, unless a partner stood in for it. Every child who
+  can follow does, unless their own mistake keeps them from the aim, and nobody forgets. Which idea
+  a child starts with is only tested.
+- A talk is about work that's on the board and hasn't been talked over, and teaches only its idea.
+  It changes neither the board nor the notebooks.
+- A partner helps only in a talk, only with an idea that they understood before it began, never with
+  a mistake, and only if the second look wasn't enough.
 - In each of the four lessons, a child who still believes their mistake sees through it when it's
   presented beside the method that it grew from.
 - A mistake that's alone on the board teaches nobody. That no lesson has a step from one mistake to
@@ -57,13 +67,15 @@ claims.
 - Work leaves the board only when an invitation erases it, and only if it was marked. Saving and
   moving on take no time, and no move loses or reorders the other notebooks.
 - The lesson accepts every move that the rules allow, and one that's refused changes nothing. It's
-  over exactly when no notebook that's left fits in the minutes. That the keys make those moves,
-  and that the notes then come up, is only tested.
-- An invitation that goes ahead does just what was forecast, whatever is marked for erasing. Drawing
-  the forecast and the marks on the screen is only tested.
+  over exactly when no notebook that's left fits in the minutes, and no talk that's allowed would
+  bring anyone a new idea. That the keys make those moves, and that the notes then come up, is only
+  tested.
+- An invitation that goes ahead does just what was forecast, whatever is marked for erasing, and so
+  does a talk. Drawing the forecast and the marks on the screen is only tested.
 - The list of gains that the notes are written from leaves none out and has none twice. Each names
-  the presentation that caused it, and an idea that the child could step from at the time. Turning
-  the gains and the reasons into sentences is only tested.
+  the step that caused it, the presentation of that work, the partner just if one was needed, and an
+  idea that the child could step from at the time. Turning the gains and the reasons into sentences
+  is only tested.
 - There's always a way to make room for a notebook, and the work that the game marks does make room.
 - Making a move, working out who follows and choosing what to mark never crash. That isn't proved of
   dealing a class, the keys, the screens, the notes or the adviser's search, where any index or sum
@@ -79,8 +91,9 @@ claims.
 - The work that the game marks for erasing lets the most children follow.
 - The balance. In a sample of classes, a good order brings at least 14 children to the aim, and
   inviting them as they come brings fewer than 5 on average.
-- The adviser's verdicts, at each edge. Inviting and erasing just as the adviser suggests brings as
-  many to the aim as promised. It's the best order that a search found, and may not be the best.
+- The adviser's verdicts, at each edge. Inviting, erasing and holding talks just as the adviser
+  suggests brings as many to the aim as promised, and no fewer than a search without talks finds.
+  It's the best order that a search found, and may not be the best.
 - The arithmetic in the notebooks. Each equation is evaluated, each other line is worked out again
   from the problem's numbers, and no mistake ends with the right answer.
 
