@@ -483,6 +483,9 @@ test "any keys can be pressed on any screen, and nothing is cut off" (
   class_number: u32,
   choices: List<u8>,
 ) {
+  // Thousands of keys can end hundreds of lessons, and the adviser searches after each.
+  set_time_limit(5m)
+
   var state = App.new(class_number), session = ui.Session.new((80, 24))
   _ = render(edit session, edit state)
   for choice in choices {
