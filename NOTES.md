@@ -1,9 +1,7 @@
 # Notes
 
 ## Open questions about the spec
-- **Can a partner help with a step that starts from a mistake?** "A partner is no help with a
-  mistake" is taken to be about the work that's talked over. So a child who has seen through X can
-  take the long step from X to a sound method with a partner's help, though X has been erased.
+None.
 
 ## Rules that must always hold
 1. A child follows a method only if it's one step from an idea that they already understand. For a
@@ -30,7 +28,10 @@
     would gain.
 13. In a talk, a child follows if they'd follow that work presented now, beside all the other work
     that's up. Failing that, a partner who understood the idea before the talk began stands in for
-    the work that a long step lacks, and only then is credited. A partner is no help with X or Y.
+    the work that a long step lacks, and only then is credited. A partner is no help in a talk about
+    X or Y. A child's partner is the one that they're paired with as the talk is held, and the notes
+    name that child however the class sits later.
+14. Changing partners takes no time, teaches nobody, and leaves the board and my notebooks alone.
 
 ## Other rules
 - Settled by the owner: every step starts from an idea that the child holds. Work that a child never
@@ -38,9 +39,14 @@
 - Settled by the owner: the teacher carries three saved notebooks.
 - Settled by the owner: the adviser needn't know the very best order, so long as the advice says
   that it's the best found, and brings what it promises.
+- Settled by the owner: a partner can help with a long step from an erased X or Y to a sound method.
 - A child starts out understanding only the method that they wrote. The author of a mistake starts
   with the sound method that it grew from, and can learn from their own presentation.
-- Partners are fixed neighbors: Aoi and Daiki, Emi and Goro, and so on through the seating chart.
+- Side by side, partners are Aoi and Daiki, Emi and Goro, and so on through the seating chart. Front
+  and back, the first row pairs with the second, and the third with the fourth.
+- Every lesson starts side by side, also when it's taught again. Partners change only when I press
+  `c` while calling a talk, which keeps the same work selected. They stay as I left them, and the
+  seating chart always shows who is paired now.
 - If several ideas would do, the notes say that a child stepped from, or needed, the one learned
   last.
 - A child who's left behind gets one reason, the first that applies: nothing that they understand
@@ -59,13 +65,16 @@
 - The list of work for a talk opens on the newest, even if that's been talked over. Such work gets
   no forecast.
 - A lesson ends by itself when no notebook that's left fits in the minutes that are left, and no
-  talk that I could still hold would bring anyone a new idea. Reaching the aim doesn't end it.
+  talk that I could still hold, with either kind of partner, would bring anyone a new idea. Reaching
+  the aim doesn't end it.
 - The adviser judges a lesson by how many reached the aim, compared with the best order found for
   the same notebooks. It's beautiful if it did as well, fine if it's 1 or 2 short, a good start if
   it's 3 to 6 short, and otherwise too steep. If nobody presented the aim, the adviser says that
   instead.
 - The adviser's order may have talks, each of which teaches somebody. It never brings fewer to the
   aim than the best order found without talks, and is always called the best that was found.
+- The adviser keeps the class side by side. A lesson that does better by changing partners is called
+  beautiful, and gets no other order.
 - Escape and a key right behind it count as two keys, so Alt and a letter is Escape and that letter.
 - Nothing is saved, and `q` quits at once, even during a lesson.
 - In a terminal that's too small, the lesson waits, and only `q` works.
