@@ -5,6 +5,7 @@ import ./child { Child, Response }
 import ./problem { Idea, Minutes, Panels, Problem, aim, board_panels }
 
 pub const class_size = 16
+pub const desks_in_row = 4
 pub const max_saved = 3
 pub const talk_minutes = 1
 
@@ -13,11 +14,19 @@ pub type Seat = Int where 0 <= it < class_size
 
 pub const seats: List<Seat> = List.filled_by(class_size, seat => Seat(seat))
 
-// Partners are fixed neighbors: the first two seats, the next two, and so on.
-pub fn partner_of(seat: Seat) -> Seat {
-  claim result != seat and result / 2 == seat / 2
+// How the whole class is paired for talks.
+pub type Pairing = side_by_side | front_and_back
 
-  if seat % 2 == 0 { seat + 1 } else { seat - 1 }
+// Partners share the left or the right half of a row, or else the front or the back half of a
+// column.
+pub fn partner_of(seat: Seat, pairing: Pairing) -> Seat {
+  claim result != seat and match pairing {
+    :side_by_side => result / 2 == seat / 2
+    :front_and_back => result % 4 == seat % 4 and result / 8 == seat / 8
+  }
+
+  distance = if pairing is :side_by_side { 1 } else { desks_in_row }
+  if seat / distance % 2 == 0 { seat + distance } else { seat - distance }
 }
 
 // A child's solution, with the time and the space that they'd need to present it.
@@ -37,6 +46,8 @@ pub data Activity {
   presenter: Seat,
   // The other work that was on the board.
   beside: List<Seat>,
+  // How the class was paired at the time, which only matters in a talk.
+  pairing: Pairing,
   responses: Responses,
 }
 
@@ -60,6 +71,7 @@ pub type Lesson {
   pub readonly pile: List<Seat>,
   pub readonly saved: List<Seat> = [],
   pub readonly board: List<Seat> = [],
+  pub readonly pairing: Pairing = :side_by_side,
   // What the children have learned is read from these, and isn't stored anywhere else.
   pub readonly activities: List<Activity> = [],
 }
@@ -99,12 +111,15 @@ pub type Lesson {
   }
 
   // A move leaves the board and the record alone, or else records one step, about work that's up
-  // and beside work that really was. So nobody forgets, and minutes that are spent never come back.
+  // and beside work that really was, with the class paired as it was and still is. So nobody
+  // forgets, and minutes that are spent never come back.
   claim every method {
     (@activities == old @activities and @board == old @board)
       or (@activities.last() is some(given)
         and @activities == old @activities + [given]
         and (every work in given.beside { (old @board).has(work) })
+        and given.pairing == old @pairing
+        and @pairing == old @pairing
         and match given.kind {
           :presentation => @board == given.beside + [given.presenter]
           :talk => @board == old @board
@@ -166,7 +181,7 @@ pub spec fn is_foothold_with_partner(
   shown = notebooks[given.presenter].idea
   given.kind is :talk
     and shown is not :x | :y
-    and holds(problem, notebooks, earlier, partner_of(seat), shown)
+    and holds(problem, notebooks, earlier, partner_of(seat, given.pairing), shown)
     and holds(problem, notebooks, earlier, seat, from)
     and problem.is_close(from, shown)
 }
@@ -248,6 +263,7 @@ pub fn Lesson.new(
   take pile: List<Seat>,
 ) -> Lesson {
   claim result.saved.is_empty() and result.board.is_empty() and result.activities.is_empty()
+  claim result.pairing is :side_by_side
 
   Lesson { problem, notebooks, pile }
 }
@@ -359,7 +375,7 @@ pub fn Lesson.preview(self, presenter: Seat, erasing: [Seat]) -> Activity {
     @child(Seat(seat)).respond(@problem.value, @idea_of(presenter), ideas)
   })
 
-  Activity { kind: :presentation, presenter, beside, responses }
+  Activity { kind: :presentation, presenter, beside, pairing: @pairing, responses }
 }
 
 // Returns what would happen if partners talked over this work now.
@@ -386,11 +402,11 @@ pub fn Lesson.preview_talk(self, work: Seat) -> Activity {
   }
 
   responses = List.filled_by(class_size, seat => {
-    partner = @child(partner_of(Seat(seat)))
+    partner = @child(partner_of(Seat(seat), @pairing))
     @child(Seat(seat)).respond_in_talk(@problem.value, @idea_of(work), ideas, partner)
   })
 
-  Activity { kind: :talk, presenter: work, beside, responses }
+  Activity { kind: :talk, presenter: work, beside, pairing: @pairing, responses }
 }
 
 // Returns why this work can't be talked over now, or none if it can.
@@ -471,9 +487,20 @@ pub fn Lesson.talk_over(edit self, work: Seat) {
   @activities.push(@preview_talk(work))
 }
 
+// Turns the class from side by side to front and back, or back again.
+pub fn Lesson.change_partners(edit self) {
+  claim @pairing != old @pairing
+
+  // It takes no time, teaches nobody, and leaves the board and the notebooks alone.
+  claim @activities == old @activities
+  claim @board == old @board and @pile == old @pile and @saved == old @saved
+
+  @pairing = if @pairing is :side_by_side { :front_and_back } else { :side_by_side }
+}
+
 // Keeps the notebook that's up for later, which brings up the next.
 pub fn Lesson.save(edit self) {
-  claim @board == old @board and @activities == old @activities
+  claim @board == old @board and @activities == old @activities and @pairing == old @pairing
   claim if fails { identical(self, old self) }
   claim succeeds == (not (old @pile).is_empty() and (old @saved).size < max_saved)
   claim if succeeds {
@@ -487,7 +514,7 @@ pub fn Lesson.save(edit self) {
 
 // Gives a notebook back to its author for good.
 pub fn Lesson.hand_back(edit self, seat: Seat) {
-  claim @board == old @board and @activities == old @activities
+  claim @board == old @board and @activities == old @activities and @pairing == old @pairing
   claim if fails { identical(self, old self) }
   claim succeeds == ((old @pile).first() == seat or (old @saved).has(seat))
   claim if succeeds { is_given_back(old self, self, seat) }

@@ -171,3 +171,51 @@ test "a talk can take the last minute, and no more" {
 
   expect full.talk_over(7) fails :no_time
 }
+
+test "front and back, the first row pairs with the second, and the third with the fourth" {
+  (front, back) = each(
+    ("Aoi", "Hana"),
+    ("Daiki", "Itsuki"),
+    ("Emi", "Jun"),
+    ("Goro", "Ken"),
+    ("Mei", "Taro"),
+    ("Nao", "Umi"),
+    ("Riku", "Wataru"),
+    ("Sora", "Yui"),
+  )
+
+  expect partner_of(seat_of(front), :front_and_back) == seat_of(back)
+  expect partner_of(seat_of(back), :front_and_back) == seat_of(front)
+}
+
+test "after a change of partners, a talk brings other children along" {
+  taught = class_42_after(["invite Itsuki", "change partners", "talk Itsuki"])
+  expect who(taught, :helped(:a)) == "Aoi Ken Riku" and taught.activities[1].followers().size == 3
+  expect who(taught, :left_behind(:not_on_board(:a))) == "Sora Taro"
+  expect taught.minutes_left() == 17 and taught.pairing is :front_and_back
+}
+
+test "changing partners doesn't allow a second talk about the same work" {
+  var taught = class_42_after(["invite Taro", "talk Taro", "change partners"])
+  expect taught.talk_over(seat_of("Taro")) fails :talked_over
+}
+
+test "a partner who sits behind is no help with a mistake either" {
+  taught = class_42_after(["save Aoi", "invite Nao", "invite Aoi", "change partners", "talk Aoi"])
+  expect taught.activities[2].followers().is_empty()
+  expect taught.activities[2].responses[seat_of("Aoi")] == :left_behind(:not_on_board(:a))
+  expect taught.child(seat_of("Hana")).understands(:x)
+}
+
+test "a partner can help with a long step from a mistake that has been erased" {
+  var taught = class_42_after(["save Aoi", "invite Taro", "invite Aoi"])
+  while not taught.hand().has(seat_of("Jun")) { taught.hand_back(taught.pile[0]) }
+  taught.invite(seat_of("Jun"), [seat_of("Aoi")])
+  taught.talk_over(seat_of("Jun"))
+
+  expect taught.board == [seat_of("Taro"), seat_of("Jun")]
+  expect who(taught, :helped(:x)) == "Aoi Ken Yui" and who(taught, :helped(:g)) == "Mei"
+  expect who(taught, :left_behind(:not_on_board(:x))) == "Riku Sora Taro"
+  expect ["Aoi", "Ken", "Yui", "Mei"].map(name => partner_of(seat_of(name), taught.pairing))
+    == ["Daiki", "Jun", "Wataru", "Nao"].map(name => seat_of(name))
+}

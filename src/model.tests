@@ -4,7 +4,7 @@ import random
 import ./catalog
 import ./child { Obstacle, Response }
 import ./comments
-import ./lesson { Lesson, Notebook, Activity, Seat, seats }
+import ./lesson { Lesson, Notebook, Activity, Pairing, Seat, seats }
 import ./notes { Entry, Gain, Line }
 import ./problem { Idea, Problem }
 import ./rehearsal
@@ -19,6 +19,7 @@ type Model {
   known: List<List<Idea>>,
   saved: List<Seat> = [],
   board: List<Seat> = [],
+  pairing: Pairing = :side_by_side,
   steps: List<Activity> = [],
   presented_at: Map<Seat, Size> = Map(),
   talked_over: List<Seat> = [],
@@ -64,7 +65,14 @@ fn Model.invite(edit self, seat: Seat, erasing: [Seat]) -> Bool {
   @board = kept + [seat]
   @minutes -= shown.minutes
   @presented_at[seat] = @steps.size
-  @record(Activity { kind: :presentation, presenter: seat, beside: kept, responses })
+  @record(Activity {
+    kind: :presentation,
+    presenter: seat,
+    beside: kept,
+    pairing: @pairing,
+    responses,
+  })
+
   true
 }
 
@@ -75,7 +83,12 @@ fn Model.talk_over(edit self, work: Seat) -> Bool {
   responses = seats.map(pupil => @response_in_talk(pupil, @notebooks[work].idea, others))
   @minutes -= 1
   @talked_over.push(work)
-  @record(Activity { kind: :talk, presenter: work, beside: others, responses })
+  @record(Activity { kind: :talk, presenter: work, beside: others, pairing: @pairing, responses })
+  true
+}
+
+fn Model.change_partners(edit self) -> Bool {
+  @pairing = if @pairing is :front_and_back { :side_by_side } else { :front_and_back }
   true
 }
 
@@ -90,7 +103,12 @@ fn Model.record(edit self, take given: Activity) {
   (to, presentation) = (@notebooks[given.presenter].idea, @presented_at[given.presenter])
   for pupil in seats {
     if given.responses[pupil] is :followed(from) | :helped(from) {
-      partner = if given.responses[pupil] is :helped(_) { some(neighbor(pupil)) } else { none }
+      partner = if given.responses[pupil] is :helped(_) {
+        some(neighbor(pupil, @pairing))
+      } else {
+        none
+      }
+
       @known[pupil].push(to)
       @gains.push(Gain { seat: pupil, from, to, step: @steps.size, presentation, partner })
     }
@@ -99,12 +117,15 @@ fn Model.record(edit self, take given: Activity) {
   @steps.push(given)
 }
 
-const neighbors: [Seat; 16] = [1, 0, 3, 2, 5, 4, 7, 6, 9, 8, 11, 10, 13, 12, 15, 14]
+const across: [Seat; 16] = [1, 0, 3, 2, 5, 4, 7, 6, 9, 8, 11, 10, 13, 12, 15, 14]
+const ahead_or_behind: [Seat; 16] = [4, 5, 6, 7, 0, 1, 2, 3, 12, 13, 14, 15, 8, 9, 10, 11]
 
-fn neighbor(pupil: Seat) -> Seat { neighbors[pupil] }
+fn neighbor(pupil: Seat, pairing: Pairing) -> Seat {
+  if pairing is :side_by_side { across[pupil] } else { ahead_or_behind[pupil] }
+}
 
 fn Model.response_in_talk(self, pupil: Seat, shown: Idea, board: [Seat]) -> Response {
-  can_help = @known[neighbor(pupil)].has(shown) and shown is not :x | :y
+  can_help = @known[neighbor(pupil, @pairing)].has(shown) and shown is not :x | :y
   if can_help
       and not @known[pupil].has(shown)
       and @attempt(pupil, shown, board) is :left_behind(:not_on_board(from)) {
@@ -152,12 +173,13 @@ fn move_in_both(edit rng: random.Rng, edit real: Lesson, edit model: Model) {
 
   work = (if rng.below(8) > 0 { rng.choice(model.board) } else { none }) else Seat(rng.below(16))
 
-  kind = rng.below(5)
+  kind = rng.below(6)
   var succeeded = true
   match kind {
     0 => real.save()
     1 => real.hand_back(seat)
     2 => real.talk_over(work)
+    3 => real.change_partners()
     else => real.invite(seat, erasing)
   } catch _ {
     succeeded = false
@@ -167,6 +189,7 @@ fn move_in_both(edit rng: random.Rng, edit real: Lesson, edit model: Model) {
     0 => model.save()
     1 => model.hand_back(seat)
     2 => model.talk_over(work)
+    3 => model.change_partners()
     else => model.invite(seat, erasing)
   }
 }
@@ -176,9 +199,10 @@ test "a lesson and its notes agree with the model after every move" (seed: u32) 
   chosen = catalog.problems[rng.below(catalog.problems.size)]
   dealt = roster.deal(Frozen.of(chosen), seed)
   var real = copy dealt, model = Model.new(dealt)
-  for _ in 0..50 {
+  for _ in 0..60 {
     move_in_both(edit rng, edit real, edit model)
     expect (real.pile, real.saved, real.board) == (model.pile, model.saved, model.board)
+    expect real.pairing == model.pairing
     expect real.minutes_left() == model.minutes
     expect real.is_over() == model.is_over()
     expect real.activities == model.steps
@@ -219,9 +243,10 @@ fn expect_steps_written_down(model: Model, entries: [Entry]) {
       == given.beside.map(work => model.notebooks[work].idea.letter()).join(", ")
 
     for pupil in seats {
+      partner = neighbor(pupil, given.pairing)
       as_helper = "with {roster.name(pupil)}'s help."
       expect entry.lines.any(line => line.text.ends_with(as_helper))
-        == (given.responses[neighbor(pupil)] is :helped(_))
+        == (given.responses[partner] is :helped(_))
 
       mentions =
         entry.lines.filter(line => line.text.trim_suffix(as_helper).contains(roster.name(pupil)))
@@ -231,7 +256,7 @@ fn expect_steps_written_down(model: Model, entries: [Entry]) {
         :helped(from) => is_one_line(
           mentions,
           :gain,
-          "followed from {from.letter()} with {roster.name(neighbor(pupil))}'s help.",
+          "followed from {from.letter()} with {roster.name(partner)}'s help.",
         )
         :left_behind(obstacle) => is_one_line(mentions, :loss, wording(obstacle))
       }

@@ -51,7 +51,7 @@ spec fn is_truly_credited(taught: Lesson, gain: Gain) -> Bool {
   partner = gain.partner
     else return lesson.is_foothold(chosen, notebooks, earlier, given, gain.seat, gain.from)
 
-  partner == partner_of(gain.seat)
+  partner == partner_of(gain.seat, given.pairing)
     and lesson.is_foothold_with_partner(chosen, notebooks, earlier, given, gain.seat, gain.from)
     and every from: Idea {
       not lesson.is_foothold(chosen, notebooks, earlier, given, gain.seat, from)
@@ -139,7 +139,7 @@ fn gain_at(taught: Lesson, step: Size, seat: Seat) -> Gain? {
   given = taught.activities[step]
   (from, partner): (Idea, Seat?) = match given.responses[seat] {
     :followed(idea) => (idea, none)
-    :helped(idea) => (idea, partner_of(seat))
+    :helped(idea) => (idea, partner_of(seat, given.pairing))
     :already_knew | :at_aim | :left_behind(_) => return none
   }
 

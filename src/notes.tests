@@ -132,3 +132,17 @@ test "a second look credits no partner, and a talk about the aim gives the reaso
   expect texts(entry_for(taught, "Ken"))
     .has("Didn't reach the aim: at step 3, still believed their own mistake.")
 }
+
+test "the notes name the partner that a child had in the talk, however the class sits later" {
+  var taught = class_42_after(["invite Itsuki", "change partners", "talk Itsuki"])
+  if each(false, true) { taught.change_partners() }
+
+  expect texts(step_by_step(taught)[1])[..3] == [
+    "Aoi followed from A with Hana's help.",
+    "Ken followed from A with Goro's help.",
+    "Riku followed from A with Wataru's help.",
+  ]
+  expect texts(entry_for(taught, "Ken"))[0]
+    == "Got to C from A at step 2, in the talk about what Itsuki presented at step 1, with Goro as "
+      + "their partner."
+}

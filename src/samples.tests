@@ -32,11 +32,17 @@ pub fn seat_of(name: Str) -> Seat {
   seats.first_where(seat => roster.name(seat) == name) else panic("nobody is called {name}")
 }
 
-// Returns class 42 of 13 - 9 after these moves, each a verb and a name, such as "invite Taro". The
-// teacher moves on from any notebook that isn't named, and erases nothing.
+// Returns class 42 of 13 - 9 after these moves, each a verb and a name, such as "invite Taro", or
+// else "change partners". The teacher moves on from any notebook that isn't named, and erases
+// nothing.
 pub fn class_42_after(moves: [Str]) -> Lesson {
   var taught = roster.deal(Frozen.of(persimmons), 42)
   for move in moves {
+    if move == "change partners" {
+      taught.change_partners()
+      continue
+    }
+
     (verb, some(name)) = move.cut(' ') else panic("{move} names nobody")
     seat = seat_of(name)
     while verb != "talk" and not taught.hand().has(seat) { taught.hand_back(taught.pile[0]) }

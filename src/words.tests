@@ -26,6 +26,7 @@ test "the class says so when everyone knew it already" {
     kind: :presentation,
     presenter: 0,
     beside: [],
+    pairing: :side_by_side,
     responses: seats.map(_ => :already_knew),
   }
 
@@ -45,6 +46,13 @@ test "the class never says that it knows an idea that some of them don't" {
 
 test "the room goes quiet at an idea that's new only to a child who's at the aim" {
   responses = seats.map(seat => if seat == 2 { Response.at_aim } else { :already_knew })
-  given = Activity { kind: :presentation, presenter: 0, beside: [], responses }
+  given = Activity {
+    kind: :presentation,
+    presenter: 0,
+    beside: [],
+    pairing: :side_by_side,
+    responses,
+  }
+
   expect reaction(sample_lesson(), given).starts_with("The room goes quiet.")
 }

@@ -2,12 +2,11 @@
 import extra/term_ui as ui
 import extra/tui { Run, Style }
 import ../child { Child, Response }
-import ../lesson { Lesson, Activity, Seat, partner_of, seats }
+import ../lesson { Lesson, Activity, Seat, desks_in_row, partner_of, seats }
 import ../problem { Idea, aim }
 import ../roster
 import ./styles { run }
 
-const desks_in_row = 4
 const face_columns = 4
 
 const mistaken = Style { color: :red, bold: true }
@@ -27,11 +26,11 @@ pub fn show(current: Lesson, given: Activity?, tense: Tense) {
   for row in seats.chunks(desks_in_row) {
     ui.row(() => {
       for seat in row {
-        if seat < partner_of(seat) { ui.label("[", style: styles.muted) }
+        if seat < partner_of(seat, :side_by_side) { ui.label("[", style: styles.muted) }
         runs = desk(seat, current.child(seat), given.map(activity => activity.responses[seat]))
         columns = face_columns + name_columns(seat) + Idea.all.size
         ui.styled_text(runs, wraps: false, width: :fixed(columns))
-        if seat > partner_of(seat) { ui.label("]", style: styles.muted) }
+        if seat > partner_of(seat, :side_by_side) { ui.label("]", style: styles.muted) }
       }
     })
   }
