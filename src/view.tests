@@ -61,6 +61,17 @@ test "the seating chart shows the pairs" {
   ]
 }
 
+test "the seating chart joins each desk to the one behind when the class is front and back" {
+  var state = sample_app()
+  state.lesson.change_partners()
+  expect play(state, "").1.lines()[9..13] == [
+    "┌-_- Aoi  A        ┌^o^ Daiki  B        ┌n_n Emi    G        ┌^o^ Goro D",
+    "└-_- Hana A!X      └?_? Itsuki E        └^o^ Jun    B!Y      └?_? Ken  F",
+    "┌?_? Mei  C        ┌-_- Nao    A        ┌-_- Riku   A        ┌^o^ Sora B",
+    "└^o^ Taro B        └?_? Umi    C        └-_- Wataru A!X      └-_- Yui  A!X",
+  ]
+}
+
 test "i puts the work on the board, and uses its minutes" {
   screen = screen_after("i")
   expect screen.contains("║ A Draw and cross out") and screen.contains("(Aoi)")

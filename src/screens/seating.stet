@@ -2,7 +2,7 @@
 import extra/term_ui as ui
 import extra/tui { Run, Style }
 import ../child { Child, Response }
-import ../lesson { Lesson, Activity, Seat, desks_in_row, partner_of, seats }
+import ../lesson { Lesson, Activity, Pairing, Seat, desks_in_row, partner_of, seats }
 import ../problem { Idea, aim }
 import ../roster
 import ./styles { run }
@@ -18,6 +18,14 @@ table face(response: Response) -> (Str, Style) {
   :left_behind(_)            => ("?_?", Style { color: :red })
 }
 
+// What goes before and after a desk to join it to the partner's. A row has room for one per desk.
+table brackets(pairing: Pairing, is_first_of_pair: Bool) -> (Str, Str) {
+  :side_by_side   | true  => ("[", "")
+  :side_by_side   | false => ("", "]")
+  :front_and_back | true  => ("┌", "")
+  :front_and_back | false => ("└", "")
+}
+
 pub type Tense = forecast | outcome
 
 // With no activity to take, the children have no faces.
@@ -26,11 +34,12 @@ pub fn show(current: Lesson, given: Activity?, tense: Tense) {
   for row in seats.chunks(desks_in_row) {
     ui.row(() => {
       for seat in row {
-        if seat < partner_of(seat, :side_by_side) { ui.label("[", style: styles.muted) }
+        (before, after) = brackets(current.pairing, seat < partner_of(seat, current.pairing))
+        ui.label(before, style: styles.muted)
         runs = desk(seat, current.child(seat), given.map(activity => activity.responses[seat]))
         columns = face_columns + name_columns(seat) + Idea.all.size
         ui.styled_text(runs, wraps: false, width: :fixed(columns))
-        if seat > partner_of(seat, :side_by_side) { ui.label("]", style: styles.muted) }
+        ui.label(after, style: styles.muted)
       }
     })
   }
