@@ -128,6 +128,14 @@ pub fn App.call_talk(edit self) {
   @go_to(:calling_talk(newest))
 }
 
+pub fn App.change_partners(edit self) {
+  // The same work stays selected.
+  claim identical(@stage, old @stage)
+
+  @lesson.change_partners()
+  @notice.clear()
+}
+
 fn App.selected_work(self) -> Seat {
   :calling_talk(work) = @stage else panic("work is only selected while a talk is being called")
   work

@@ -6,7 +6,7 @@ import ./notes
 import ./problem { Idea }
 import ./rehearsal
 import ./roster
-import ./samples { sample_lesson, seat_of }
+import ./samples { class_42_after, sample_lesson, seat_of }
 import ./words
 
 const up = "\x1b[A"
@@ -204,6 +204,86 @@ fn keys_to_reach(state: App, name: Str) -> Text {
   "m".repeat(state.lesson.pile.find(seat_of(name)) else panic("{name}'s notebook has gone by"))
 }
 
+fn is_side_by_side(screen: Str) -> Bool { screen.lines()[9..13].all(row => row.starts_with("[")) }
+
+fn is_front_and_back(screen: Str) -> Bool {
+  screen.lines()[9..13].map(row => row.char_list()[0]) == ['┌', '└', '┌', '└']
+}
+
+fn itsuki_presents() -> Text { keys_to_reach(class_app(42, 0), "Itsuki") + "i\r" }
+
+test "c changes partners and the forecast at once, and another c changes them back" {
+  before = class_42_screen("{itsuki_presents()}t")
+  expect before.contains("│ Aoi and Taro would need a partner.") and is_side_by_side(before)
+  expect rows_of(before).last() == "t hold the talk c change partners escape go back q quit"
+
+  after = class_42_screen("{itsuki_presents()}tc")
+  expect after.contains("│ Aoi, Ken and Riku would need a partner.") and is_front_and_back(after)
+  expect before.contains("18 of 21 minutes left") and after.contains("18 of 21 minutes left")
+  expect class_42_screen("{itsuki_presents()}tcc") == before
+}
+
+test "the class stays front and back after a talk, and is side by side in the next lesson" {
+  keys = "{itsuki_presents()}tct"
+  outcome = class_42_screen(keys)
+  expect outcome.contains("Aoi, Ken and Riku needed a partner.") and outcome.contains("17 of 21")
+  expect is_front_and_back(outcome) and is_front_and_back(class_42_screen("{keys}\r"))
+  expect class_42_screen("{keys}\rey{right}").contains("Ken followed from A with Goro's help.")
+  expect class_42_screen("{keys}\reyr") == class_42_screen("")
+  expect is_side_by_side(class_42_screen("{keys}\reyn\r\r"))
+}
+
+test "the class stays front and back after Escape, for the next talk" {
+  keys = "{taro_presents}tc{escape}"
+  state = play(class_app(42, 0), keys).0
+  screen = play(state, "").1
+  expect is_front_and_back(screen) and screen.contains("18 of 21 minutes left")
+  expect play(state, "c").1 == screen
+
+  forecast = play(state, "t").1
+  expect forecast.contains("│ 1 would follow.") and forecast.contains("^o^ Itsuki")
+  expect notes.step_by_step(play(state, "tt").0.lesson)[1].lines.map(line => line.text) == [
+    "Itsuki followed from C with Daiki's help.",
+    "Goro, Jun and Nao understood nothing close to it.",
+    "Umi needed C on the board beside it.",
+  ]
+
+  again = play(state, "tt\r" + each("tt", "tct")).1
+  expect again.contains("That work has been talked over already.") and again.contains("17 of 21")
+}
+
+test "c keeps the same work selected, and clears the reason for a refusal" {
+  expect lesson_after("{fill_board}t1ct").activities[3].presenter == 0
+  expect not class_42_screen("{taro_presents}tt\rttc").contains("has been talked over")
+}
+
+test "c does nothing on any other screen" {
+  keys = each("", "t", "p", "i", "i\rtt", "e", "ey", "eyn", "{fill_board}i")
+  (state, screen) = play(sample_app(), keys)
+  (after, screen_after_c) = play(state, "c")
+  expect after.lesson == state.lesson and screen_after_c == screen
+  expect not screen.contains("c change partners")
+}
+
+test "in a talk about the aim, other partners bring other children there" {
+  var state = class_app(42, 0)
+  state.lesson = class_42_after(["save Aoi", "invite Taro", "invite Aoi"])
+  state = play(state, keys_to_reach(state, "Mei")).0
+  state.go_to(:making_room([seat_of("Taro")]))
+  (calling, forecast) = play(state, "i\rt")
+  expect forecast.contains(" 9 of 16 at the aim") and forecast.contains("│ 2 would follow.")
+  expect forecast.contains("│ Jun and Nao would need a partner.")
+
+  (held, outcome) = play(calling, "ct")
+  expect outcome.contains("10 of 16 at the aim") and outcome.contains("10 of 21 minutes left")
+  expect notes.step_by_step(held.lesson)[3].lines.map(line => line.text) == [
+    "Goro followed from F with Ken's help.",
+    "Emi and Wataru still believed their own mistake.",
+    "Itsuki and Umi understood nothing close to it.",
+    "Jun and Nao needed E on the board beside it.",
+  ]
+}
+
 test "with no notebook left, the lesson ends at once if no talk would help" {
   skipped = keys_to_reach(class_app(42, 0), "Aoi")
   first_try = taro_presents + "m".repeat(13) + "tt\r"
@@ -251,15 +331,18 @@ test "with nobody invited in class 3 of 72 ÷ 3, the best order that was found b
 }
 
 test "whatever keys are pressed, a lesson goes as the screen said that it would" (seed: u32) {
-  keys = ["i", "i", "i", "\r", "s", "m", "t", "t", "1", "2", "3", down, escape]
+  keys = ["i", "i", "i", "\r", "s", "m", "t", "t", "c", "1", "2", "3", down, escape]
   var rng = random.new(seed), session = ui.Session.new((80, 24))
   var state = App { ..App.new(seed, rng.below(catalog.problems.size)), stage: :choosing }
   var screen = render(edit session, edit state)
   while state.stage is not :reviewing(_, _) {
     (before, screen_before) = (copy state.lesson, copy screen)
-    session.send_keys(keys[rng.below(keys.size)], uses_alt: false)
+    key = keys[rng.below(keys.size)]
+    changes_partners = key == "c" and state.stage is :calling_talk(_)
+    session.send_keys(key, uses_alt: false)
     screen = render(edit session, edit state)
 
+    expect (state.lesson.pairing != before.pairing) == changes_partners
     expect_true_to_lesson(state, screen)
     if not state.notice.is_empty() { expect state.lesson == before }
     if state.lesson.activities == before.activities {
@@ -288,6 +371,11 @@ fn expect_true_to_lesson(state: App, screen: Str) {
   following = if state.stage is :listening { "followed" } else { "would follow" }
   expect rows_of(screen)
     .has("^o^ {following} ?_? lost -_- knew it n_n at the aim already !X believes X")
+  expect match state.lesson.pairing {
+    :side_by_side => is_side_by_side(screen)
+    :front_and_back => is_front_and_back(screen)
+  }
+
   expect_desks(state.lesson, text)
   expect_board(state.lesson, screen)
 }

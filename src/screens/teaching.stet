@@ -118,6 +118,7 @@ pub fn show_talk_choice(edit state: App, selected: Seat) {
   }
 
   if ui.is_pressed(:char('t'), help: "hold the talk") { state.hold_talk() }
+  if ui.is_pressed(:char('c'), help: "change partners") { state.change_partners() }
   if ui.is_pressed(:escape, help: "go back") { state.go_to(:choosing) }
 }
 
