@@ -144,7 +144,11 @@ fn App.selected_work(self) -> Seat {
 // Returns what a talk about the selected work would do, or none if it would be refused.
 pub fn App.talk_forecast(self) -> Activity? {
   work = @selected_work()
-  if @lesson.talk_refusal(work) is none { @lesson.preview_talk(work) } else { none }
+  if @lesson.talk_refusal(work) is none {
+    @lesson.preview_talk(work, @lesson.pairing)
+  } else {
+    none
+  }
 }
 
 pub fn App.hold_talk(edit self) {

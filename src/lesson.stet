@@ -330,20 +330,25 @@ pub fn Lesson.has_time_for_a_notebook(self) -> Bool {
   @pile.any(seat => @has_time_for(seat)) or @saved.any(seat => @has_time_for(seat))
 }
 
-// Returns whether this work can be talked over now, and that would bring somebody a new idea.
-pub fn Lesson.is_worth_a_talk(self, work: Seat) -> Bool {
+// Returns whether this work can be talked over now, and with these partners that would bring
+// somebody a new idea.
+pub fn Lesson.is_worth_a_talk(self, work: Seat, pairing: Pairing) -> Bool {
   claim result
     == (allows_talk(self, work) and any seat: Seat {
-      @preview_talk(work).responses[seat] is :followed(_) | :helped(_)
+      @preview_talk(work, pairing).responses[seat] is :followed(_) | :helped(_)
     })
 
-  @talk_refusal(work) is none and not @preview_talk(work).followers().is_empty()
+  @talk_refusal(work) is none and not @preview_talk(work, pairing).followers().is_empty()
 }
 
-// A lesson is over when nothing that's left could be presented, and no talk would help.
+// A lesson is over when nothing that's left could be presented, and no talk would help, with
+// either kind of partner.
 pub fn Lesson.is_over(self) -> Bool {
   spec spent = minutes_spent(@notebooks, @activities)
-  spec is_talk_left = any work in @board { @is_worth_a_talk(work) }
+  spec is_talk_left = any work in @board {
+    @is_worth_a_talk(work, :side_by_side) or @is_worth_a_talk(work, :front_and_back)
+  }
+
   claim result
     == (not is_talk_left
       and every seat in @pile + @saved { spent + @notebooks[seat].minutes > @problem.minutes })
@@ -351,7 +356,8 @@ pub fn Lesson.is_over(self) -> Bool {
   // A lesson that goes on always has a notebook to act on, or a talk to hold.
   claim result or not @hand().is_empty() or is_talk_left
 
-  not @has_time_for_a_notebook() and not @board.any(work => @is_worth_a_talk(work))
+  not @has_time_for_a_notebook()
+    and not @board.any(work => Pairing.all.any(pairing => @is_worth_a_talk(work, pairing)))
 }
 
 // Returns what would happen if this child presented now.
@@ -378,8 +384,9 @@ pub fn Lesson.preview(self, presenter: Seat, erasing: [Seat]) -> Activity {
   Activity { kind: :presentation, presenter, beside, pairing: @pairing, responses }
 }
 
-// Returns what would happen if partners talked over this work now.
-pub fn Lesson.preview_talk(self, work: Seat) -> Activity {
+// Returns what would happen if these partners talked over this work now.
+pub fn Lesson.preview_talk(self, work: Seat, pairing: Pairing) -> Activity {
+  claim result.pairing == pairing
   claim every seat: Seat {
     is_fair(@problem.value, @notebooks, @activities, result, seat)
   } by {
@@ -402,11 +409,11 @@ pub fn Lesson.preview_talk(self, work: Seat) -> Activity {
   }
 
   responses = List.filled_by(class_size, seat => {
-    partner = @child(partner_of(Seat(seat), @pairing))
+    partner = @child(partner_of(Seat(seat), pairing))
     @child(Seat(seat)).respond_in_talk(@problem.value, @idea_of(work), ideas, partner)
   })
 
-  Activity { kind: :talk, presenter: work, beside, pairing: @pairing, responses }
+  Activity { kind: :talk, presenter: work, beside, pairing, responses }
 }
 
 // Returns why this work can't be talked over now, or none if it can.
@@ -476,7 +483,10 @@ pub fn Lesson.talk_over(edit self, work: Seat) {
   spec before = old self
   claim succeeds == allows_talk(before, work)
   claim if fails { identical(self, old self) }
-  claim if succeeds { @activities == old @activities + [before.preview_talk(work)] }
+  claim if succeeds {
+    @activities == old @activities + [before.preview_talk(work, before.pairing)]
+  }
+
   claim if succeeds {
     @activities.last() is some(given) and given.kind is :talk and given.presenter == work
   }
@@ -484,7 +494,7 @@ pub fn Lesson.talk_over(edit self, work: Seat) {
   claim @board == old @board and @pile == old @pile and @saved == old @saved
 
   if @talk_refusal(work) is some(refusal) { fail refusal }
-  @activities.push(@preview_talk(work))
+  @activities.push(@preview_talk(work, @pairing))
 }
 
 // Turns the class from side by side to front and back, or back again.

@@ -93,10 +93,16 @@ fn Model.change_partners(edit self) -> Bool {
 }
 
 fn Model.is_over(self) -> Bool {
+  var turned = copy self
+  _ = turned.change_partners()
   (@pile + @saved).all(seat => @notebooks[seat].minutes > @minutes) and seats.all(work => {
-    var tried = copy self
-    not tried.talk_over(work) or tried.known == @known
+    not @would_gain_from_talk(work) and not turned.would_gain_from_talk(work)
   })
+}
+
+fn Model.would_gain_from_talk(self, work: Seat) -> Bool {
+  var tried = copy self
+  tried.talk_over(work) and tried.known != @known
 }
 
 fn Model.record(edit self, take given: Activity) {

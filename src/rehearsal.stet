@@ -1,5 +1,6 @@
 // The colleagues try other orders on paper, knowing how the notebooks came up. They make only the
 // moves that a player could, so what they find can be taught. It may not be the best there is.
+// They never change partners.
 import ./erasing
 import ./lesson { Kind, Lesson, Seat, seats }
 import ./problem { Idea, aim }
@@ -47,7 +48,7 @@ pub fn teach_in_order(dealt: Lesson, order: [Seat]) -> Lesson? {
 fn teach(dealt: Lesson, moves: [Move]) -> Lesson? {
   var current = dealt
   for (kind, seat) in moves {
-    if kind is :talk and not current.is_worth_a_talk(seat) { return none }
+    if kind is :talk and not current.is_worth_a_talk(seat, current.pairing) { return none }
 
     match kind {
       :presentation => call_on(edit current, seat, moves)
@@ -93,7 +94,8 @@ fn try_opening(dealt: Lesson, take opening: List<Move>, finale: Seat, kinds: [Ki
 
 // Holds talks for as long as any would help, about the newest work first.
 fn hold_closing_talks(edit current: Lesson) {
-  while current.board.last_where(work => current.is_worth_a_talk(work)) is some(work) {
+  pairing = current.pairing
+  while current.board.last_where(work => current.is_worth_a_talk(work, pairing)) is some(work) {
     current.talk_over(work) catch _ { panic("a talk that's worth holding is allowed") }
   }
 }

@@ -32,6 +32,7 @@ test "talks never make the advice worse, and each one teaches somebody" (class_n
   (best, plain) = (best_lesson(dealt), search(dealt, [:presentation]).outcome)
   expect best.count_understanding(aim) >= plain.count_understanding(aim)
   expect best.activities.all(given => given.kind is :presentation or given.followers().size > 0)
+  expect best.activities.all(given => given.pairing is :side_by_side)
 }
 
 // These two keep the game worth playing when a problem's steps or minutes are changed.

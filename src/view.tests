@@ -284,6 +284,20 @@ test "in a talk about the aim, other partners bring other children there" {
   ]
 }
 
+test "the lesson goes on while a talk would help only after a change of partners" {
+  skipped = keys_to_reach(class_app(3, 0), "Itsuki")
+  (state, screen) = play(class_app(3, 0), "{skipped}i\r" + "m".repeat(15 - skipped.size))
+  expect screen.contains("No notebooks left") and screen.contains("try changing partners")
+  expect play(state, "t").1.contains("│ 0 would follow.")
+
+  (ended, comments) = play(state, "tct\r")
+  expect notes.step_by_step(ended.lesson)[1].lines.map(line => line.text)[..2]
+    == ["Aoi followed from C with Hana's help.", "Jun followed from C with Emi's help."]
+  expect ended.lesson.activities[1].followers().size == 2
+  expect comments.contains("A → talk about A took 3 of your 21 minutes.")
+  expect comments.contains("E → B → A → X → Y → C → F → G would have brought 16 to the aim.")
+}
+
 test "with no notebook left, the lesson ends at once if no talk would help" {
   skipped = keys_to_reach(class_app(42, 0), "Aoi")
   first_try = taro_presents + "m".repeat(13) + "tt\r"

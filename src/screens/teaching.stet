@@ -34,6 +34,7 @@ fn show_empty_hands(current: Lesson) {
   ui.panel("No notebooks left", height: :fixed(lower_rows), padding: (1, 0), () => {
     ui.label("A talk about work on the board would still bring somebody a new idea.")
     ui.label("Press t to call a talk, or e to end the lesson.")
+    ui.label("If nobody would follow, try changing partners as you call it.")
   })
 }
 
