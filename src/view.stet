@@ -40,6 +40,10 @@ fn show_stage(edit state: App) {
     :reviewing(page, rehearsed) => review.show(edit state, page, rehearsed)
   }
 
-  ui.label(state.notice, style: styles.warning, width: :fill)
+  // The plan needs every row, and refuses no key.
+  if state.stage is not :reading_plan {
+    ui.label(state.notice, style: styles.warning, width: :fill)
+  }
+
   ui.key_help()
 }

@@ -549,11 +549,11 @@ test "p shows the plan as things stand, and goes back to the same notebook" {
   expect screen_after("s{down}pp") == screen_after("s{down}")
 }
 
-test "the plan explains talks, and has room for its last rule and its keys" {
+test "the plan explains talks and partners, and has room for its last rule and its keys" {
   expect rows_of(play(class_app(1, each(0..4)), "p").1)[20..24] == [
     "A talk (t, 1 minute) is a second look at work on the board, once for each.",
     "A partner who already knew it stands in for missing work, but not with X or Y.",
-    "",
+    "As you call a talk, c changes partners: side by side, or front and back.",
     "enter go to the class q quit",
   ]
 }

@@ -14,6 +14,7 @@ const rules: List<Text> = [
   "A child who made one can't reach the aim until they've seen through it.",
   "A talk (t, {talk_minutes} minute) is a second look at work on the board, once for each.",
   "A partner who already knew it stands in for missing work, but not with X or Y.",
+  "As you call a talk, c changes partners: side by side, or front and back.",
 ]
 
 pub fn show(edit state: App) {
