@@ -26,8 +26,12 @@ Bring as many children as you can to the lesson's aim, method G, before the minu
 - A talk takes a minute, and gives everyone a second look at one child's work on the board, beside
   whatever is up now. Each child's work can be talked over once.
 - In a talk, a partner who already understood the idea stands in for the work that a long step
-  lacks, but is no help with X or Y. Partners are fixed, and the seating chart brackets each pair.
-- The lesson ends when no notebook that's left fits, and no talk would bring anyone a new idea.
+  lacks, but is no help in a talk about X or Y.
+- Partners start side by side. While you call a talk, you can turn the whole class front and back,
+  or back again, and it stays as you left it. The seating chart joins each pair, with `[` and `]`
+  along a row, or with `┌` and `└` from one row to the next.
+- The lesson ends when no notebook that's left fits, and no talk with either kind of partner would
+  bring anyone a new idea.
 
 | Key | What it does |
 |-|-|
@@ -35,6 +39,7 @@ Bring as many children as you can to the lesson's aim, method G, before the minu
 | `s` | Saves the notebook for later |
 | `m` | Moves on, or hands a saved notebook back |
 | `t` | Calls a talk. Choose the work by number, and press `t` again to hold it, or Escape to go back |
+| `c` | While you're calling a talk, changes partners between side by side and front and back |
 | `↑` `↓` | Selects a saved notebook, or scrolls the notes |
 | `p` | Shows the lesson plan and the rules |
 | `e` | Ends the lesson early |
@@ -54,7 +59,12 @@ claims.
 - A talk is about work that's on the board and hasn't been talked over, and teaches only its idea.
   It changes neither the board nor the notebooks.
 - A partner helps only in a talk, only with an idea that they understood before it began, never with
-  a mistake, and only if the second look wasn't enough.
+  a mistake, and only if the second look wasn't enough. That partner is the child beside them, or
+  the one in front or behind, as the class was paired when the talk was held.
+- Changing partners takes no time, teaches nobody, and leaves the board, the notebooks and the
+  selected work alone. A new lesson is side by side, and no other move changes partners. That `c`
+  works only while a talk is being called, and that a lesson that's taught again starts side by
+  side, is only tested.
 - In each of the four lessons, a child who still believes their mistake sees through it when it's
   presented beside the method that it grew from.
 - A mistake that's alone on the board teaches nobody. That no lesson has a step from one mistake to
@@ -68,8 +78,8 @@ claims.
   moving on take no time, and no move loses or reorders the other notebooks.
 - The lesson accepts every move that the rules allow, and one that's refused changes nothing. It's
   over exactly when no notebook that's left fits in the minutes, and no talk that's allowed would
-  bring anyone a new idea. That the keys make those moves, and that the notes then come up, is only
-  tested.
+  bring anyone a new idea, with either kind of partner. That the keys make those moves, and that the
+  notes then come up, is only tested.
 - An invitation that goes ahead does just what was forecast, whatever is marked for erasing, and so
   does a talk. Drawing the forecast and the marks on the screen is only tested.
 - The list of gains that the notes are written from leaves none out and has none twice. Each names
@@ -86,14 +96,15 @@ claims.
   colleagues write about each child. That includes which idea is named when several would do.
 - The keys, the screens and their fit in 80 by 24. Random keys play whole lessons, in which the
   faces, counts and marks on the screen are compared with what then happens, and the costs, steps,
-  desks and board with the lesson as it stands. A script plays the built program on a terminal.
+  desks, pairs and board with the lesson as it stands. A script plays the built program on a
+  terminal.
 - The class says "We know that one!" only when every child does.
 - The work that the game marks for erasing lets the most children follow.
 - The balance. In a sample of classes, a good order brings at least 14 children to the aim, and
   inviting them as they come brings fewer than 5 on average.
 - The adviser's verdicts, at each edge. Inviting, erasing and holding talks just as the adviser
   suggests brings as many to the aim as promised, and no fewer than a search without talks finds.
-  It's the best order that a search found, and may not be the best.
+  It's the best order that a search found with the class side by side, and may not be the best.
 - The arithmetic in the notebooks. Each equation is evaluated, each other line is worked out again
   from the problem's numbers, and no mistake ends with the right answer.
 
