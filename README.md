@@ -48,48 +48,55 @@ Bring as many children as you can to the lesson's aim, method G, before the minu
 | `q` | Quits |
 
 ## What's proved
-These hold for any problem, class and sequence of moves. `stet prove --list-claims` lists the
+These rules hold for any problem, class and sequence of moves. `stet prove --list-claims` lists the
 claims.
 
+The proofs cover the lesson and its record of what happened. It's only tested that each key makes
+the right move, and that the screens and the colleagues' sentences say what was recorded.
+
+**The board, the minutes and the notebooks**
 - The board's panels and the lesson's minutes are never exceeded, counting a minute for each talk.
-- A child learns only from an idea that they already hold and that's one step away. For a long step
-  or a mistake, that idea was still on the board, unless a partner stood in for it. Every child who
-  can follow does, unless their own mistake keeps them from the aim, and nobody forgets. Which idea
-  a child starts with is only tested.
-- A talk is about work that's on the board and hasn't been talked over, and teaches only its idea.
-  It changes neither the board nor the notebooks.
-- A partner helps only in a talk, only with an idea that they understood before it began, never with
-  a mistake, and only if the second look wasn't enough. That partner is the child beside them, or
-  the one in front or behind, as the class was paired when the talk was held.
-- Changing partners takes no time, teaches nobody, and leaves the board, the notebooks and the
-  selected work alone. A new lesson is side by side, and no other move changes partners. That `c`
-  works only while a talk is being called, and that a lesson that's taught again starts side by
-  side, is only tested.
+- Work leaves the board only when an invitation erases it, and only if it was marked.
+- There's always a way to make room for a notebook, and the work that the game marks does make room.
+- Saving and moving on take no time, and no move loses or reorders the other notebooks.
+- The lesson accepts every move that the rules allow, and one that's refused changes nothing.
+- An invitation or a talk that goes ahead does just what was forecast.
+- The lesson is over exactly when no notebook that's left fits in the minutes, and no talk that's
+  allowed would bring anyone a new idea, with either kind of partner.
+
+**Who follows**
+- A child learns only from an idea that they already hold and that's one step away. For a long step,
+  or a step to a mistake, that idea is still on the board, unless a partner stands in for it. Which
+  idea a child starts with is only tested.
+- Every child who can follow does, unless their own mistake keeps them from the aim. Nobody forgets.
 - In each of the four lessons, a child who still believes their mistake sees through it when it's
   presented beside the method that it grew from.
-- A mistake that's alone on the board teaches nobody. That no lesson has a step from one mistake to
-  the other is only tested.
-- A child is recorded as having known an idea exactly when they did, and the reason that's recorded
-  for leaving one behind is true. A child who "needed D on the board" would have followed with D
-  there.
-- A child is recorded as left behind exactly when they didn't follow, didn't know the idea and
-  weren't at the aim. That the faces, the counts and the notes say the same is only tested.
-- Work leaves the board only when an invitation erases it, and only if it was marked. Saving and
-  moving on take no time, and no move loses or reorders the other notebooks.
-- The lesson accepts every move that the rules allow, and one that's refused changes nothing. It's
-  over exactly when no notebook that's left fits in the minutes, and no talk that's allowed would
-  bring anyone a new idea, with either kind of partner. That the keys make those moves, and that the
-  notes then come up, is only tested.
-- An invitation that goes ahead does just what was forecast, whatever is marked for erasing, and so
-  does a talk. Drawing the forecast and the marks on the screen is only tested.
-- The list of gains that the notes are written from leaves none out and has none twice. Each names
-  the step that caused it, the presentation of that work, the partner just if one was needed, and an
-  idea that the child could step from at the time. Turning the gains and the reasons into sentences
+- A mistake that's alone on the board teaches nobody. That the other mistake is no help beside it
   is only tested.
-- There's always a way to make room for a notebook, and the work that the game marks does make room.
+
+**Talks and partners**
+- A talk is about work that's on the board and hasn't been talked over, and teaches only its idea.
+  It changes neither the board nor the notebooks.
+- A partner helps only in a talk, only with an idea that they understood before it began, and only
+  if the child couldn't follow alone. They never help in a talk about a mistake.
+- A child's partner is the one beside them, or the one in front or behind, as the class was paired
+  when the talk was held.
+- Changing partners takes no time, teaches nobody, and leaves the board, the notebooks and the
+  selected work alone. No other move changes partners.
+- A new lesson starts side by side. That it does so when it's taught again is only tested.
+
+**The record that the notes are written from**
+- Every gain is listed, and only once. Each names the step that caused it, the presentation of that
+  work, and an idea that the child could step from at the time. It names a partner exactly when one
+  was needed.
+- A child is recorded as having known an idea exactly when they did.
+- A child is recorded as left behind exactly when they didn't follow, didn't know the idea and
+  weren't at the aim. The reason is true: a child who "needed D on the board" would have followed
+  with D there.
+
+**Crashes**
 - Making a move, working out who follows and choosing what to mark never crash. That isn't proved of
-  dealing a class, the keys, the screens, the notes or the adviser's search, where any index or sum
-  that isn't proved safe is checked at run time.
+  dealing a class, the keys, the screens, the notes or the adviser's search.
 
 ## What's only tested
 - Random lessons agree with a plain model of the rules, on every child's response and on what the
@@ -102,9 +109,10 @@ claims.
 - The work that the game marks for erasing lets the most children follow.
 - The balance. In a sample of classes, a good order brings at least 14 children to the aim, and
   inviting them as they come brings fewer than 5 on average.
-- The adviser's verdicts, at each edge. Inviting, erasing and holding talks just as the adviser
-  suggests brings as many to the aim as promised, and no fewer than a search without talks finds.
-  It's the best order that a search found with the class side by side, and may not be the best.
+- The adviser's verdicts, at each edge. If the class stays side by side, inviting, erasing and
+  holding talks just as the adviser suggests brings as many to the aim as promised, and no fewer
+  than a search without talks finds. It's the best order that a search found, and may not be the
+  best.
 - The arithmetic in the notebooks. Each equation is evaluated, each other line is worked out again
   from the problem's numbers, and no mistake ends with the right answer.
 
