@@ -38,3 +38,46 @@ One, which is minor. No rule of the lesson was seen to break.
   classroom says "Only a talk fits now", and both talks forecast "0 would follow". One helps after
   `c`, so the lesson is right to go on. But the hint to try changing partners is shown only when no
   notebook is left, and not when those that are left don't fit. Should it be shown here too?
+
+## January 2027, a second review of the same program
+It looked where the review above didn't. The keys are written in the same way.
+
+### What was tried
+All of it was played in the built program, on a terminal.
+
+- 528 random lessons over all four problems, at 80 by 24, against a separate model of the rules. The
+  closing comments and verdict and the step-by-step notes, both scrolled to their ends, agreed with
+  it. So did the plan in mid-lesson, the classroom's reasons and "The last G". In all 1,243 erasures,
+  the marked work let the most children follow. Nothing was cut short on any screen.
+- The adviser in classes 1,501 to 9,999 of each problem, which are the rest of those chosen at
+  random. It always brought at least 14 to the aim. In classes 1 to 250 of each, its advice is word
+  for word what it was before partners could change.
+- Ctrl-Z and `fg` while calling a talk, four signals, closing the terminal, redirected input and
+  output, piping the game into itself, resizing scrolled notes, `NO_COLOR`, and a dozen values of
+  `TERM`.
+- The drawings, stories and speeches of all four problems, by reading them against the arithmetic.
+
+### Bugs
+One, in the colors. No rule of the lesson was seen to break.
+
+1. **On a 16-color terminal, part of the board is green on the same green, and can't be seen.**
+   - Input: `TERM=xterm tmp/main --class 42`, with `COLORTERM` and `NO_COLOR` unset, and then
+     `⏎⏎ smi⏎ ↓i⏎ i`. That puts up Taro's A and Aoi's X, and marks X to make room for Wataru.
+   - The right answer: the board shows "(Taro)" under A, and X struck through with "(Aoi) to erase"
+     under it, as it does with `TERM=xterm-256color` or `NO_COLOR=1`. README.md asks only for a
+     terminal of 80 by 24.
+   - What it did: both names, all of X, the lines between works and the dots for free panels are
+     sent as green text on a green background (`32;42`), as `tmux capture-pane -e` confirms. So X
+     looks erased before I've agreed to it. Presenters' names are invisible on the board all through
+     a lesson, though the advice tells me what to erase by name ("erase Sora's A"), and the list on
+     the erasing screen has no names.
+   - It's the same when `TERM` is `linux`, `screen`, `screen-256color`, `tmux` or `rxvt`.
+
+### For the owner to decide
+- NOTES.md says that the game marks "the oldest if that's a tie". With `--class 8226` and
+  `⏎⏎ i⏎ i⏎ i⏎ i`, it keeps the oldest work and marks the second, although erasing the first and
+  the third lets the same 6 follow. Erasing less looks sensible. Should NOTES.md say that a tie keeps
+  the newest work?
+- `q` quits in mid-lesson without asking, as NOTES.md says, while `e` asks first. Only the menu shows
+  the class's number, so a class chosen at random is lost with the lesson unless I noted it. Should
+  the number be shown in the classroom, or on quitting?
