@@ -1,5 +1,7 @@
 // A Session runs the view with no terminal.
+import colors { ColorSupport }
 import random
+import extra/tui
 import ./catalog
 import ./lesson
 import ./notes
@@ -22,8 +24,12 @@ fn sample_app() -> App {
   App { ..App.new(1), dealt: sample_lesson(), lesson: sample_lesson(), stage: :choosing }
 }
 
+fn draw(edit session: ui.Session, edit state: App) -> tui.Frame {
+  session.render((edit provider) => with ui.View = edit provider { show(edit state) })
+}
+
 fn render(edit session: ui.Session, edit state: App) -> Text {
-  session.render((edit provider) => with ui.View = edit provider { show(edit state) }).text()
+  draw(edit session, edit state).text()
 }
 
 fn class_app(class_number: u32, problem_number: Size) -> App {
@@ -670,4 +676,24 @@ test "a small terminal gets a message, the lesson waits, and q still quits" {
   session.send_keys("q")
   _ = render(edit session, edit state)
   expect session.has_quit()
+}
+
+// Returns the frame's text in the styles that a terminal with these colors is sent.
+fn as_shown(frame: tui.Frame, palette: ColorSupport) -> List<tui.Run> {
+  var display = tui.Display.new(tui.Modes { palette }), terminal = tui.Pane.new(80, 24, 0)
+  _ = terminal.push(display.draw(frame))
+  terminal.frame(0).runs().flat_map(row => row.filter(run => not run.text.is_blank()))
+}
+
+test "names, lines, free panels and marked work can be seen with 16 colors, 256 or none" {
+  var state = App.new(42), session = ui.Session.new((80, 24))
+  session.send_keys("\r\rsmi\r{down}i\ri")
+  runs = as_shown(draw(edit session, edit state), each(:ansi16, :ansi256, :no_color))
+
+  marked: [Str] = ["X Flip the ones", "3 - 9 won't go", "9 - 3 = 6", "10 + 6 = 16"]
+  for text in marked + ["4 are left", "(Taro)", "(Aoi) to erase", "│", "·"] {
+    run = runs.first_where(found => found.text.trim() == text) else panic("{text} isn't shown")
+    expect run.style.background is :usual or run.style.color != run.style.background
+    expect run.style.strike == marked.has(text)
+  }
 }
