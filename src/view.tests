@@ -697,3 +697,51 @@ test "names, lines, free panels and marked work can be seen with 16 colors, 256 
     expect run.style.strike == marked.has(text)
   }
 }
+
+// Plays from the menu through a random lesson to the end of each page of notes, and looks at every
+// screen on the way.
+fn tour(class_number: u32, look: fn(App, tui.Frame)) {
+  lesson_keys = ["i", "i", "i", "\r", "\r", "s", "m", "t", "t", "c", "1", "2", "e", down, escape]
+  var rng = random.new(class_number), session = ui.Session.new((80, 24))
+  var state = App.new(class_number, rng.below(catalog.problems.size))
+  var notes_keys: List<Str> = [end, right, down, end, right, down, end]
+  loop {
+    frame = draw(edit session, edit state)
+    look(state, frame)
+    if notes_keys.is_empty() { return }
+
+    key = if state.stage is :reviewing(_, _) {
+      notes_keys.remove(0)
+    } else {
+      lesson_keys[rng.below(lesson_keys.size)]
+    }
+
+    session.send_keys(key, uses_alt: false)
+  }
+}
+
+// A bright color counts as the ordinary one, since terminals show the two much alike, or the same.
+fn hue(color: tui.Color, usual: tui.Color) -> tui.Color {
+  hues: [tui.Color; 8] = [:black, :red, :green, :yellow, :blue, :magenta, :cyan, :white]
+  match color {
+    :usual => usual
+    :numbered(number) if number < 16 => hues[number % 8]
+    else => color
+  }
+}
+
+test "no text on any screen has its background's hue, on a dark terminal or a light one" (
+  class_number: u32,
+) {
+  var unreadable = Set<Text>()
+  tour(class_number, (_, frame) => {
+    for run in as_shown(frame, :ansi16) + as_shown(frame, :ansi256) {
+      if hue(run.style.color, :white) == hue(run.style.background, :black)
+          or hue(run.style.color, :black) == hue(run.style.background, :white) {
+        _ = unreadable.add("{run.style.color} on {run.style.background}")
+      }
+    }
+  })
+
+  expect unreadable.keys() == []
+}
