@@ -32,6 +32,7 @@ None.
     X or Y. A child's partner is the one that they're paired with as the talk is held, and the notes
     name that child however the class sits later.
 14. Changing partners takes no time, teaches nobody, and leaves the board and my notebooks alone.
+15. No text is drawn in the color of its own background, with 16 colors or with 256.
 
 ## Other rules
 - Settled by the owner: every step starts from an idea that the child holds. Work that a child never
@@ -62,6 +63,8 @@ None.
 - The same idea can be presented again by another child, for those who missed it.
 - Work is erased only to make room for an invitation. The game marks the work whose loss lets the
   most children follow that presentation, and the oldest if that's a tie.
+- Marked work is faint, struck through and labeled "to erase". It can still be read, with 16 colors,
+  with 256 and with none.
 - The list of work for a talk opens on the newest, even if that's been talked over. Such work gets
   no forecast.
 - A lesson ends by itself when no notebook that's left fits in the minutes that are left, and no

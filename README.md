@@ -8,7 +8,8 @@ idea is a step toward the next. Then read what your colleagues wrote about it.
     tmp/main               # a class chosen at random
     tmp/main --class 42    # the same notebooks, in the same order, every time
 
-It needs a terminal of at least 80 by 24. There are four lessons, from 13 - 9 to 1/2 + 1/3.
+It needs a terminal of at least 80 by 24, with 16 colors, 256 or none. There are four lessons, from
+13 - 9 to 1/2 + 1/3.
 
 ## How to play
 Bring as many children as you can to the lesson's aim, method G, before the minutes run out.
@@ -105,6 +106,7 @@ the right move, and that the screens and the colleagues' sentences say what was 
   faces, counts and marks on the screen are compared with what then happens, and the costs, steps,
   desks, pairs and board with the lesson as it stands. A script plays the built program on a
   terminal.
+- No text has its background's color, with 16 colors or with 256, on any screen of a random lesson.
 - The class says "We know that one!" only when every child does.
 - The work that the game marks for erasing lets the most children follow.
 - The balance. In a sample of classes, a good order brings at least 14 children to the aim, and

@@ -692,9 +692,10 @@ test "names, lines, free panels and marked work can be seen with 16 colors, 256 
 
   marked: [Str] = ["X Flip the ones", "3 - 9 won't go", "9 - 3 = 6", "10 + 6 = 16"]
   for text in marked + ["4 are left", "(Taro)", "(Aoi) to erase", "│", "·"] {
-    run = runs.first_where(found => found.text.trim() == text) else panic("{text} isn't shown")
-    expect run.style.background is :usual or run.style.color != run.style.background
-    expect run.style.strike == marked.has(text)
+    found = runs.filter(run => run.text.contains(text)).map(run => run.style)
+    expect not found.is_empty()
+    expect found.all(style => style.background is :usual or style.color != style.background)
+    expect found.all(style => style.strike == marked.has(text))
   }
 }
 
@@ -733,6 +734,8 @@ fn hue(color: tui.Color, usual: tui.Color) -> tui.Color {
 test "no text on any screen has its background's hue, on a dark terminal or a light one" (
   class_number: u32,
 ) {
+  set_time_limit(5m)  // Every screen is played on two terminals.
+
   var unreadable = Set<Text>()
   tour(class_number, (_, frame) => {
     for run in as_shown(frame, :ansi16) + as_shown(frame, :ansi256) {

@@ -10,11 +10,13 @@ const panel_columns = 11
 const slate_columns = 78
 const slate_rows = 5
 
+// With 16 colors, all shades of a hue come out much the same. So no chalk is green, and the wood is
+// a brown that turns red there, and not yellow like the writing on it.
 const chalk = Style { color: :numbered(255), background: :numbered(22) }
 const yellow_chalk = Style { ..chalk, color: :numbered(228), bold: true }
-const faint_chalk = Style { ..chalk, color: :numbered(108) }
+const faint_chalk = Style { ..chalk, color: :numbered(249) }
 const smudged = Style { ..faint_chalk, strike: true }
-const wood = Style { color: :numbered(230), background: :numbered(94) }
+const wood = Style { color: :numbered(230), background: :rgb(135, 60, 0) }
 
 // `spending` is the minutes that the selected notebook would take.
 pub fn show_clock(current: Lesson, spending: Int) {
