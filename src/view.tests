@@ -350,6 +350,34 @@ test "with nobody invited in class 3 of 72 ÷ 3, the best order that was found b
   expect screen.contains("would have brought 16 to the aim.")
 }
 
+// Types these keys at the menu, and returns the screen as one line.
+fn words_after(class_number: u32, keys: Str) -> Text {
+  rows_of(play(App.new(class_number), keys).1).join(" ")
+}
+
+// Teaches 72 ÷ 3 to class 22 in the adviser's order, and presses `extra` before the first talk.
+fn advised_keys(extra: Str) -> Text {
+  "{down}{down}\r\rmi\rmmmmsmmssi\ri\r{down}ii\rt1{extra}t\r{down}{down}ii\r{down}i123i\rtt\r"
+}
+
+test "advice with a talk says that partners stay side by side, however my class sat" {
+  changed = words_after(22, advised_keys("c"))
+  expect changed.contains("14 of 16 children reached the aim A fine lesson.")
+  for screen in [changed, words_after(22, "{down}{down}\r\rey")] {
+    expect screen.contains("B → F → E → Y → talk about F → X → G → talk about G would have")
+    expect screen.contains("brought 16 to the aim, with partners side by side throughout.")
+  }
+
+  unchanged = words_after(22, advised_keys(""))
+  expect unchanged.contains("16 of 16 children") and not unchanged.contains("Another order")
+}
+
+test "advice with no talk says nothing of partners" {
+  screen = words_after(3, "\r\ri\r" + "m".repeat(15) + "tct\r")
+  expect screen.contains("E → B → A → X → Y → C → F → G would have brought 16 to the aim.")
+  expect not screen.contains("partners") and not screen.contains("side by side")
+}
+
 test "whatever keys are pressed, a lesson goes as the screen said that it would" (seed: u32) {
   keys = ["i", "i", "i", "\r", "s", "m", "t", "t", "c", "1", "2", "3", down, escape]
   var rng = random.new(seed), session = ui.Session.new((80, 24))
