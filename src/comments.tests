@@ -69,13 +69,29 @@ test "a teacher who had the right order, but erased the wrong work, is told what
   expect comments.has("For Hana, erase Aoi's A.")
 }
 
-// This reads only the adviser's words, as a player would, and does only what they say.
-test "doing just what the adviser says brings as many to the aim as promised" (class_number: u32) {
+// This reads only the adviser's words, as a player would.
+test "doing all that the adviser says brings as many to the aim as promised" (class_number: u32) {
   chosen = catalog.problems[class_number % catalog.problems.size]
-  var current = roster.deal(Frozen.of(chosen), class_number)
-  sentences = text_of(closing(current, rehearsal.best_lesson(current)))
-  advice = sentences.join(" ")
+  dealt = roster.deal(Frozen.of(chosen), class_number)
+  sentences = text_of(closing(dealt, rehearsal.best_lesson(dealt)))
+  promise = sentences.first_where(sentence => sentence.contains("would have brought"))
+    else panic("no order was suggested")
 
+  // Unless the promise says how partners sit, it has to hold however they sit in each talk.
+  is_pairing_given = promise.contains("partners side by side")
+  free_talks = if is_pairing_given { 0 } else { promise.count("talk about") }
+  for changes in 0..(1 << free_talks) {
+    reached = as_advised(dealt, sentences, changes).count_understanding(aim)
+    expect promise.contains("would have brought {reached} to the aim")
+  }
+
+  expect is_pairing_given == sentences.any(sentence => sentence.contains("talk over"))
+}
+
+// Teaches the lesson that's advised. `changes` has a bit for each talk, to change partners first.
+fn as_advised(dealt: Lesson, sentences: [Text], changes: Int) -> Lesson {
+  var current = dealt, talks_held = 0
+  advice = sentences.join(" ")
   presenters = named_after(advice, "That's ")
   for presenter in presenters {
     while not current.hand().has(presenter) {
@@ -88,11 +104,13 @@ test "doing just what the adviser says brings as many to the aim as promised" (c
 
     for work in talks_after(sentences, presenter) {
       expect not current.is_over()
+      if ((changes >> talks_held) & 1) == 1 { current.change_partners() }
       expect current.talk_over(work) succeeds
+      talks_held += 1
     }
   }
 
-  expect advice.contains("would have brought {current.count_understanding(aim)} to the aim.")
+  current
 }
 
 // Returns the work that the advice says to talk over once this child has presented.
