@@ -33,6 +33,7 @@ None.
     name that child however the class sits later.
 14. Changing partners takes no time, teaches nobody, and leaves the board and my notebooks alone.
 15. No text is drawn in the color of its own background, with 16 colors or with 256.
+16. If I do all that the advice says, as many children reach the aim as it promised.
 
 ## Other rules
 - Settled by the owner: every step starts from an idea that the child holds. Work that a child never
@@ -76,8 +77,9 @@ None.
   instead.
 - The adviser's order may have talks, each of which teaches somebody. It never brings fewer to the
   aim than the best order found without talks, and is always called the best that was found.
-- The adviser keeps the class side by side. A lesson that does better by changing partners is called
-  beautiful, and gets no other order.
+- The adviser keeps the class side by side. The advice says so next to its count exactly when its
+  order has a talk, however my own class sat. A lesson that does better by changing partners is
+  called beautiful, and gets no other order.
 - Escape and a key right behind it count as two keys, so Alt and a letter is Escape and that letter.
 - Nothing is saved, and `q` quits at once, even during a lesson.
 - In a terminal that's too small, the lesson waits, and only `q` works.

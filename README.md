@@ -111,10 +111,9 @@ the right move, and that the screens and the colleagues' sentences say what was 
 - The work that the game marks for erasing lets the most children follow.
 - The balance. In a sample of classes, a good order brings at least 14 children to the aim, and
   inviting them as they come brings fewer than 5 on average.
-- The adviser's verdicts, at each edge. If the class stays side by side, inviting, erasing and
-  holding talks just as the adviser suggests brings as many to the aim as promised, and no fewer
-  than a search without talks finds. It's the best order that a search found, and may not be the
-  best.
+- The adviser's verdicts, at each edge. Doing all that the advice says brings as many to the aim as
+  promised, and no fewer than a search without talks finds. If it has a talk, it says that partners
+  stay side by side. It's the best order that a search found, and may not be the best.
 - The arithmetic in the notebooks. Each equation is evaluated, each other line is worked out again
   from the problem's numbers, and no mistake ends with the right answer.
 

@@ -90,8 +90,13 @@ fn mistakes(taught: Lesson, gains: [Gain]) -> Entry {
 }
 
 fn another_order(rehearsed: Lesson) -> Entry {
+  reached = rehearsed.count_understanding(aim)
+
+  // The colleagues never change partners, which only matters in a talk.
+  has_talk = rehearsed.activities.any(given => given.kind is :talk)
+  condition = if has_talk { ", with partners side by side throughout" } else { "" }
   summary: List<Text> = [
-    "{order(rehearsed)} would have brought {rehearsed.count_understanding(aim)} to the aim.",
+    "{order(rehearsed)} would have brought {reached} to the aim{condition}.",
     "That's {words.names(rehearsed.presenters())}.",
   ]
 

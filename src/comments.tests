@@ -153,7 +153,8 @@ test "the advice says when to hold each talk, and about whose work" {
   rehearsed.talk_over(3)
   rehearsed.invite(4, [2])
   expect text_of(closing(sample_lesson(), rehearsed)).last_items(6) == [
-    "A → G → D → talk about G → talk about D → X would have brought 8 to the aim.",
+    "A → G → D → talk about G → talk about D → X would have brought 8 to the aim, "
+      + "with partners side by side throughout.",
     "That's Aoi, Emi, Goro and Hana.",
     "For Goro, erase Aoi's A.",
     "After Goro presents, talk over Emi's G.",

@@ -347,7 +347,7 @@ test "when no notebook fits, the lesson goes on for as long as a talk would help
 test "with nobody invited in class 3 of 72 ÷ 3, the best order that was found brings all 16" {
   screen = rows_of(play(class_app(3, 2), "ey").1).join(" ")
   expect screen.contains("the best that we found") and screen.contains("talk over Taro's G.")
-  expect screen.contains("would have brought 16 to the aim.")
+  expect screen.contains("would have brought 16 to the aim, with partners side by side throughout.")
 }
 
 // Types these keys at the menu, and returns the screen as one line.
