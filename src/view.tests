@@ -344,6 +344,29 @@ test "when no notebook fits, the lesson goes on for as long as a talk would help
   expect comments.contains("took 20 of your 20 minutes.")
 }
 
+const talk_hint = "A talk would still help. If nobody would follow, try changing partners."
+
+test "when notebooks are left but none fits, the classroom says why the lesson goes on" {
+  (taro_is_up, before) = play(App.new(21), "\r\ri\ri\ri\ri12i\rii\r")
+  expect before.contains("Taro's notebook") and not before.contains(talk_hint)
+
+  (state, screen) = play(taro_is_up, "ii\r")
+  expect screen.contains(" 1 of 21 minutes left") and screen.contains(talk_hint)
+  expect screen.contains("Aoi's notebook") and screen.contains("9 still to come")
+
+  refused = play(state, "i").1
+  expect refused.contains("There aren't enough minutes left for that one.")
+  expect refused.contains(talk_hint)
+
+  next = play(state, each("s", "m")).1
+  expect next.contains("8 still to come") and next.contains(talk_hint)
+
+  calling = play(state, "t").1
+  expect calling.contains("│ 0 would follow.") and calling.contains(talk_hint)
+  expect play(state, "tc").1.contains("^o^ Wataru")
+  expect rows_of(play(state, "tct\r").1).join(" ").contains("took 21 of your 21 minutes.")
+}
+
 test "with nobody invited in class 3 of 72 ÷ 3, the best order that was found brings all 16" {
   screen = rows_of(play(class_app(3, 2), "ey").1).join(" ")
   expect screen.contains("the best that we found") and screen.contains("talk over Taro's G.")
