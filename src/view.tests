@@ -799,3 +799,32 @@ test "no text on any screen has its background's hue, on a dark terminal or a li
 
   expect unreadable.keys() == []
 }
+
+test "the classroom suggests a talk and other partners just when only a talk fits" (
+  class_number: u32,
+) {
+  tour(class_number, (state, frame) => {
+    (current, screen) = (state.lesson, frame.text())
+    is_due = state.stage is :choosing | :calling_talk(_) | :confirming_end
+      and (current.pile + current.saved).all(
+        seat => current.notebooks[seat].minutes > current.minutes_left()
+      )
+    expect screen.contains("would still") == is_due
+    expect screen.contains("If nobody would follow, try changing partners") == is_due
+    if is_due { expect can_teach_by_talking(current) }
+  })
+}
+
+// Tries holding each talk, with each kind of partner.
+fn can_teach_by_talking(current: lesson.Lesson) -> Bool {
+  for work in current.board {
+    for changes_partners in [false, true] {
+      var tried = copy current
+      if changes_partners { tried.change_partners() }
+      tried.talk_over(work) catch _ { continue }
+      if lesson.seats.any(seat => tried.child(seat) != current.child(seat)) { return true }
+    }
+  }
+
+  false
+}
