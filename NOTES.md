@@ -71,6 +71,9 @@ None.
 - A lesson ends by itself when no notebook that's left fits in the minutes that are left, and no
   talk that I could still hold, with either kind of partner, would bring anyone a new idea. Reaching
   the aim doesn't end it.
+- Whenever only a talk fits, the classroom says that a talk would still help, and to try changing
+  partners if nobody would follow. The hint stays while I choose, call a talk, read a refusal or am
+  asked about ending. There's none while any notebook that's left fits, even one still to come.
 - The adviser judges a lesson by how many reached the aim, compared with the best order found for
   the same notebooks. It's beautiful if it did as well, fine if it's 1 or 2 short, a good start if
   it's 3 to 6 short, and otherwise too steep. If nobody presented the aim, the adviser says that

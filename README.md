@@ -32,7 +32,7 @@ Bring as many children as you can to the lesson's aim, method G, before the minu
   or back again, and it stays as you left it. The seating chart joins each pair, with `[` and `]`
   along a row, or with `┌` and `└` from one row to the next.
 - The lesson ends when no notebook that's left fits, and no talk with either kind of partner would
-  bring anyone a new idea.
+  bring anyone a new idea. When only a talk fits, the classroom says so.
 
 | Key | What it does |
 |-|-|
@@ -108,6 +108,8 @@ the right move, and that the screens and the colleagues' sentences say what was 
   terminal.
 - No text has its background's color, with 16 colors or with 256, on any screen of a random lesson.
 - The class says "We know that one!" only when every child does.
+- The hint to hold a talk and try other partners comes just when only a talk fits, and some talk
+  then does help.
 - The work that the game marks for erasing lets the most children follow.
 - The balance. In a sample of classes, a good order brings at least 14 children to the aim, and
   inviting them as they come brings fewer than 5 on average.

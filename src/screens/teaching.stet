@@ -112,6 +112,8 @@ pub fn show_talk_choice(edit state: App, selected: Seat) {
         ui.label("{words.names(talk.helped())} would need a partner.")
       }
     }
+
+    show_talk_hint(state.lesson)
   })
 
   for position, work in copy state.lesson.board {
@@ -195,7 +197,17 @@ fn show_hand(current: Lesson, selected: Seat) {
 
     ui.label("{to_come.size} still to come", style: styles.muted)
     ui.styled_text(to_come.map(idea => styles.letter(idea)), wraps: false)
+    show_talk_hint(current)
   })
+}
+
+// Says why the lesson goes on, if no notebook fits. No row is free for that, so call this last in a
+// panel, and it's written on the bottom border.
+fn show_talk_hint(current: Lesson) {
+  if current.has_time_for_a_notebook() { return }
+
+  hint = " A talk would still help. If nobody would follow, try changing partners. "
+  ui.overlay(:below, () => ui.label(hint, style: styles.warning))
 }
 
 fn show_slot(current: Lesson, title: Str, holds: Seat?, selected: Seat) {
