@@ -2,6 +2,7 @@
 import sockets { FakeSignals }
 import system { FakeEnv, FakeLog, FakeStdin, FakeStdout }
 import unix { FakeTerminal }
+import extra/tui
 
 with Env = FakeEnv.new(),
   Log = FakeLog.new(),
@@ -24,6 +25,27 @@ test "--class chooses the class" {
   Env.arguments = ["--class", "42"]
   Stdin.after(1s, "q")
   expect main() == 0 and Stdout.out.contains("Class 42")
+}
+
+// Runs the program, types these keys, and returns the last screen that it drew.
+fn screen_after(keys: Str) -> Text {
+  start = Stdout.out.size
+  Stdin.after(1s, keys)
+  Stdin.after(2s, "q")
+  expect main() == 0
+
+  leave_full_screen = "\x1b[?1049l"
+  var pane = tui.Pane.new(80, 24, 0)
+  _ = pane.push(Stdout.out[start..].cut_bytes(leave_full_screen).0)
+  pane.frame(0).text()
+}
+
+test "the number that a random class shows deals the same notebooks again" {
+  run_as_written()
+  classroom = screen_after("\r\r")
+  from_number = classroom.cut_text("Class ").1 else panic("the classroom has no number")
+  Env.arguments = ["--class", from_number.cut(' ').0]
+  expect screen_after("\r\r") == classroom
 }
 
 // A slow connection can deliver two keys together, which is also how a terminal sends Alt.

@@ -649,6 +649,21 @@ test "n leads to the menu, where the next class can be taught any lesson" {
   expect screen_after("eyn{up}\r\r").contains("Grade 5: 1/2 + 1/3")
 }
 
+test "the classroom shows the class's number, which r keeps and n moves on from" {
+  expect class_42_screen(each("", "eyr")).contains("Class 42 ")
+  expect class_42_screen("eyn\r\r").contains("Class 43 ")
+}
+
+test "the longest class number crowds nothing out" {
+  (state, screen) = play(App.new(4294967295), down.repeat(each(0..4)) + "\r\r")
+  chosen = state.lesson.problem
+  top = rows_of(screen)[0]
+  expect top.starts_with("Class 4294967295 Grade {chosen.grade}: {chosen.expression} ")
+  expect top.contains(" {chosen.minutes} of {chosen.minutes} minutes left ")
+  expect top.count("●") + top.count("○") == chosen.minutes
+  expect screen.contains(chosen.story) and not screen.contains("…")
+}
+
 test "any keys can be pressed on any screen, and nothing is cut off" (
   class_number: u32,
   choices: List<u8>,
