@@ -843,3 +843,17 @@ fn can_teach_by_talking(current: lesson.Lesson) -> Bool {
 
   false
 }
+
+test "every screen but the plan shows the class's number, with nothing cut short" (
+  class_number: u32,
+) {
+  tour(class_number, (state, frame) => {
+    screen = frame.text()
+    expect not screen.contains("…")
+    match state.stage {
+      :reading_plan => {}
+      :choosing_problem => expect screen.contains("Class {class_number}:")
+      else => expect "{screen.lines()[0]} ".contains("Class {class_number} ")
+    }
+  })
+}
