@@ -34,6 +34,7 @@ None.
 14. Changing partners takes no time, teaches nobody, and leaves the board and my notebooks alone.
 15. No text is drawn in the color of its own background, with 16 colors or with 256.
 16. If I do all that the advice says, as many children reach the aim as it promised.
+17. Every screen fits 80 by 24 with nothing cut short, whatever the class's number.
 
 ## Other rules
 - Settled by the owner: every step starts from an idea that the child holds. Work that a child never

@@ -9,7 +9,8 @@ idea is a step toward the next. Then read what your colleagues wrote about it.
     tmp/main --class 42    # the same notebooks, in the same order, every time
 
 It needs a terminal of at least 80 by 24, with 16 colors, 256 or none. There are four lessons, from
-13 - 9 to 1/2 + 1/3.
+13 - 9 to 1/2 + 1/3. The class's number is on the menu, and at the top of every classroom screen and
+every page of notes, so you can teach a good class again or pass it on.
 
 ## How to play
 Bring as many children as you can to the lesson's aim, method G, before the minutes run out.
@@ -106,6 +107,7 @@ the right move, and that the screens and the colleagues' sentences say what was 
   faces, counts and marks on the screen are compared with what then happens, and the costs, steps,
   desks, pairs and board with the lesson as it stands. A script plays the built program on a
   terminal.
+- The class's number is on every screen but the plan, and deals the same notebooks again.
 - No text has its background's color, with 16 colors or with 256, on any screen of a random lesson.
 - The class says "We know that one!" only when every child does.
 - The hint to hold a talk and try other partners comes just when only a talk fits, and some talk

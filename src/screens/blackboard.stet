@@ -1,4 +1,4 @@
-// The board at the front of the room, and the clock above it.
+// The board at the front of the room, and above it the class's number, the problem and the clock.
 import extra/term_ui as ui
 import extra/tui { Frame, Style }
 import ../lesson { Lesson, Seat, class_size }
@@ -19,10 +19,11 @@ const smudged = Style { ..faint_chalk, strike: true }
 const wood = Style { color: :numbered(230), background: :rgb(135, 60, 0) }
 
 // `spending` is the minutes that the selected notebook would take.
-pub fn show_clock(current: Lesson, spending: Int) {
+pub fn show_header(class_number: u32, current: Lesson, spending: Int) {
   left = current.minutes_left()
   at_stake = min(spending, left)
   ui.row(() => {
+    ui.label("Class {class_number}  ")
     ui.label("Grade {current.problem.grade}: {current.problem.expression}", style: styles.heading)
     ui.spacer()
     ui.styled_text(

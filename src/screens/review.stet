@@ -15,7 +15,12 @@ table bullet(tone: Tone) -> (Str, Style) {
 
 pub fn show(edit state: App, page: Page, rehearsed: Frozen<Lesson>) {
   var tab = Size(Int(page))
-  ui.tabs("pages", Page.all.map(each => each.title), edit tab, takes_focus: false)
+  ui.row(() => {
+    ui.tabs("pages", Page.all.map(each => each.title), edit tab, takes_focus: false)
+    ui.spacer()
+    ui.label("Class {state.class_number}")
+  })
+
   if Page.all[tab] != page { state.go_to(:reviewing(Page.all[tab], rehearsed)) }
 
   ui.label("{page.observer}  ←→ other notes  ↑↓ scroll", style: styles.muted)

@@ -14,11 +14,11 @@ const lower_rows = 9
 const number_keys: [Char; board_panels] = ['1', '2', '3', '4', '5', '6', '7']
 
 fn show_classroom(state: App) {
-  if state.lesson.hand().is_empty() { return show_empty_hands(state.lesson) }
+  if state.lesson.hand().is_empty() { return show_empty_hands(state) }
 
   seat = state.selected_seat()
   preview = state.forecast()
-  blackboard.show_clock(state.lesson, state.lesson.notebooks[seat].minutes)
+  blackboard.show_header(state.class_number, state.lesson, state.lesson.notebooks[seat].minutes)
   blackboard.show(state.lesson)
   seating.show(state.lesson, preview, :forecast)
   ui.row(height: :fixed(lower_rows), () => {
@@ -27,10 +27,10 @@ fn show_classroom(state: App) {
   })
 }
 
-fn show_empty_hands(current: Lesson) {
-  blackboard.show_clock(current, 0)
-  blackboard.show(current)
-  seating.show(current, none, :forecast)
+fn show_empty_hands(state: App) {
+  blackboard.show_header(state.class_number, state.lesson, 0)
+  blackboard.show(state.lesson)
+  seating.show(state.lesson, none, :forecast)
   ui.panel("No notebooks left", height: :fixed(lower_rows), padding: (1, 0), () => {
     ui.label("A talk about work on the board would still bring somebody a new idea.")
     ui.label("Press t to call a talk, or e to end the lesson.")
@@ -70,7 +70,7 @@ pub fn show_erasing(edit state: App, marked: [Seat]) {
   seat = state.selected_seat()
   notebook = state.lesson.notebooks[seat]
   preview = state.forecast()
-  blackboard.show_clock(state.lesson, notebook.minutes)
+  blackboard.show_header(state.class_number, state.lesson, notebook.minutes)
   blackboard.show(state.lesson, marked)
   seating.show(state.lesson, preview, :forecast)
 
@@ -99,7 +99,11 @@ pub fn show_erasing(edit state: App, marked: [Seat]) {
 
 pub fn show_talk_choice(edit state: App, selected: Seat) {
   preview = state.talk_forecast()
-  blackboard.show_clock(state.lesson, if preview is none { 0 } else { talk_minutes })
+  blackboard.show_header(
+    state.class_number,
+    state.lesson,
+    if preview is none { 0 } else { talk_minutes },
+  )
   blackboard.show(state.lesson)
   seating.show(state.lesson, preview, :forecast)
   ui.panel("Turn to your partner", height: :fixed(lower_rows), padding: (1, 0), () => {
@@ -137,7 +141,7 @@ pub fn show_reaction(edit state: App) {
     )
   }
 
-  blackboard.show_clock(state.lesson, 0)
+  blackboard.show_header(state.class_number, state.lesson, 0)
   blackboard.show(state.lesson)
   seating.show(state.lesson, given, :outcome)
   ui.panel(title, height: :fixed(lower_rows), padding: (1, 0), () => {
