@@ -64,7 +64,9 @@ None.
 - Some children take a minute more or less than their method usually does, or one more panel.
 - The same idea can be presented again by another child, for those who missed it.
 - Work is erased only to make room for an invitation. The game marks the work whose loss lets the
-  most children follow that presentation, and the oldest if that's a tie.
+  most children follow that presentation.
+- Settled by the owner: among the choices of what to erase that let the most children follow, the
+  game keeps the newest work if it can, then the next newest, and so on.
 - Marked work is faint, struck through and labeled "to erase". It can still be read, with 16 colors,
   with 256 and with none.
 - The list of work for a talk opens on the newest, even if that's been talked over. Such work gets

@@ -112,7 +112,8 @@ the right move, and that the screens and the colleagues' sentences say what was 
 - The class says "We know that one!" only when every child does.
 - The hint to hold a talk and try other partners comes just when only a talk fits, and some talk
   then does help.
-- The work that the game marks for erasing lets the most children follow.
+- The work that the game marks for erasing lets the most children follow. In a tie, it keeps the
+  newest work if it can, then the next newest, and so on.
 - The balance. In a sample of classes, a good order brings at least 14 children to the aim, and
   inviting them as they come brings fewer than 5 on average.
 - The adviser's verdicts, at each edge. Doing all that the advice says brings as many to the aim as

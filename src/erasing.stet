@@ -35,8 +35,9 @@ pub fn choices(current: Lesson, presenter: Seat) -> List<List<Seat>> {
   needed
 }
 
-// Returns the choice that lets the most children follow this presentation. It doesn't look further
-// ahead, which is the player's job.
+// Returns the choice that lets the most children follow this presentation. In a tie, it keeps the
+// newest work if it can, then the next newest, and so on. It doesn't look further ahead, which is
+// the player's job.
 pub fn suggestion(current: Lesson, presenter: Seat) -> List<Seat> {
   claim current.has_room_for(presenter, result)
   claim if current.has_room_for(presenter, []) { result.is_empty() }

@@ -1,6 +1,6 @@
 import ./catalog
 import ./roster
-import ./samples { sample_lesson }
+import ./samples { sample_lesson, seat_of }
 
 // The board has A, which takes three panels, and then B and G, which take two each.
 fn with_full_board() -> Lesson {
@@ -23,7 +23,20 @@ test "the suggestion keeps the work that the class needs, and otherwise the newe
   expect suggestion(with_full_board(), 7) == [0]
 }
 
-test "no way of making room lets more children follow than the suggestion" (class_number: u32) {
+test "in a tie, the newest work is kept, and the oldest may be too" {
+  var current = roster.deal(Frozen.of(catalog.problems[0]), 8226)
+  for _ in 0..3 { current.invite(current.pile[0], []) }
+
+  (nao, umi, wataru) = (seat_of("Nao"), seat_of("Umi"), seat_of("Wataru"))
+  expect current.board == [nao, umi, wataru] and suggestion(current, current.pile[0]) == [umi]
+  expect current.preview(current.pile[0], [umi]).followers().size == 6
+  expect current.has_room_for(current.pile[0], [nao, wataru])
+  expect current.preview(current.pile[0], [nao, wataru]).followers().size == 6
+}
+
+test "no way of making room lets more follow than the suggestion, or as many with newer work kept" (
+  class_number: u32,
+) {
   chosen = catalog.problems[class_number % catalog.problems.size]
   var current = roster.deal(Frozen.of(chosen), class_number)
   for presenter in copy current.pile {
@@ -35,9 +48,13 @@ test "no way of making room lets more children follow than the suggestion" (clas
         if ((bits >> position) & 1) == 1 { marked.push(work) }
       }
 
-      if current.has_room_for(presenter, marked) {
-        expect current.preview(presenter, marked).followers().size <= most
-      }
+      if not current.has_room_for(presenter, marked) { continue }
+
+      followers = current.preview(presenter, marked).followers().size
+      expect followers <= most
+
+      newest_disputed = current.board.last_where(work => marked.has(work) != suggested.has(work))
+      if followers == most and newest_disputed is some(work) { expect not suggested.has(work) }
     }
 
     if not current.has_time_for(presenter) { break }
