@@ -24,7 +24,8 @@ Bring as many children as you can to the lesson's aim, method G, before the minu
   reach G until they've seen through it.
 - A child who already understands G is never lost or left behind. They still follow what they can.
   At a new idea that they can't follow, they gain nothing, and their face is `n_n`.
-- You can carry three saved notebooks. One that you move on from is gone for good.
+- You can carry three saved notebooks. One that you move on from is gone for good. Only one has G.
+  Any other idea can be presented again by another child, for those who missed it.
 - A talk takes a minute, and gives everyone a second look at one child's work on the board, beside
   whatever is up now. Each child's work can be talked over once.
 - In a talk, a partner who already understood the idea stands in for the work that a long step
@@ -33,7 +34,8 @@ Bring as many children as you can to the lesson's aim, method G, before the minu
   or back again, and it stays as you left it. The seating chart joins each pair, with `[` and `]`
   along a row, or with `┌` and `└` from one row to the next.
 - The lesson ends when no notebook that's left fits, and no talk with either kind of partner would
-  bring anyone a new idea. When only a talk fits, the classroom says so.
+  bring anyone a new idea. When only a talk fits, the classroom says so. Reaching the aim doesn't
+  end it.
 
 | Key | What it does |
 |-|-|
@@ -47,7 +49,7 @@ Bring as many children as you can to the lesson's aim, method G, before the minu
 | `e` | Ends the lesson early |
 | `←` `→` | Turns to another colleague's notes |
 | `r`, `n` | After the lesson, teaches it again or starts a new one |
-| `q` | Quits |
+| `q` | Quits at once, even during a lesson. Nothing is saved |
 
 ## What's proved
 These rules hold for any problem, class and sequence of moves. `stet prove --list-claims` lists the
