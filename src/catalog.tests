@@ -14,8 +14,8 @@ test "every mistake is one long step from the method that it grew from, in eithe
   each_problem = problems[each(0..problems.size)]
   mistake = each(Idea.x, Idea.y)
   origin = each_problem.starting_idea(mistake)
-  expect each_problem.reach(origin, mistake) == :side_by_side
-  expect each_problem.reach(mistake, origin) == :side_by_side
+  expect each_problem.reach(origin, mistake) == :long_step
+  expect each_problem.reach(mistake, origin) == :long_step
 }
 
 test "no step is listed twice, or leads nowhere" {

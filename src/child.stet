@@ -107,8 +107,8 @@ pub fn Child.respond_in_talk(
 // Of several ideas that would do, a child steps from the one that they learned last.
 fn Child.foothold(self, problem: Problem, idea: Idea, beside: [Idea]) -> Idea? {
   @understood.last_where(from => match problem.reach(from, idea) {
-    :direct => true
-    :side_by_side => beside.has(from)
+    :short_step => true
+    :long_step => beside.has(from)
     :too_far => false
   })
 }

@@ -246,7 +246,8 @@ fn child_entry(taught: Lesson, seat: Seat, own: [Gain]) -> Entry {
   }
 
   if not taught.child(seat).understands(aim) {
-    lines.push(Line { tone: :loss, text: "Didn't reach the aim: {shortfall(taught, seat)}." })
+    reason = reason_for_missing_aim(taught, seat)
+    lines.push(Line { tone: :loss, text: "Didn't reach the aim: {reason}." })
   }
 
   Entry { heading, lines }
@@ -271,7 +272,7 @@ fn describe(taught: Lesson, gain: Gain) -> Text {
 }
 
 // Says what stopped a child the last time that the aim was presented or talked over.
-fn shortfall(taught: Lesson, seat: Seat) -> Text {
+fn reason_for_missing_aim(taught: Lesson, seat: Seat) -> Text {
   step = taught.activities.find_last_where(given => taught.idea_of(given.presenter) == aim)
     else return "nobody presented {aim.letter()}"
   :left_behind(obstacle) =

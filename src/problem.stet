@@ -49,7 +49,7 @@ pub data Problem {
 }
 
 // What it takes to get from one idea to another.
-pub type Reach = too_far | direct | side_by_side
+pub type Reach = too_far | short_step | long_step
 
 // The rule for a step, as the claims state it. The game itself uses `reach`.
 pub spec fn Problem.allows_step(self, from: Idea, to: Idea, is_from_on_board: Bool) -> Bool {
@@ -63,12 +63,12 @@ pub spec fn Problem.is_close(self, from: Idea, to: Idea) -> Bool { @allows_step(
 
 pub fn Problem.method(self, idea: Idea) -> read Method { @methods[Int(idea)] }
 
-// A long step needs the two ideas side by side on the board. So does any step to a mistake, since
-// a wrong answer shows nothing until there's a right one to compare it with.
+// A long step needs both ideas on the board. Any step to a mistake counts as long, since a wrong
+// answer shows nothing until there's a right one to compare it with.
 pub fn Problem.reach(self, from: Idea, to: Idea) -> Reach {
   is_short = joins(@short_steps, from, to)
   if not is_short and not joins(@long_steps, from, to) { return :too_far }
-  if is_short and not to.is_mistake() { :direct } else { :side_by_side }
+  if is_short and not to.is_mistake() { :short_step } else { :long_step }
 }
 
 // Returns the ideas from which `to` is reached in this way.

@@ -470,8 +470,8 @@ fn expect_notebooks(current: lesson.Lesson, selected: lesson.Seat, text: Str) {
   notebook = current.notebooks[selected]
   expect text.contains("{notebook.minutes} min, {notebook.panels} panels")
 
-  short = spaced(current.problem.ways_to(notebook.idea, :direct))
-  long = spaced(current.problem.ways_to(notebook.idea, :side_by_side))
+  short = spaced(current.problem.ways_to(notebook.idea, :short_step))
+  long = spaced(current.problem.ways_to(notebook.idea, :long_step))
   expect text.contains("A short step from {short} │") == not short.is_empty()
   expect text.contains("A long step from {long} if") == not long.is_empty()
 }
@@ -481,7 +481,7 @@ fn expect_marks(current: lesson.Lesson, marked: [lesson.Seat], text: Str) {
     notebook = current.notebooks[work]
     mark = if marked.has(work) { "erase" } else { "keep" }
     title = "{notebook.idea.letter()} {current.problem.method(notebook.idea).title}"
-    helps = Idea.all.filter(to => current.problem.ways_to(to, :side_by_side).has(notebook.idea))
+    helps = Idea.all.filter(to => current.problem.ways_to(to, :long_step).has(notebook.idea))
     purpose = "for the long step to {spaced(helps)}"
     expect text.contains("│ {position + 1} {mark} {title} {notebook.panels} panels {purpose} │")
   }

@@ -49,8 +49,8 @@ fn show_idea(current: Lesson, idea: Idea) {
     cell(22, [styles.letter(idea), run(" {current.problem.method(idea).title}")])
     cell(12, [run("{current.count_understanding(idea)}".pad_start(6))])
     cell(9, [run("{in_play}".pad_start(4))])
-    cell(17, styles.letters(current.problem.ways_to(idea, :direct)))
-    cell(16, styles.letters(current.problem.ways_to(idea, :side_by_side)))
+    cell(17, styles.letters(current.problem.ways_to(idea, :short_step)))
+    cell(16, styles.letters(current.problem.ways_to(idea, :long_step)))
   })
 }
 

@@ -162,7 +162,7 @@ pub fn show_reaction(edit state: App) {
 
 fn show_mark(current: Lesson, position: Size, work: Seat, marked: [Seat]) {
   notebook = current.notebooks[work]
-  helps = Idea.all.filter(idea => current.problem.reach(notebook.idea, idea) == :side_by_side)
+  helps = Idea.all.filter(idea => current.problem.reach(notebook.idea, idea) == :long_step)
   ui.styled_text(
     [
       run("{number_keys[position]}  ", styles.heading),
@@ -257,17 +257,15 @@ fn show_notebook(current: Lesson, preview: Activity) {
 }
 
 fn ways_in(current: Lesson, idea: Idea) -> List<Run> {
-  direct = current.problem.ways_to(idea, :direct)
-  side_by_side = current.problem.ways_to(idea, :side_by_side)
+  short = current.problem.ways_to(idea, :short_step)
+  long = current.problem.ways_to(idea, :long_step)
   var runs = List<Run>()
-  if not direct.is_empty() {
-    runs += [run("A short step from ")] + styles.letters(direct) + [run("\n")]
+  if not short.is_empty() {
+    runs += [run("A short step from ")] + styles.letters(short) + [run("\n")]
   }
 
-  if not side_by_side.is_empty() {
-    runs += [run("A long step from ")]
-      + styles.letters(side_by_side)
-      + [run("if it's on the board")]
+  if not long.is_empty() {
+    runs += [run("A long step from ")] + styles.letters(long) + [run("if it's on the board")]
   }
 
   runs
