@@ -79,7 +79,7 @@ fn App.to_erase(self) -> List<Seat> {
 
 // Returns what would happen if the selected child presented now. Every screen's forecast of a
 // presentation is this.
-pub fn App.forecast(self) -> Activity { @lesson.preview(@selected_seat(), @to_erase()) }
+pub fn App.forecast(self) -> Activity { @lesson.forecast(@selected_seat(), @to_erase()) }
 
 // Nothing is erased until the player has seen what's marked, and invited the child again.
 pub fn App.invite(edit self) {
@@ -145,7 +145,7 @@ fn App.selected_work(self) -> Seat {
 pub fn App.talk_forecast(self) -> Activity? {
   work = @selected_work()
   if @lesson.talk_refusal(work) is none {
-    @lesson.preview_talk(work, @lesson.pairing)
+    @lesson.talk_forecast(work, @lesson.pairing)
   } else {
     none
   }

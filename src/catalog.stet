@@ -31,7 +31,7 @@ pub proof fn own_mistake_is_seen_through(
   require problems.has(current.problem.value)
 
   spec wrote = current.notebooks[author].idea
-  spec given = current.preview(presenter, erasing)
+  spec given = current.forecast(presenter, erasing)
   claim if wrote is :x | :y
       and current.notebooks[presenter].idea == wrote
       and any work in given.beside {

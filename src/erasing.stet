@@ -42,6 +42,7 @@ pub fn suggestion(current: Lesson, presenter: Seat) -> List<Seat> {
   claim current.has_room_for(presenter, result)
   claim if current.has_room_for(presenter, []) { result.is_empty() }
 
-  choices(current, presenter).min_by(choice => -current.preview(presenter, choice).followers().size)
+  choices(current, presenter)
+      .min_by(choice => -current.forecast(presenter, choice).followers().size)
     else panic("every notebook fits on an empty board")
 }

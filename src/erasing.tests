@@ -29,9 +29,9 @@ test "in a tie, the newest work is kept, and the oldest may be too" {
 
   (nao, umi, wataru) = (seat_of("Nao"), seat_of("Umi"), seat_of("Wataru"))
   expect current.board == [nao, umi, wataru] and suggestion(current, current.pile[0]) == [umi]
-  expect current.preview(current.pile[0], [umi]).followers().size == 6
+  expect current.forecast(current.pile[0], [umi]).followers().size == 6
   expect current.has_room_for(current.pile[0], [nao, wataru])
-  expect current.preview(current.pile[0], [nao, wataru]).followers().size == 6
+  expect current.forecast(current.pile[0], [nao, wataru]).followers().size == 6
 }
 
 test "no way of making room lets more follow than the suggestion, or as many with newer work kept" (
@@ -41,7 +41,7 @@ test "no way of making room lets more follow than the suggestion, or as many wit
   var current = roster.deal(Frozen.of(chosen), class_number)
   for presenter in copy current.pile {
     suggested = suggestion(current, presenter)
-    most = current.preview(presenter, suggested).followers().size
+    most = current.forecast(presenter, suggested).followers().size
     for bits in 0..(1 << current.board.size) {
       var marked = List<Seat>()
       for position, work in current.board {
@@ -50,7 +50,7 @@ test "no way of making room lets more follow than the suggestion, or as many wit
 
       if not current.has_room_for(presenter, marked) { continue }
 
-      followers = current.preview(presenter, marked).followers().size
+      followers = current.forecast(presenter, marked).followers().size
       expect followers <= most
 
       newest_disputed = current.board.last_where(work => marked.has(work) != suggested.has(work))

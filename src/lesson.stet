@@ -335,10 +335,10 @@ pub fn Lesson.has_time_for_a_notebook(self) -> Bool {
 pub fn Lesson.is_worth_a_talk(self, work: Seat, pairing: Pairing) -> Bool {
   claim result
     == (allows_talk(self, work) and any seat: Seat {
-      @preview_talk(work, pairing).responses[seat] is :followed(_) | :helped(_)
+      @talk_forecast(work, pairing).responses[seat] is :followed(_) | :helped(_)
     })
 
-  @talk_refusal(work) is none and not @preview_talk(work, pairing).followers().is_empty()
+  @talk_refusal(work) is none and not @talk_forecast(work, pairing).followers().is_empty()
 }
 
 // A lesson is over when nothing that's left could be presented, and no talk would help, with
@@ -361,7 +361,7 @@ pub fn Lesson.is_over(self) -> Bool {
 }
 
 // Returns what would happen if this child presented now.
-pub fn Lesson.preview(self, presenter: Seat, erasing: [Seat]) -> Activity {
+pub fn Lesson.forecast(self, presenter: Seat, erasing: [Seat]) -> Activity {
   claim every seat: Seat {
     is_fair(@problem.value, @notebooks, @activities, result, seat)
   }
@@ -385,7 +385,7 @@ pub fn Lesson.preview(self, presenter: Seat, erasing: [Seat]) -> Activity {
 }
 
 // Returns what would happen if these partners talked over this work now.
-pub fn Lesson.preview_talk(self, work: Seat, pairing: Pairing) -> Activity {
+pub fn Lesson.talk_forecast(self, work: Seat, pairing: Pairing) -> Activity {
   claim result.pairing == pairing
   claim every seat: Seat {
     is_fair(@problem.value, @notebooks, @activities, result, seat)
@@ -463,7 +463,7 @@ pub fn Lesson.invite(edit self, seat: Seat, erasing: [Seat]) {
   }
 
   claim if succeeds {
-    @activities == old @activities + [before.preview(seat, erasing)]
+    @activities == old @activities + [before.forecast(seat, erasing)]
   }
 
   claim if succeeds { is_given_back(before, self, seat) }
@@ -472,7 +472,7 @@ pub fn Lesson.invite(edit self, seat: Seat, erasing: [Seat]) {
   if not @has_time_for(seat) { fail Refusal.no_time }
   if not @has_room_for(seat, erasing) { fail Refusal.no_room }
 
-  given = @preview(seat, erasing)
+  given = @forecast(seat, erasing)
   @hand_back(seat)
   @board = given.beside + [seat]
   @activities.push(given)
@@ -484,7 +484,7 @@ pub fn Lesson.talk_over(edit self, work: Seat) {
   claim succeeds == allows_talk(before, work)
   claim if fails { identical(self, old self) }
   claim if succeeds {
-    @activities == old @activities + [before.preview_talk(work, before.pairing)]
+    @activities == old @activities + [before.talk_forecast(work, before.pairing)]
   }
 
   claim if succeeds {
@@ -494,7 +494,7 @@ pub fn Lesson.talk_over(edit self, work: Seat) {
   claim @board == old @board and @pile == old @pile and @saved == old @saved
 
   if @talk_refusal(work) is some(refusal) { fail refusal }
-  @activities.push(@preview_talk(work, @pairing))
+  @activities.push(@talk_forecast(work, @pairing))
 }
 
 // Turns the class from side by side to front and back, or back again.

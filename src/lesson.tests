@@ -29,9 +29,9 @@ test "a mistake helps many beside the drawing, and nobody once the drawing is er
   var lesson = sample_lesson()
   lesson.invite(0, [])
   for seat in 1..=3 { lesson.hand_back(seat) }
-  expect lesson.preview(4, []).responses.count(response => response is :followed(_)) == 11
+  expect lesson.forecast(4, []).responses.count(response => response is :followed(_)) == 11
 
-  responses = lesson.preview(4, [0]).responses
+  responses = lesson.forecast(4, [0]).responses
   expect seats.filter(seat => responses[seat] is not :left_behind(_)) == [2]
   expect responses[2] == :at_aim  // Emi wrote G.
 }

@@ -7,7 +7,7 @@ expect series([]) == "" and series(["A"]) == "A" and series(["A", "B"]) == "A an
 expect names([0, 1, 2]) == "Aoi, Daiki and Emi"
 
 test "the children who were left behind are grouped by the reason" {
-  groups = left_behind(sample_lesson().preview(2, []))
+  groups = left_behind(sample_lesson().forecast(2, []))
   expect groups[0].0 == :nothing_close and groups[0].1.size == 12
   expect groups[1..]
     == [(:not_on_board(:d), [3]), (:not_on_board(:e), [5]), (:not_on_board(:f), [7])]
@@ -16,9 +16,9 @@ test "the children who were left behind are grouped by the reason" {
 test "a child who made the mistake is the one to speak up, if anyone follows" {
   var current = sample_lesson()
   current.invite(0, [])
-  expect reaction(current, current.preview(4, []))
+  expect reaction(current, current.forecast(4, []))
     .starts_with("Hana, slowly: \"We ate some and got more?")
-  expect reaction(current, current.preview(4, [0])).starts_with("The room goes quiet.")
+  expect reaction(current, current.forecast(4, [0])).starts_with("The room goes quiet.")
 }
 
 test "the class says so when everyone knew it already" {
@@ -38,7 +38,7 @@ test "the class never says that it knows an idea that some of them don't" {
   dealt = roster.deal(Frozen.of(catalog.problems[each(0..catalog.problems.size)]), each(1..4))
   taught = rehearsal.best_lesson(dealt)
   for presenter in seats {
-    heard = reaction(taught, taught.preview(presenter, taught.board))
+    heard = reaction(taught, taught.forecast(presenter, taught.board))
     expect heard.contains("We know that one!")
       == (taught.count_understanding(taught.idea_of(presenter)) == lesson.class_size)
   }

@@ -17,13 +17,13 @@ fn show_classroom(state: App) {
   if state.lesson.hand().is_empty() { return show_empty_hands(state) }
 
   seat = state.selected_seat()
-  preview = state.forecast()
+  forecast = state.forecast()
   blackboard.show_header(state.class_number, state.lesson, state.lesson.notebooks[seat].minutes)
   blackboard.show(state.lesson)
-  seating.show(state.lesson, preview, :forecast)
+  seating.show(state.lesson, forecast, :forecast)
   ui.row(height: :fixed(lower_rows), () => {
     show_hand(state.lesson, seat)
-    show_notebook(state.lesson, preview)
+    show_notebook(state.lesson, forecast)
   })
 }
 
@@ -69,10 +69,10 @@ pub fn show_end_question(edit state: App) {
 pub fn show_erasing(edit state: App, marked: [Seat]) {
   seat = state.selected_seat()
   notebook = state.lesson.notebooks[seat]
-  preview = state.forecast()
+  forecast = state.forecast()
   blackboard.show_header(state.class_number, state.lesson, notebook.minutes)
   blackboard.show(state.lesson, marked)
-  seating.show(state.lesson, preview, :forecast)
+  seating.show(state.lesson, forecast, :forecast)
 
   title = "{roster.name(seat)} needs {notebook.panels} panels for {notebook.idea.letter()}"
   ui.panel(title, height: :fixed(lower_rows), padding: (1, 0), () => {
@@ -81,7 +81,7 @@ pub fn show_erasing(edit state: App, marked: [Seat]) {
     ui.spacer()
     has_room = state.lesson.has_room_for(seat, marked)
     outcome: Text = if has_room {
-      "{preview.followers().size} would follow."
+      "{forecast.followers().size} would follow."
     } else {
       "No room yet."
     }
@@ -98,19 +98,19 @@ pub fn show_erasing(edit state: App, marked: [Seat]) {
 }
 
 pub fn show_talk_choice(edit state: App, selected: Seat) {
-  preview = state.talk_forecast()
+  forecast = state.talk_forecast()
   blackboard.show_header(
     state.class_number,
     state.lesson,
-    if preview is none { 0 } else { talk_minutes },
+    if forecast is none { 0 } else { talk_minutes },
   )
   blackboard.show(state.lesson)
-  seating.show(state.lesson, preview, :forecast)
+  seating.show(state.lesson, forecast, :forecast)
   ui.panel("Turn to your partner", height: :fixed(lower_rows), padding: (1, 0), () => {
     ui.label("Press a number to choose the work to talk over. A talk takes {talk_minutes} minute.")
     for position, work in state.lesson.board { show_topic(state.lesson, position, work, selected) }
     ui.spacer()
-    if preview is some(talk) {
+    if forecast is some(talk) {
       ui.label("{talk.followers().size} would follow.", style: styles.heading)
       if not talk.helped().is_empty() {
         ui.label("{words.names(talk.helped())} would need a partner.")
@@ -232,10 +232,10 @@ fn show_slot(current: Lesson, title: Str, holds: Seat?, selected: Seat) {
   )
 }
 
-fn show_notebook(current: Lesson, preview: Activity) {
-  notebook = current.notebooks[preview.presenter]
+fn show_notebook(current: Lesson, forecast: Activity) {
+  notebook = current.notebooks[forecast.presenter]
   method = current.problem.method(notebook.idea)
-  ui.panel("{roster.name(preview.presenter)}'s notebook", width: :fill, padding: (1, 0), () => {
+  ui.panel("{roster.name(forecast.presenter)}'s notebook", width: :fill, padding: (1, 0), () => {
     ui.row(() => {
       ui.label("{notebook.idea.letter()} {method.title}", style: styles.of_idea(notebook.idea))
       if notebook.idea.is_mistake() { ui.label(" (wrong)") }
@@ -247,9 +247,9 @@ fn show_notebook(current: Lesson, preview: Activity) {
     ui.spacer()
     ui.styled_text(ways_in(current, notebook.idea))
     ui.row(() => {
-      ui.label(forecast(current, preview), style: styles.heading)
+      ui.label(forecast_sentence(current, forecast), style: styles.heading)
       ui.spacer()
-      if current.is_last_of_its_kind(preview.presenter) {
+      if current.is_last_of_its_kind(forecast.presenter) {
         ui.label("The last {notebook.idea.letter()}", style: styles.warning)
       }
     })
@@ -271,10 +271,10 @@ fn ways_in(current: Lesson, idea: Idea) -> List<Run> {
   runs
 }
 
-fn forecast(current: Lesson, preview: Activity) -> Text {
-  if not current.has_time_for(preview.presenter) { return "There isn't time for this one." }
-  erased = current.board.filter(seat => not preview.beside.has(seat))
+fn forecast_sentence(current: Lesson, forecast: Activity) -> Text {
+  if not current.has_time_for(forecast.presenter) { return "There isn't time for this one." }
+  erased = current.board.filter(seat => not forecast.beside.has(seat))
   letters = words.letters(erased.map(seat => current.idea_of(seat)))
   condition: Text = if erased.is_empty() { "" } else { ", if you erase {letters}" }
-  "{preview.followers().size} would follow{condition}."
+  "{forecast.followers().size} would follow{condition}."
 }
