@@ -31,13 +31,13 @@ pub proof fn own_mistake_is_seen_through(
   require problems.has(current.problem.value)
 
   spec wrote = current.notebooks[author].idea
-  spec given = current.forecast(presenter, erasing)
+  spec activity = current.forecast(presenter, erasing)
   claim if wrote is :x | :y
       and current.notebooks[presenter].idea == wrote
-      and any work in given.beside {
+      and any work in activity.beside {
         current.problem.method(wrote).grows_from == current.notebooks[work].idea
       } {
-    given.responses[author] is :followed(_) | :already_knew
+    activity.responses[author] is :followed(_) | :already_knew
   }
 
   prove has_steps_to_mistakes(current.problem.value)

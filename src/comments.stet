@@ -28,7 +28,7 @@ pub fn closing(taught: Lesson, rehearsed: Lesson) -> List<Entry> {
 
 fn outcome(taught: Lesson, shortfall: Int) -> Entry {
   minutes = taught.problem.minutes - taught.minutes_left()
-  was_aim_shown = taught.activities.any(given => taught.idea_of(given.presenter) == aim)
+  was_aim_shown = taught.activities.any(activity => taught.idea_of(activity.author) == aim)
   opening: Text = if was_aim_shown {
     verdict(shortfall)
   } else {
@@ -54,13 +54,13 @@ fn outcome(taught: Lesson, shortfall: Int) -> Entry {
 
 fn mistakes(taught: Lesson, gains: [Gain]) -> Entry {
   var lines = List<Line>()
-  for step, given in taught.activities {
-    idea = taught.idea_of(given.presenter)
+  for step, activity in taught.activities {
+    idea = taught.idea_of(activity.author)
     if not idea.is_mistake() { continue }
 
     helped = gains.count(gain => gain.step == step)
-    work = "{roster.name(given.presenter)}'s mistake, {idea.letter()},"
-    showing = match given.kind {
+    work = "{roster.name(activity.author)}'s mistake, {idea.letter()},"
+    showing = match activity.kind {
       :presentation => "At step {step + 1}, {work}"
       :talk => "At step {step + 1}, the talk about {work}"
     }
@@ -93,7 +93,7 @@ fn another_order(rehearsed: Lesson) -> Entry {
   reached = rehearsed.count_understanding(aim)
 
   // The colleagues never change partners, which only matters in a talk.
-  has_talk = rehearsed.activities.any(given => given.kind is :talk)
+  has_talk = rehearsed.activities.any(activity => activity.kind is :talk)
   condition = if has_talk { ", with partners side by side throughout" } else { "" }
   summary: List<Text> = [
     "{order(rehearsed)} would have brought {reached} to the aim{condition}.",
@@ -109,24 +109,25 @@ fn another_order(rehearsed: Lesson) -> Entry {
 // Returns a sentence for each talk, and for each presenter who had work erased to make room.
 fn instructions(taught: Lesson) -> List<Text> {
   var sentences = List<Text>(), board = List<Seat>()
-  for step, given in taught.activities {
-    match given.kind {
+  for step, activity in taught.activities {
+    match activity.kind {
       :presentation => {
-        erased = board.filter(work => not given.beside.has(work)).map(work => label(taught, work))
+        erased =
+          board.filter(work => not activity.beside.has(work)).map(work => label(taught, work))
         if not erased.is_empty() {
-          sentences.push("For {roster.name(given.presenter)}, erase {words.series(erased)}.")
+          sentences.push("For {roster.name(activity.author)}, erase {words.series(erased)}.")
         }
 
-        board = given.beside + [given.presenter]
+        board = activity.beside + [activity.author]
       }
       :talk => {
         previous = taught.activities[step - 1]
         moment: Text = match previous.kind {
-          :presentation => "After {roster.name(previous.presenter)} presents,"
+          :presentation => "After {roster.name(previous.author)} presents,"
           :talk => "Then"
         }
 
-        sentences.push("{moment} talk over {label(taught, given.presenter)}.")
+        sentences.push("{moment} talk over {label(taught, activity.author)}.")
       }
     }
   }
@@ -139,9 +140,9 @@ fn label(taught: Lesson, work: Seat) -> Text {
 }
 
 fn order(taught: Lesson) -> Text {
-  steps = taught.activities.map(given => {
-    letter = taught.idea_of(given.presenter).letter()
-    if given.kind is :talk { "talk about {letter}" } else { letter }
+  steps = taught.activities.map(activity => {
+    letter = taught.idea_of(activity.author).letter()
+    if activity.kind is :talk { "talk about {letter}" } else { letter }
   })
 
   steps.join(" → ")

@@ -43,7 +43,7 @@ pub type Kind = presentation | talk
 pub data Activity {
   kind: Kind,
   // The child whose work it's about.
-  presenter: Seat,
+  author: Seat,
   // The other work that was on the board.
   beside: List<Seat>,
   // How the class was paired at the time, which only matters in a talk.
@@ -84,24 +84,24 @@ pub type Lesson {
   claim every seat in @board { is_recorded(@activities, :presentation, seat) }
 
   // A talk is about work that had been presented, and hadn't been talked over.
-  claim every step, given in @activities {
-    if given.kind is :talk {
-      is_recorded(@activities[..step], :presentation, given.presenter)
-        and not is_recorded(@activities[..step], :talk, given.presenter)
+  claim every step, activity in @activities {
+    if activity.kind is :talk {
+      is_recorded(@activities[..step], :presentation, activity.author)
+        and not is_recorded(@activities[..step], :talk, activity.author)
     }
   }
 
   // Every step taught just the children who could follow it at the time.
-  claim every step, given in @activities {
+  claim every step, activity in @activities {
     every seat: Seat {
-      is_fair(@problem.value, @notebooks, @activities[..step], given, seat)
+      is_fair(@problem.value, @notebooks, @activities[..step], activity, seat)
     }
   }
 
   // The reason that's recorded for each of the others was true at the time.
-  claim every step, given in @activities {
+  claim every step, activity in @activities {
     every seat: Seat {
-      has_true_reason(@problem.value, @notebooks, @activities[..step], given, seat)
+      has_true_reason(@problem.value, @notebooks, @activities[..step], activity, seat)
     }
   }
 
@@ -115,29 +115,29 @@ pub type Lesson {
   // forgets, and minutes that are spent never come back.
   claim every method {
     (@activities == old @activities and @board == old @board)
-      or (@activities.last() is some(given)
-        and @activities == old @activities + [given]
-        and (every work in given.beside { (old @board).has(work) })
-        and given.pairing == old @pairing
+      or (@activities.last() is some(activity)
+        and @activities == old @activities + [activity]
+        and (every work in activity.beside { (old @board).has(work) })
+        and activity.pairing == old @pairing
         and @pairing == old @pairing
-        and match given.kind {
-          :presentation => @board == given.beside + [given.presenter]
+        and match activity.kind {
+          :presentation => @board == activity.beside + [activity.author]
           :talk => @board == old @board
-            and @board.has(given.presenter)
-            and given.beside == @board.filter(work => work != given.presenter)
+            and @board.has(activity.author)
+            and activity.beside == @board.filter(work => work != activity.author)
         })
   }
 
 spec fn minutes_spent(notebooks: Notebooks, activities: [Activity]) -> Int {
-  activities.sum(given => match given.kind {
-    :presentation => Int(notebooks[given.presenter].minutes)
+  activities.sum(activity => match activity.kind {
+    :presentation => Int(notebooks[activity.author].minutes)
     :talk => 1
   })
 }
 
 // Whether one of these steps is a presentation of this work, or a talk about it, as `kind` says.
 spec fn is_recorded(activities: [Activity], kind: Kind, work: Seat) -> Bool {
-  any given in activities { given.kind == kind and given.presenter == work }
+  any activity in activities { activity.kind == kind and activity.author == work }
 }
 
 // Whether a child understands an idea after the `earlier` steps.
@@ -148,40 +148,41 @@ pub spec fn holds(
   seat: Seat,
   idea: Idea,
 ) -> Bool {
-  idea == problem.starting_idea(notebooks[seat].idea) or any given in earlier {
-    notebooks[given.presenter].idea == idea and given.responses[seat] is :followed(_) | :helped(_)
+  idea == problem.starting_idea(notebooks[seat].idea) or any activity in earlier {
+    notebooks[activity.author].idea == idea
+      and activity.responses[seat] is :followed(_) | :helped(_)
   }
 }
 
-// Whether a child could step from an idea to the one in `given`: they hold it, it's close, and it's
-// still on the board if it has to be.
+// Whether a child could step from an idea to the one in `activity`: they hold it, it's close, and
+// it's still on the board if it has to be.
 pub spec fn is_foothold(
   problem: Problem,
   notebooks: Notebooks,
   earlier: [Activity],
-  given: Activity,
+  activity: Activity,
   seat: Seat,
   from: Idea,
 ) -> Bool {
-  is_on_board = any work in given.beside { notebooks[work].idea == from }
+  is_on_board = any work in activity.beside { notebooks[work].idea == from }
   holds(problem, notebooks, earlier, seat, from)
-    and problem.allows_step(from, notebooks[given.presenter].idea, is_on_board)
+    and problem.allows_step(from, notebooks[activity.author].idea, is_on_board)
 }
 
 // Whether a child could take that step in a talk, whatever is on the board: they hold the idea,
-// it's close, and their partner already held the one in `given`, which isn't a mistake.
+// it's close, and their partner already held the one in `activity`, which isn't a mistake.
 pub spec fn is_foothold_with_partner(
   problem: Problem,
   notebooks: Notebooks,
   earlier: [Activity],
-  given: Activity,
+  activity: Activity,
   seat: Seat,
   from: Idea,
 ) -> Bool {
-  shown = notebooks[given.presenter].idea
-  given.kind is :talk
+  shown = notebooks[activity.author].idea
+  activity.kind is :talk
     and shown is not :x | :y
-    and holds(problem, notebooks, earlier, partner_of(seat, given.pairing), shown)
+    and holds(problem, notebooks, earlier, partner_of(seat, activity.pairing), shown)
     and holds(problem, notebooks, earlier, seat, from)
     and problem.is_close(from, shown)
 }
@@ -192,26 +193,26 @@ spec fn is_fair(
   problem: Problem,
   notebooks: Notebooks,
   earlier: [Activity],
-  given: Activity,
+  activity: Activity,
   seat: Seat,
 ) -> Bool {
-  (shown, wrote) = (notebooks[given.presenter].idea, notebooks[seat].idea)
+  (shown, wrote) = (notebooks[activity.author].idea, notebooks[seat].idea)
   is_mistaken = wrote is :x | :y and not holds(problem, notebooks, earlier, seat, wrote)
   is_open =
     not holds(problem, notebooks, earlier, seat, shown) and not (shown == aim and is_mistaken)
 
   has_none_alone = every from: Idea {
-    not is_foothold(problem, notebooks, earlier, given, seat, from)
+    not is_foothold(problem, notebooks, earlier, activity, seat, from)
   }
 
-  match given.responses[seat] {
-    :followed(from) => is_open and is_foothold(problem, notebooks, earlier, given, seat, from)
+  match activity.responses[seat] {
+    :followed(from) => is_open and is_foothold(problem, notebooks, earlier, activity, seat, from)
     :helped(from) => is_open
       and has_none_alone
-      and is_foothold_with_partner(problem, notebooks, earlier, given, seat, from)
+      and is_foothold_with_partner(problem, notebooks, earlier, activity, seat, from)
     else => not is_open
       or (has_none_alone and every from: Idea {
-        not is_foothold_with_partner(problem, notebooks, earlier, given, seat, from)
+        not is_foothold_with_partner(problem, notebooks, earlier, activity, seat, from)
       })
   }
 }
@@ -222,10 +223,10 @@ spec fn has_true_reason(
   problem: Problem,
   notebooks: Notebooks,
   earlier: [Activity],
-  given: Activity,
+  activity: Activity,
   seat: Seat,
 ) -> Bool {
-  (shown, wrote) = (notebooks[given.presenter].idea, notebooks[seat].idea)
+  (shown, wrote) = (notebooks[activity.author].idea, notebooks[seat].idea)
   knew = holds(problem, notebooks, earlier, seat, shown)
   was_at_aim = holds(problem, notebooks, earlier, seat, aim)
   needs_help = not knew and not was_at_aim
@@ -236,7 +237,7 @@ spec fn has_true_reason(
   is_held_back =
     shown == aim and wrote is :x | :y and not holds(problem, notebooks, earlier, seat, wrote)
 
-  match given.responses[seat] {
+  match activity.responses[seat] {
     :already_knew => knew
     :followed(_) | :helped(_) => not knew
     :at_aim => not knew and was_at_aim
@@ -246,7 +247,7 @@ spec fn has_true_reason(
       and not is_held_back
       and holds(problem, notebooks, earlier, seat, from)
       and problem.is_close(from, shown)
-      and every work in given.beside { notebooks[work].idea != from }
+      and every work in activity.beside { notebooks[work].idea != from }
   }
 }
 
@@ -273,15 +274,15 @@ pub fn Lesson.idea_of(self, seat: Seat) -> Idea { @notebooks[seat].idea }
 pub fn Lesson.minutes_left(self) -> Int {
   claim result >= 0 and minutes_spent(@notebooks, @activities) + result == @problem.minutes
 
-  @problem.minutes - @activities.sum(given => match given.kind {
-    :presentation => Int(@notebooks[given.presenter].minutes)
+  @problem.minutes - @activities.sum(activity => match activity.kind {
+    :presentation => Int(@notebooks[activity.author].minutes)
     :talk => talk_minutes
   })
 }
 
 // Returns the children who have been to the board, in order.
 pub fn Lesson.presenters(self) -> List<Seat> {
-  @activities.filter(given => given.kind is :presentation).map(given => given.presenter)
+  @activities.filter(activity => activity.kind is :presentation).map(activity => activity.author)
 }
 
 pub fn Lesson.panels_used(self, works: [Seat]) -> Int {
@@ -297,8 +298,8 @@ pub fn Lesson.child(self, seat: Seat) -> Child {
 
   wrote = @idea_of(seat)
   var understood: List<Idea> = [@problem.starting_idea(wrote)]
-  for given in @activities {
-    if given.responses[seat].has_followed() { understood.push(@idea_of(given.presenter)) }
+  for activity in @activities {
+    if activity.responses[seat].has_followed() { understood.push(@idea_of(activity.author)) }
   }
 
   Child { wrote, understood }
@@ -381,7 +382,7 @@ pub fn Lesson.forecast(self, presenter: Seat, erasing: [Seat]) -> Activity {
     @child(Seat(seat)).respond(@problem.value, @idea_of(presenter), ideas)
   })
 
-  Activity { kind: :presentation, presenter, beside, pairing: @pairing, responses }
+  Activity { kind: :presentation, author: presenter, beside, pairing: @pairing, responses }
 }
 
 // Returns what would happen if these partners talked over this work now.
@@ -413,13 +414,13 @@ pub fn Lesson.talk_forecast(self, work: Seat, pairing: Pairing) -> Activity {
     @child(Seat(seat)).respond_in_talk(@problem.value, @idea_of(work), ideas, partner)
   })
 
-  Activity { kind: :talk, presenter: work, beside, pairing, responses }
+  Activity { kind: :talk, author: work, beside, pairing, responses }
 }
 
 // Returns why this work can't be talked over now, or none if it can.
 pub fn Lesson.talk_refusal(self, work: Seat) -> Refusal? {
   if not @board.has(work) { return :not_on_board }
-  if @activities.any(given => given.kind is :talk and given.presenter == work) {
+  if @activities.any(activity => activity.kind is :talk and activity.author == work) {
     return :talked_over
   }
 
@@ -455,11 +456,11 @@ pub fn Lesson.invite(edit self, seat: Seat, erasing: [Seat]) {
   // Only the chosen work is erased. The presentation is recorded with what was left beside it.
   claim if succeeds { @board == kept + [seat] }
   claim if succeeds {
-    @activities.last() is some(given)
-      and @activities == old @activities + [given]
-      and given.kind is :presentation
-      and given.presenter == seat
-      and given.beside == kept
+    @activities.last() is some(activity)
+      and @activities == old @activities + [activity]
+      and activity.kind is :presentation
+      and activity.author == seat
+      and activity.beside == kept
   }
 
   claim if succeeds {
@@ -472,10 +473,10 @@ pub fn Lesson.invite(edit self, seat: Seat, erasing: [Seat]) {
   if not @has_time_for(seat) { fail Refusal.no_time }
   if not @has_room_for(seat, erasing) { fail Refusal.no_room }
 
-  given = @forecast(seat, erasing)
+  activity = @forecast(seat, erasing)
   @hand_back(seat)
-  @board = given.beside + [seat]
-  @activities.push(given)
+  @board = activity.beside + [seat]
+  @activities.push(activity)
 }
 
 // Has partners talk over this work, whether or not anyone would gain.
@@ -488,7 +489,7 @@ pub fn Lesson.talk_over(edit self, work: Seat) {
   }
 
   claim if succeeds {
-    @activities.last() is some(given) and given.kind is :talk and given.presenter == work
+    @activities.last() is some(activity) and activity.kind is :talk and activity.author == work
   }
 
   claim @board == old @board and @pile == old @pile and @saved == old @saved

@@ -87,8 +87,11 @@ test "the lesson is over when the notebooks run out, but not while one is saved"
 
 // Returns the names of the children who took the latest step in this way.
 fn who(taught: Lesson, response: Response) -> Text {
-  given = taught.activities[taught.activities.size - 1]
-  seats.filter(seat => given.responses[seat] == response).map(seat => roster.name(seat)).join(" ")
+  activity = taught.activities[taught.activities.size - 1]
+  seats
+    .filter(seat => activity.responses[seat] == response)
+    .map(seat => roster.name(seat))
+    .join(" ")
 }
 
 test "a talk takes a minute, and partners stand in for work that isn't on the board" {

@@ -67,7 +67,7 @@ fn Model.invite(edit self, seat: Seat, erasing: [Seat]) -> Bool {
   @presented_at[seat] = @steps.size
   @record(Activity {
     kind: :presentation,
-    presenter: seat,
+    author: seat,
     beside: kept,
     pairing: @pairing,
     responses,
@@ -83,7 +83,7 @@ fn Model.talk_over(edit self, work: Seat) -> Bool {
   responses = seats.map(pupil => @response_in_talk(pupil, @notebooks[work].idea, others))
   @minutes -= 1
   @talked_over.push(work)
-  @record(Activity { kind: :talk, presenter: work, beside: others, pairing: @pairing, responses })
+  @record(Activity { kind: :talk, author: work, beside: others, pairing: @pairing, responses })
   true
 }
 
@@ -105,11 +105,11 @@ fn Model.would_gain_from_talk(self, work: Seat) -> Bool {
   tried.talk_over(work) and tried.known != @known
 }
 
-fn Model.record(edit self, take given: Activity) {
-  (to, presentation) = (@notebooks[given.presenter].idea, @presented_at[given.presenter])
+fn Model.record(edit self, take activity: Activity) {
+  (to, presentation) = (@notebooks[activity.author].idea, @presented_at[activity.author])
   for pupil in seats {
-    if given.responses[pupil] is :followed(from) | :helped(from) {
-      partner = if given.responses[pupil] is :helped(_) {
+    if activity.responses[pupil] is :followed(from) | :helped(from) {
+      partner = if activity.responses[pupil] is :helped(_) {
         some(neighbor(pupil, @pairing))
       } else {
         none
@@ -120,7 +120,7 @@ fn Model.record(edit self, take given: Activity) {
     }
   }
 
-  @steps.push(given)
+  @steps.push(activity)
 }
 
 const across: [Seat; 16] = [1, 0, 3, 2, 5, 4, 7, 6, 9, 8, 11, 10, 13, 12, 15, 14]
@@ -234,29 +234,29 @@ fn wording(obstacle: Obstacle) -> Text {
 // helper.
 fn expect_steps_written_down(model: Model, entries: [Entry]) {
   expect entries.size == max(model.steps.size, 1)
-  for step, given in model.steps {
-    (presenter, shown) = (roster.name(given.presenter), model.notebooks[given.presenter].idea)
+  for step, activity in model.steps {
+    (author, shown) = (roster.name(activity.author), model.notebooks[activity.author].idea)
     entry = entries[step]
-    event = match given.kind {
-      :presentation => "{presenter} showed"
-      :talk => "Partners talked over {presenter}'s"
+    event = match activity.kind {
+      :presentation => "{author} showed"
+      :talk => "Partners talked over {author}'s"
     }
 
     expect entry.heading.starts_with("Step {step + 1}: {event} {shown.letter()}")
 
     setting = entry.heading.cut_text("), beside ").1 else ""
     expect setting.replace(" and ", ", ")
-      == given.beside.map(work => model.notebooks[work].idea.letter()).join(", ")
+      == activity.beside.map(work => model.notebooks[work].idea.letter()).join(", ")
 
     for pupil in seats {
-      partner = neighbor(pupil, given.pairing)
+      partner = neighbor(pupil, activity.pairing)
       as_helper = "with {roster.name(pupil)}'s help."
       expect entry.lines.any(line => line.text.ends_with(as_helper))
-        == (given.responses[partner] is :helped(_))
+        == (activity.responses[partner] is :helped(_))
 
       mentions =
         entry.lines.filter(line => line.text.trim_suffix(as_helper).contains(roster.name(pupil)))
-      expect match given.responses[pupil] {
+      expect match activity.responses[pupil] {
         :already_knew | :at_aim => mentions.is_empty()
         :followed(from) => is_one_line(mentions, :gain, "followed from {from.letter()}.")
         :helped(from) => is_one_line(
@@ -284,7 +284,7 @@ fn expect_children_written_down(model: Model, entries: [Entry]) {
 fn Model.lines_about(self, pupil: Seat) -> List<Line> {
   var lines = @gains.filter(gain => gain.seat == pupil).map(gain => {
     (from, to) = (gain.from.letter(), gain.to.letter())
-    presenter = roster.name(@steps[gain.step].presenter)
+    presenter = roster.name(@steps[gain.step].author)
     talk = "in the talk about what {presenter} presented at step {gain.presentation + 1}"
     cause = "at step {gain.step + 1}, "
       + if gain.partner is some(partner) {
@@ -310,8 +310,9 @@ fn Model.lines_about(self, pupil: Seat) -> List<Line> {
   if @known[pupil].has(:g) { return lines }
 
   var why = "nobody presented G."
-  for step, given in @steps {
-    if @notebooks[given.presenter].idea == :g and given.responses[pupil] is :left_behind(obstacle) {
+  for step, activity in @steps {
+    if @notebooks[activity.author].idea == :g
+        and activity.responses[pupil] is :left_behind(obstacle) {
       why = "at step {step + 1}, {wording(obstacle)}"
     }
   }
@@ -327,15 +328,15 @@ fn expect_summed_up(model: Model, entries: [Entry]) {
   expect named_with(texts, "Left behind:") == short_of_aim
 
   spent = " took {model.problem.minutes - model.minutes} of your {model.problem.minutes} minutes."
-  order = model.steps.map(given => {
-    (if given.kind is :talk { "talk about " } else { "" })
-      + model.notebooks[given.presenter].idea.letter()
+  order = model.steps.map(activity => {
+    (if activity.kind is :talk { "talk about " } else { "" })
+      + model.notebooks[activity.author].idea.letter()
   })
 
   expect texts.has(order.join(" → ") + spent) == not model.steps.is_empty()
 
   // Without the aim, no steps could have brought anyone there, so they get no blame or praise.
-  was_aim_shown = model.steps.any(given => model.notebooks[given.presenter].idea == :g)
+  was_aim_shown = model.steps.any(activity => model.notebooks[activity.author].idea == :g)
   expect texts[0].starts_with("Nobody presented G") == not was_aim_shown
 
   for idea in Idea.all {
@@ -343,11 +344,11 @@ fn expect_summed_up(model: Model, entries: [Entry]) {
       == seats.filter(pupil => model.notebooks[pupil].idea == idea and model.is_mistaken(pupil))
   }
 
-  for step, given in model.steps {
+  for step, activity in model.steps {
     remark = texts.first_where(text => text.starts_with("At step {step + 1},"))
-    expect (remark is not none) == (model.notebooks[given.presenter].idea is :x | :y)
+    expect (remark is not none) == (model.notebooks[activity.author].idea is :x | :y)
     if remark is some(text) {
-      expect text.contains("the talk about") == (given.kind is :talk)
+      expect text.contains("the talk about") == (activity.kind is :talk)
       helped = model.gains.count(gain => gain.step == step)
       expect text.contains(if helped == 0 { "helped nobody" } else { "helped {helped} child" })
     }

@@ -36,31 +36,31 @@ spec fn held_after(taught: Lesson, steps: Int, seat: Seat, idea: Idea) -> Bool {
 
 // Whether `presentation` is where the work of this step was put on the board.
 spec fn is_presentation_of(taught: Lesson, step: Size, presentation: Size) -> Bool {
-  given = taught.activities.get(step) else return false
+  activity = taught.activities.get(step) else return false
   shown = taught.activities.get(presentation) else return false
   shown.kind is :presentation
-    and shown.presenter == given.presenter
-    and if given.kind is :talk { presentation < step } else { presentation == step }
+    and shown.author == activity.author
+    and if activity.kind is :talk { presentation < step } else { presentation == step }
 }
 
 // Whether the child could take this step alone, or else only with the partner who's named.
 spec fn is_truly_credited(taught: Lesson, gain: Gain) -> Bool {
-  given = taught.activities.get(gain.step) else return false
+  activity = taught.activities.get(gain.step) else return false
   (chosen, notebooks) = (taught.problem.value, taught.notebooks)
   earlier = taught.activities[..gain.step]
   partner = gain.partner
-    else return lesson.is_foothold(chosen, notebooks, earlier, given, gain.seat, gain.from)
+    else return lesson.is_foothold(chosen, notebooks, earlier, activity, gain.seat, gain.from)
 
-  partner == partner_of(gain.seat, given.pairing)
-    and lesson.is_foothold_with_partner(chosen, notebooks, earlier, given, gain.seat, gain.from)
+  partner == partner_of(gain.seat, activity.pairing)
+    and lesson.is_foothold_with_partner(chosen, notebooks, earlier, activity, gain.seat, gain.from)
     and every from: Idea {
-      not lesson.is_foothold(chosen, notebooks, earlier, given, gain.seat, from)
+      not lesson.is_foothold(chosen, notebooks, earlier, activity, gain.seat, from)
     }
 }
 
 spec fn is_caused(taught: Lesson, gain: Gain) -> Bool {
-  given = taught.activities.get(gain.step) else return false
-  taught.notebooks[given.presenter].idea == gain.to
+  activity = taught.activities.get(gain.step) else return false
+  taught.notebooks[activity.author].idea == gain.to
     and is_presentation_of(taught, gain.step, gain.presentation)
     and is_truly_credited(taught, gain)
     and not held_after(taught, gain.step, gain.seat, gain.to)
@@ -102,7 +102,7 @@ pub fn gains(taught: Lesson) -> List<Gain> {
   }
 
   var found = List<Gain>()
-  for step, given in taught.activities {
+  for step, activity in taught.activities {
     for position, seat in seats {
       invariant is_in_order(found) and lists_all_before(taught, found, step)
       invariant every gain in found {
@@ -111,7 +111,7 @@ pub fn gains(taught: Lesson) -> List<Gain> {
       }
 
       invariant every done: Seat {
-        if done < position { is_listed(taught, found, given, done) }
+        if done < position { is_listed(taught, found, activity, done) }
       }
 
       if gain_at(taught, step, seat) is some(gain) { found.push(gain) }
@@ -136,14 +136,14 @@ fn gain_at(taught: Lesson, step: Size, seat: Seat) -> Gain? {
     gain.seat == seat and gain.step == step and is_caused(taught, gain)
   }
 
-  given = taught.activities[step]
-  (from, partner): (Idea, Seat?) = match given.responses[seat] {
+  activity = taught.activities[step]
+  (from, partner): (Idea, Seat?) = match activity.responses[seat] {
     :followed(idea) => (idea, none)
-    :helped(idea) => (idea, partner_of(seat, given.pairing))
+    :helped(idea) => (idea, partner_of(seat, activity.pairing))
     :already_knew | :at_aim | :left_behind(_) => return none
   }
 
-  to = taught.idea_of(given.presenter)
+  to = taught.idea_of(activity.author)
   Gain { seat, from, to, step, presentation: presentation_of(taught, step), partner }
 }
 
@@ -152,11 +152,11 @@ fn presentation_of(taught: Lesson, step: Size) -> Size {
   require step < taught.activities.size
   claim is_presentation_of(taught, step, result)
 
-  given = taught.activities[step]
-  if given.kind is :presentation { return step }
+  activity = taught.activities[step]
+  if activity.kind is :presentation { return step }
 
   taught.activities[..step].find_last_where(
-    shown => shown.kind is :presentation and shown.presenter == given.presenter
+    shown => shown.kind is :presentation and shown.author == activity.author
   ) else panic("only presented work is talked over")
 }
 
@@ -165,9 +165,9 @@ fn presentation_of(taught: Lesson, step: Size) -> Size {
 pub proof fn left_behind_need_help(taught: Lesson, step: Size, seat: Seat) {
   require step < taught.activities.size
 
-  spec given = taught.activities[step]
-  spec shown = taught.notebooks[given.presenter].idea
-  claim (given.responses[seat] is :left_behind(_))
+  spec activity = taught.activities[step]
+  spec shown = taught.notebooks[activity.author].idea
+  claim (activity.responses[seat] is :left_behind(_))
     == (not held_after(taught, step, seat, aim) and not held_after(taught, step + 1, seat, shown))
 }
 
@@ -183,8 +183,8 @@ pub fn step_by_step(taught: Lesson) -> List<Entry> {
 }
 
 fn step_entry(taught: Lesson, step: Size, caused: [Gain]) -> Entry {
-  given = taught.activities[step]
-  beside = words.letters(given.beside.map(seat => taught.idea_of(seat)))
+  activity = taught.activities[step]
+  beside = words.letters(activity.beside.map(seat => taught.idea_of(seat)))
   setting: Text = if beside.is_empty() { "alone on the board" } else { "beside {beside}" }
 
   var lines = List<Line>()
@@ -211,15 +211,15 @@ fn step_entry(taught: Lesson, step: Size, caused: [Gain]) -> Entry {
     lines.push(Line { tone: :plain, text: "Nobody gained anything from it." })
   }
 
-  for (obstacle, children) in words.left_behind(given) {
+  for (obstacle, children) in words.left_behind(activity) {
     lines.push(Line { tone: :loss, text: "{words.names(children)} {words.reason(obstacle)}." })
   }
 
-  work = titled(taught, taught.idea_of(given.presenter))
-  presenter = roster.name(given.presenter)
-  event = match given.kind {
-    :presentation => "{presenter} showed {work}"
-    :talk => "Partners talked over {presenter}'s {work}"
+  work = titled(taught, taught.idea_of(activity.author))
+  author = roster.name(activity.author)
+  event = match activity.kind {
+    :presentation => "{author} showed {work}"
+    :talk => "Partners talked over {author}'s {work}"
   }
 
   Entry { heading: "Step {step + 1}: {event}, {setting}", lines }
@@ -254,7 +254,7 @@ fn child_entry(taught: Lesson, seat: Seat, own: [Gain]) -> Entry {
 }
 
 fn describe(taught: Lesson, gain: Gain) -> Text {
-  presenter = roster.name(taught.activities[gain.presentation].presenter)
+  presenter = roster.name(taught.activities[gain.presentation].author)
   letter = gain.to.letter()
   progress = if gain.to.is_mistake() {
     "Saw through {letter} using"
@@ -273,7 +273,7 @@ fn describe(taught: Lesson, gain: Gain) -> Text {
 
 // Says what stopped a child the last time that the aim was presented or talked over.
 fn reason_for_missing_aim(taught: Lesson, seat: Seat) -> Text {
-  step = taught.activities.find_last_where(given => taught.idea_of(given.presenter) == aim)
+  step = taught.activities.find_last_where(activity => taught.idea_of(activity.author) == aim)
     else return "nobody presented {aim.letter()}"
   :left_behind(obstacle) =
     taught.activities[step].responses[seat] else panic("this child reached the aim")

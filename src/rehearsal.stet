@@ -87,7 +87,7 @@ fn try_opening(dealt: Lesson, take opening: List<Move>, finale: Seat, kinds: [Ki
   var outcome = try teach(dealt, opening + [(Kind.presentation, finale)])
   if kinds.has(:talk) { hold_closing_talks(edit outcome) }
 
-  gains = outcome.activities.sum(given => given.followers().size)
+  gains = outcome.activities.sum(activity => activity.followers().size)
   score = (outcome.count_understanding(aim), gains, outcome.minutes_left())
   Trial { opening, outcome, score }
 }

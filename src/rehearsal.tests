@@ -31,8 +31,10 @@ test "talks never make the advice worse, and each one teaches somebody" (class_n
   dealt = deal(class_number % catalog.problems.size, class_number)
   (best, plain) = (best_lesson(dealt), search(dealt, [:presentation]).outcome)
   expect best.count_understanding(aim) >= plain.count_understanding(aim)
-  expect best.activities.all(given => given.kind is :presentation or given.followers().size > 0)
-  expect best.activities.all(given => given.pairing is :side_by_side)
+  expect best.activities.all(
+    activity => activity.kind is :presentation or activity.followers().size > 0
+  )
+  expect best.activities.all(activity => activity.pairing is :side_by_side)
 }
 
 // These two keep the game worth playing when a problem's steps or minutes are changed.
@@ -41,7 +43,7 @@ test "a good order brings nearly everyone to the aim, and has a mistake in it" {
   best = best_lesson(dealt)
   expect best.count_understanding(aim) >= 14
   expect best.presenters().any(seat => dealt.idea_of(seat).is_mistake())
-  expect teach(dealt, best.activities.map(given => (given.kind, given.presenter))) == best
+  expect teach(dealt, best.activities.map(activity => (activity.kind, activity.author))) == best
 }
 
 test "inviting children as they come brings few to the aim" {

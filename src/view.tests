@@ -180,8 +180,8 @@ test "t forecasts a talk, with who would need their partner, and a second t hold
 }
 
 test "the newest work is selected for a talk, a number selects another, and Escape costs nothing" {
-  expect lesson_after("{fill_board}tt").activities[3].presenter == 2
-  expect lesson_after("{fill_board}t14t").activities[3].presenter == 0
+  expect lesson_after("{fill_board}tt").activities[3].author == 2
+  expect lesson_after("{fill_board}t14t").activities[3].author == 0
   expect screen_after("{fill_board}s{down}t1{escape}") == screen_after("{fill_board}s{down}")
 }
 
@@ -259,7 +259,7 @@ test "the class stays front and back after Escape, for the next talk" {
 }
 
 test "c keeps the same work selected, and clears the reason for a refusal" {
-  expect lesson_after("{fill_board}t1ct").activities[3].presenter == 0
+  expect lesson_after("{fill_board}t1ct").activities[3].author == 0
   expect not class_42_screen("{taro_presents}tt\rttc").contains("has been talked over")
 }
 
@@ -492,7 +492,7 @@ fn expect_topics(current: lesson.Lesson, selected: lesson.Seat, text: Str) {
     method = current.problem.method(current.idea_of(work))
     marker = if work == selected { "▸" } else { "│" }
     title = "{method.idea.letter()} {method.title} ({roster.name(work)})"
-    is_used = current.activities.any(given => given.kind is :talk and given.presenter == work)
+    is_used = current.activities.any(activity => activity.kind is :talk and activity.author == work)
     remark = if is_used { ", talked over already" } else { "" }
     expect text.contains("{marker} {position + 1} {title}{remark} │")
     if work == selected { expect text.contains("would follow.") == not is_used }
@@ -531,9 +531,9 @@ fn expect_board(current: lesson.Lesson, screen: Str) {
 
 // Compares the screens on either side of a presentation or a talk with what it did.
 fn expect_as_forecast(before: lesson.Lesson, forecast: Str, after: lesson.Lesson, outcome: Str) {
-  given = after.activities[before.activities.size]
+  activity = after.activities[before.activities.size]
   for seat in lesson.seats {
-    face = match given.responses[seat] {
+    face = match activity.responses[seat] {
       :followed(_) | :helped(_) => "^o^"
       :already_knew => "-_-"
       :at_aim => "n_n"
@@ -544,11 +544,11 @@ fn expect_as_forecast(before: lesson.Lesson, forecast: Str, after: lesson.Lesson
     expect forecast.contains(desk) and outcome.contains(desk)
   }
 
-  followers = given.responses.count(response => response is :followed(_) | :helped(_))
+  followers = activity.responses.count(response => response is :followed(_) | :helped(_))
   expect forecast.contains("│ {followers} would follow.")
   expect outcome.contains("│ {followers} followed.")
 
-  helped = words.names(lesson.seats.filter(seat => given.responses[seat] is :helped(_)))
+  helped = words.names(lesson.seats.filter(seat => activity.responses[seat] is :helped(_)))
   expect forecast.contains("│ {helped} would need a partner.") == not helped.is_empty()
   expect outcome.contains("│ {helped} needed a partner.") == not helped.is_empty()
 
@@ -557,11 +557,11 @@ fn expect_as_forecast(before: lesson.Lesson, forecast: Str, after: lesson.Lesson
     expect (after.board, after.pile, after.saved) == (before.board, before.pile, before.saved)
   } else {
     unmarked = before.board.filter(work => not forecast.contains("({roster.name(work)}) to erase"))
-    expect after.board == unmarked + [given.presenter]
+    expect after.board == unmarked + [activity.author]
   }
 
   free_panels = 7 - after.board.sum(work => Int(after.notebooks[work].panels))
-  spent = if is_talk { 1 } else { before.notebooks[given.presenter].minutes }
+  spent = if is_talk { 1 } else { before.notebooks[activity.author].minutes }
   minutes = before.minutes_left() - spent
   expect outcome.contains(" {free_panels} of 7 panels free")
   expect outcome.contains(" {minutes} of {after.problem.minutes} minutes left")
@@ -570,7 +570,7 @@ fn expect_as_forecast(before: lesson.Lesson, forecast: Str, after: lesson.Lesson
 // Compares what's said about the children with what they understand, and not with their responses.
 fn expect_fair_to_children(before: lesson.Lesson, after: lesson.Lesson, outcome: Str) {
   step = before.activities.size
-  shown = after.idea_of(after.activities[step].presenter)
+  shown = after.idea_of(after.activities[step].author)
   losses = notes.step_by_step(after)[step].lines.filter(line => line.tone is :loss)
   for seat in lesson.seats {
     name = roster.name(seat)
@@ -714,14 +714,14 @@ fn next_key(state: App, order: [lesson.Activity]) -> Text {
 
   wanted = order.get(state.lesson.activities.size) else return "e"
   if wanted.kind is :talk {
-    position = state.lesson.board.find(wanted.presenter) else panic("that work isn't up")
-    is_other_selected = state.stage is :calling_talk(work) and work != wanted.presenter
+    position = state.lesson.board.find(wanted.author) else panic("that work isn't up")
+    is_other_selected = state.stage is :calling_talk(work) and work != wanted.author
     return if is_other_selected { "{position + 1}" } else { "t" }
   }
 
-  if state.selected_seat() == wanted.presenter { return "i" }
-  if state.lesson.saved.has(wanted.presenter) { return down }
-  if order.any(given => given.presenter == state.selected_seat()) { "s" } else { "m" }
+  if state.selected_seat() == wanted.author { return "i" }
+  if state.lesson.saved.has(wanted.author) { return down }
+  if order.any(activity => activity.author == state.selected_seat()) { "s" } else { "m" }
 }
 
 test "a screen of any size can be drawn" (columns: u8, rows: u8) {

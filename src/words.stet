@@ -1,4 +1,4 @@
-// Sentences about children and presentations, for the classroom and the colleagues' notes.
+// Sentences about the children and how they took a step, for the classroom and the notes.
 import ./child { Obstacle }
 import ./lesson { Lesson, Activity, Seat, seats }
 import ./problem { Idea }
@@ -24,13 +24,13 @@ pub fn reason(obstacle: Obstacle) -> Text {
 
 // Returns the children who were left behind, grouped by what stopped them. The largest group is
 // first.
-pub fn left_behind(given: Activity) -> List<(Obstacle, List<Seat>)> {
+pub fn left_behind(activity: Activity) -> List<(Obstacle, List<Seat>)> {
   claim every group in result {
-    every seat in group.1 { given.responses[seat] == :left_behind(group.0) }
+    every seat in group.1 { activity.responses[seat] == :left_behind(group.0) }
   }
 
   claim every seat: Seat {
-    if given.responses[seat] is :left_behind(obstacle) {
+    if activity.responses[seat] is :left_behind(obstacle) {
       any group in result { group.0 == obstacle and group.1.has(seat) }
     }
   }
@@ -38,16 +38,16 @@ pub fn left_behind(given: Activity) -> List<(Obstacle, List<Seat>)> {
   var groups = Map<Obstacle, List<Seat>>()
   for position, seat in seats {
     invariant every obstacle, children in groups {
-      every listed in children { given.responses[listed] == :left_behind(obstacle) }
+      every listed in children { activity.responses[listed] == :left_behind(obstacle) }
     }
 
     invariant every done: Seat {
-      if done < position and given.responses[done] is :left_behind(obstacle) {
+      if done < position and activity.responses[done] is :left_behind(obstacle) {
         groups.get(obstacle) is some(children) and children.has(done)
       }
     }
 
-    if given.responses[seat] is :left_behind(obstacle) {
+    if activity.responses[seat] is :left_behind(obstacle) {
       groups.get_or_insert(obstacle, []).push(seat)
     }
   }
@@ -55,20 +55,20 @@ pub fn left_behind(given: Activity) -> List<(Obstacle, List<Seat>)> {
   groups.map((obstacle, children) => (obstacle, copy children)).sorted_by(group => -group.1.size)
 }
 
-// Returns what's heard in the room after a presentation.
-pub fn reaction(current: Lesson, given: Activity) -> Text {
-  method = current.problem.method(current.idea_of(given.presenter))
-  followers = given.followers()
+// Returns what's heard in the room after a presentation or a talk.
+pub fn reaction(current: Lesson, activity: Activity) -> Text {
+  method = current.problem.method(current.idea_of(activity.author))
+  followers = activity.followers()
 
   // The best moment is when the author of a mistake sees through it. Otherwise a neighbor speaks.
   speaker = followers.first_where(seat => current.idea_of(seat) == method.idea)
-    else followers.min_by(seat => (seat - given.presenter).abs())
+    else followers.min_by(seat => (seat - activity.author).abs())
   if speaker is some(seat) {
-    manner = if seat == given.presenter { ", slowly" } else { "" }
+    manner = if seat == activity.author { ", slowly" } else { "" }
     return "{roster.name(seat)}{manner}: \"{method.insight}\""
   }
 
-  if given.responses.all(response => response is :already_knew) {
+  if activity.responses.all(response => response is :already_knew) {
     "\"We know that one!\""
   } else {
     "The room goes quiet. Somebody drops a pencil."

@@ -22,15 +22,15 @@ test "a child who made the mistake is the one to speak up, if anyone follows" {
 }
 
 test "the class says so when everyone knew it already" {
-  given = Activity {
+  activity = Activity {
     kind: :presentation,
-    presenter: 0,
+    author: 0,
     beside: [],
     pairing: :side_by_side,
     responses: seats.map(_ => :already_knew),
   }
 
-  expect reaction(sample_lesson(), given) == "\"We know that one!\""
+  expect reaction(sample_lesson(), activity) == "\"We know that one!\""
 }
 
 // After a good lesson hardly anyone can be left behind, though many ideas are still new to them.
@@ -46,13 +46,13 @@ test "the class never says that it knows an idea that some of them don't" {
 
 test "the room goes quiet at an idea that's new only to a child who's at the aim" {
   responses = seats.map(seat => if seat == 2 { Response.at_aim } else { :already_knew })
-  given = Activity {
+  activity = Activity {
     kind: :presentation,
-    presenter: 0,
+    author: 0,
     beside: [],
     pairing: :side_by_side,
     responses,
   }
 
-  expect reaction(sample_lesson(), given).starts_with("The room goes quiet.")
+  expect reaction(sample_lesson(), activity).starts_with("The room goes quiet.")
 }

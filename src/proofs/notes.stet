@@ -1,17 +1,17 @@
 // Steps toward the claims on `gains`.
 part of notes
 
-// Whether the list has this child's gain from `given`, if they made one.
-spec fn is_listed(taught: Lesson, listed: [Gain], given: Activity, seat: Seat) -> Bool {
-  given.responses[seat] is not :followed(_) | :helped(_) or any gain in listed {
-    gain.seat == seat and gain.to == taught.notebooks[given.presenter].idea
+// Whether the list has this child's gain from `activity`, if they made one.
+spec fn is_listed(taught: Lesson, listed: [Gain], activity: Activity, seat: Seat) -> Bool {
+  activity.responses[seat] is not :followed(_) | :helped(_) or any gain in listed {
+    gain.seat == seat and gain.to == taught.notebooks[activity.author].idea
   }
 }
 
 spec fn lists_all_before(taught: Lesson, listed: [Gain], steps: Int) -> Bool {
-  every step, given in taught.activities {
+  every step, activity in taught.activities {
     every seat: Seat {
-      if step < steps { is_listed(taught, listed, given, seat) }
+      if step < steps { is_listed(taught, listed, activity, seat) }
     }
   }
 }

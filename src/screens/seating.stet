@@ -29,14 +29,14 @@ table brackets(pairing: Pairing, is_first_of_pair: Bool) -> (Str, Str) {
 pub type Tense = forecast | outcome
 
 // With no activity to take, the children have no faces.
-pub fn show(current: Lesson, given: Activity?, tense: Tense) {
+pub fn show(current: Lesson, activity: Activity?, tense: Tense) {
   ui.styled_text(legend(tense), wraps: false)
   for row in seats.chunks(desks_in_row) {
     ui.row(() => {
       for seat in row {
         (before, after) = brackets(current.pairing, seat < partner_of(seat, current.pairing))
         ui.label(before, style: styles.muted)
-        runs = desk(seat, current.child(seat), given.map(activity => activity.responses[seat]))
+        runs = desk(seat, current.child(seat), activity.map(shown => shown.responses[seat]))
         columns = face_columns + name_columns(seat) + Idea.all.size
         ui.styled_text(runs, wraps: false, width: :fixed(columns))
         ui.label(after, style: styles.muted)

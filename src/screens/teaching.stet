@@ -130,29 +130,32 @@ pub fn show_talk_choice(edit state: App, selected: Seat) {
 }
 
 pub fn show_reaction(edit state: App) {
-  given = state.lesson.activities.last() else panic("nobody has presented")
-  method = state.lesson.problem.method(state.lesson.idea_of(given.presenter))
-  presenter = roster.name(given.presenter)
-  (title, opening) = match given.kind {
-    :presentation => ("{presenter} at the board", "{presenter}: \"{method.explanation}\"")
+  activity = state.lesson.activities.last()
+    else panic("the class only listens after a presentation or a talk")
+  method = state.lesson.problem.method(state.lesson.idea_of(activity.author))
+  author = roster.name(activity.author)
+  (title, opening) = match activity.kind {
+    :presentation => ("{author} at the board", "{author}: \"{method.explanation}\"")
     :talk => (
-      "Partners talk over {presenter}'s {method.idea.letter()}",
-      "You: \"Look at {presenter}'s work again, and talk it over with your partner.\"",
+      "Partners talk over {author}'s {method.idea.letter()}",
+      "You: \"Look at {author}'s work again, and talk it over with your partner.\"",
     )
   }
 
   blackboard.show_header(state.class_number, state.lesson, 0)
   blackboard.show(state.lesson)
-  seating.show(state.lesson, given, :outcome)
+  seating.show(state.lesson, activity, :outcome)
   ui.panel(title, height: :fixed(lower_rows), padding: (1, 0), () => {
     ui.text(opening)
-    ui.text(words.reaction(state.lesson, given))
+    ui.text(words.reaction(state.lesson, activity))
     ui.spacer()
-    ui.label("{given.followers().size} followed.", style: styles.heading)
-    if not given.helped().is_empty() { ui.label("{words.names(given.helped())} needed a partner.") }
+    ui.label("{activity.followers().size} followed.", style: styles.heading)
+    if not activity.helped().is_empty() {
+      ui.label("{words.names(activity.helped())} needed a partner.")
+    }
 
     // The colleagues' notes have every reason, and there's room here for the main ones.
-    for (obstacle, children) in words.left_behind(given).first_items(3) {
+    for (obstacle, children) in words.left_behind(activity).first_items(3) {
       ui.label("{children.size} {words.reason(obstacle)}.", style: styles.muted)
     }
   })
@@ -233,9 +236,9 @@ fn show_slot(current: Lesson, title: Str, holds: Seat?, selected: Seat) {
 }
 
 fn show_notebook(current: Lesson, forecast: Activity) {
-  notebook = current.notebooks[forecast.presenter]
+  notebook = current.notebooks[forecast.author]
   method = current.problem.method(notebook.idea)
-  ui.panel("{roster.name(forecast.presenter)}'s notebook", width: :fill, padding: (1, 0), () => {
+  ui.panel("{roster.name(forecast.author)}'s notebook", width: :fill, padding: (1, 0), () => {
     ui.row(() => {
       ui.label("{notebook.idea.letter()} {method.title}", style: styles.of_idea(notebook.idea))
       if notebook.idea.is_mistake() { ui.label(" (wrong)") }
@@ -249,7 +252,7 @@ fn show_notebook(current: Lesson, forecast: Activity) {
     ui.row(() => {
       ui.label(forecast_sentence(current, forecast), style: styles.heading)
       ui.spacer()
-      if current.is_last_of_its_kind(forecast.presenter) {
+      if current.is_last_of_its_kind(forecast.author) {
         ui.label("The last {notebook.idea.letter()}", style: styles.warning)
       }
     })
@@ -272,7 +275,7 @@ fn ways_in(current: Lesson, idea: Idea) -> List<Run> {
 }
 
 fn forecast_sentence(current: Lesson, forecast: Activity) -> Text {
-  if not current.has_time_for(forecast.presenter) { return "There isn't time for this one." }
+  if not current.has_time_for(forecast.author) { return "There isn't time for this one." }
   erased = current.board.filter(seat => not forecast.beside.has(seat))
   letters = words.letters(erased.map(seat => current.idea_of(seat)))
   condition: Text = if erased.is_empty() { "" } else { ", if you erase {letters}" }
