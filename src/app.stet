@@ -1,7 +1,9 @@
 // The state of the interface, and what the player can do to it.
 import ./catalog
+import ./desks { Seat }
 import ./erasing
-import ./lesson { Lesson, Activity, Refusal, Seat }
+import ./lesson { Lesson, Refusal }
+import ./record { Activity }
 import ./rehearsal
 import ./roster
 

@@ -1,5 +1,6 @@
 // The lessons that can be taught, easiest first.
-import ./lesson { Lesson, Seat }
+import ./desks { Seat }
+import ./lesson { Lesson }
 import ./problem { Idea, Problem }
 import ./problems/division
 import ./problems/fractions

@@ -1,4 +1,4 @@
-import ./problem { Idea, aim }
+import ./problem { aim }
 import ./roster
 
 test "the methods are in order, and each mistake grows from a sound method" {

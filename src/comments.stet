@@ -1,5 +1,6 @@
 // The adviser's closing comments, which sum up the lesson and suggest another order.
-import ./lesson { Lesson, Seat, class_size, seats }
+import ./desks { Seat, class_size, seats }
+import ./lesson { Lesson }
 import ./notes { Entry, Gain, Line }
 import ./problem { Idea, aim }
 import ./roster

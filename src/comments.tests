@@ -2,7 +2,7 @@ import ./catalog
 import ./rehearsal { teach_in_order }
 import ./samples { class_42_after, sample_lesson, short_lesson }
 
-fn taught_by(order: [lesson.Seat]) -> Lesson {
+fn taught_by(order: [Seat]) -> Lesson {
   teach_in_order(sample_lesson(), order) else panic("that order can't be taught")
 }
 
@@ -114,8 +114,8 @@ fn as_advised(dealt: Lesson, sentences: [Text], changes: Int) -> Lesson {
 }
 
 // Returns the work that the advice says to talk over once this child has presented.
-fn talks_after(sentences: [Text], presenter: lesson.Seat) -> List<lesson.Seat> {
-  var works = List<lesson.Seat>(), is_due = false
+fn talks_after(sentences: [Text], presenter: Seat) -> List<Seat> {
+  var works = List<Seat>(), is_due = false
   for sentence in sentences {
     is_due = sentence.starts_with("After {roster.name(presenter)} presents,")
       or (is_due and sentence.starts_with("Then "))
@@ -126,7 +126,7 @@ fn talks_after(sentences: [Text], presenter: lesson.Seat) -> List<lesson.Seat> {
 }
 
 // Returns the children in the rest of the sentence that has this opening, in the order named.
-fn named_after(text: Str, opening: Str) -> List<lesson.Seat> {
+fn named_after(text: Str, opening: Str) -> List<Seat> {
   rest = text.cut_text(opening).1 else return []
   rest.cut('.').0.words().filter_map(word => {
     seats.first_where(seat => word.starts_with(roster.name(seat)))

@@ -1,7 +1,8 @@
 // The ways to make room on the board for a notebook.
 must not panic
 
-import ./lesson { Lesson, Seat }
+import ./desks { Seat }
+import ./lesson { Lesson }
 
 // Returns each choice of work to erase that makes room and erases nothing needlessly. Those that
 // keep newer work come first. If there's room already, the only choice is to erase nothing.

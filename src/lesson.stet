@@ -1,66 +1,13 @@
 // A lesson in progress: the notebooks, the board, the clock and what each step did.
 must not panic
 
-import ./child { Child, Response }
-import ./problem { Idea, Minutes, Panels, Problem, aim, board_panels }
+import ./child { Child }
+import ./desks { Pairing, Seat, class_size, partner_of, seats }
+import ./problem { Idea, Problem, aim, board_panels }
+import ./record { Activity, Notebooks, is_recorded, minutes_spent }
 
-pub const class_size = 16
-pub const desks_in_row = 4
 pub const max_saved = 3
 pub const talk_minutes = 1
-
-// A seat stands for a child, and for that child's notebook and work.
-pub type Seat = Int where 0 <= it < class_size
-
-pub const seats: List<Seat> = List.filled_by(class_size, seat => Seat(seat))
-
-// How the whole class is paired for talks.
-pub type Pairing = side_by_side | front_and_back
-
-// Partners share the left or the right half of a row, or else the front or the back half of a
-// column.
-pub fn partner_of(seat: Seat, pairing: Pairing) -> Seat {
-  claim result != seat and match pairing {
-    :side_by_side => result / 2 == seat / 2
-    :front_and_back => result % 4 == seat % 4 and result / 8 == seat / 8
-  }
-
-  distance = if pairing is :side_by_side { 1 } else { desks_in_row }
-  if seat / distance % 2 == 0 { seat + distance } else { seat - distance }
-}
-
-// A child's solution, with the time and the space that they'd need to present it.
-pub data Notebook { idea: Idea, minutes: Minutes, panels: Panels }
-
-// These have an item for each seat.
-pub type Notebooks = List<Notebook> where it.size == class_size
-pub type Responses = List<Response> where it.size == class_size
-
-// In a talk, partners go over work that was presented earlier and is still on the board.
-pub type Kind = presentation | talk
-
-// One numbered step of a lesson.
-pub data Activity {
-  kind: Kind,
-  // The child whose work it's about.
-  author: Seat,
-  // The other work that was on the board.
-  beside: List<Seat>,
-  // How the class was paired at the time, which only matters in a talk.
-  pairing: Pairing,
-  responses: Responses,
-}
-
-pub fn Activity.followers(self) -> List<Seat> {
-  claim every seat: Seat {
-    result.has(seat) == (@responses[seat] is :followed(_) | :helped(_))
-  }
-
-  seats.filter(seat => @responses[seat].has_followed())
-}
-
-// Returns the followers who needed their partner.
-pub fn Activity.helped(self) -> List<Seat> { seats.filter(seat => @responses[seat] is :helped(_)) }
 
 pub type Refusal = not_in_hand | no_time | no_room | hands_full | not_on_board | talked_over
 
@@ -127,18 +74,6 @@ pub type Lesson {
             and activity.beside == @board.filter(work => work != activity.author)
         })
   }
-
-spec fn minutes_spent(notebooks: Notebooks, activities: [Activity]) -> Int {
-  activities.sum(activity => match activity.kind {
-    :presentation => Int(notebooks[activity.author].minutes)
-    :talk => 1
-  })
-}
-
-// Whether one of these steps is a presentation of this work, or a talk about it, as `kind` says.
-spec fn is_recorded(activities: [Activity], kind: Kind, work: Seat) -> Bool {
-  any activity in activities { activity.kind == kind and activity.author == work }
-}
 
 // Whether a child understands an idea after the `earlier` steps.
 pub spec fn holds(

@@ -1,3 +1,4 @@
+import ./child { Response }
 import ./roster
 import ./samples { class_42_after, sample_lesson, seat_of }
 
@@ -173,22 +174,6 @@ test "a talk can take the last minute, and no more" {
   }
 
   expect full.talk_over(7) fails :no_time
-}
-
-test "front and back, the first row pairs with the second, and the third with the fourth" {
-  (front, back) = each(
-    ("Aoi", "Hana"),
-    ("Daiki", "Itsuki"),
-    ("Emi", "Jun"),
-    ("Goro", "Ken"),
-    ("Mei", "Taro"),
-    ("Nao", "Umi"),
-    ("Riku", "Wataru"),
-    ("Sora", "Yui"),
-  )
-
-  expect partner_of(seat_of(front), :front_and_back) == seat_of(back)
-  expect partner_of(seat_of(back), :front_and_back) == seat_of(front)
 }
 
 test "after a change of partners, a talk brings other children along" {

@@ -4,9 +4,11 @@ import random
 import ./catalog
 import ./child { Obstacle, Response }
 import ./comments
-import ./lesson { Lesson, Notebook, Activity, Pairing, Seat, seats }
+import ./desks { Pairing, Seat, seats }
+import ./lesson { Lesson }
 import ./notes { Entry, Gain, Line }
 import ./problem { Idea, Problem }
+import ./record { Activity, Notebook }
 import ./rehearsal
 import ./roster
 
@@ -84,6 +86,7 @@ fn Model.talk_over(edit self, work: Seat) -> Bool {
   @minutes -= 1
   @talked_over.push(work)
   @record(Activity { kind: :talk, author: work, beside: others, pairing: @pairing, responses })
+
   true
 }
 

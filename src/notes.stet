@@ -1,8 +1,10 @@
 // What the colleagues wrote down: who followed each step, and who was left behind.
 part proofs/notes
 
-import ./lesson { Lesson, Activity, Seat, partner_of, seats }
+import ./desks { Seat, partner_of, seats }
+import ./lesson { Lesson }
 import ./problem { Idea, aim }
+import ./record { Activity }
 import ./roster
 import ./words
 

@@ -1,9 +1,11 @@
 // The colleagues try other orders on paper, knowing how the notebooks came up. They make only the
 // moves that a player could, so what they find can be taught. It may not be the best there is.
 // They never change partners.
+import ./desks { Seat, seats }
 import ./erasing
-import ./lesson { Kind, Lesson, Seat, seats }
+import ./lesson { Lesson }
 import ./problem { Idea, aim }
+import ./record { Kind }
 
 // How many promising openings are carried on to the next length.
 const beam_width = 30

@@ -1,7 +1,9 @@
 // Who is in the class, and what each child brings to a lesson.
 import random
-import ./lesson { Lesson, Notebook, Seat, class_size, seats }
+import ./desks { Seat, class_size, seats }
+import ./lesson { Lesson }
 import ./problem { Idea, Method, Problem }
+import ./record { Notebook }
 
 const names: [Str; class_size] = [
   "Aoi", "Daiki", "Emi", "Goro", "Hana", "Itsuki", "Jun", "Ken",

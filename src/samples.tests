@@ -1,7 +1,9 @@
 // Classes that the tests share.
-import ./lesson { Lesson, Notebook, Seat, class_size, seats }
+import ./desks { Seat, class_size, seats }
+import ./lesson { Lesson }
 import ./problem { Idea }
 import ./problems/subtraction { persimmons }
+import ./record { Notebook }
 import ./roster
 
 // By seat. The first three fill the board, and so do the next three.

@@ -3,9 +3,11 @@ import colors { ColorSupport }
 import random
 import extra/tui
 import ./catalog
-import ./lesson
+import ./desks { Seat, class_size, seats }
+import ./lesson { Lesson }
 import ./notes
 import ./problem { Idea }
+import ./record { Activity }
 import ./rehearsal
 import ./roster
 import ./samples { class_42_after, sample_lesson, seat_of }
@@ -45,7 +47,7 @@ fn play(take state: App, keys: Str) -> (App, Text) {
   (state, screen)
 }
 
-fn lesson_after(keys: Str) -> lesson.Lesson { play(sample_app(), keys).0.lesson }
+fn lesson_after(keys: Str) -> Lesson { play(sample_app(), keys).0.lesson }
 fn screen_after(keys: Str) -> Text { play(sample_app(), keys).1 }
 
 // Returns the screen's rows, with single spaces between the words.
@@ -107,7 +109,7 @@ test "the classroom's counts leave out a child who's at the aim already" {
   screen = play(class_app(42, 0), "mmi").1
   expect screen.contains("│ 5 followed.") and screen.contains("│ 3 understood nothing close to it.")
   expect screen.contains("│ 2 needed C on the board beside it.")
-  expect lesson.seats.count(seat => screen.contains("-_- {roster.name(seat)}")) == 5
+  expect seats.count(seat => screen.contains("-_- {roster.name(seat)}")) == 5
 }
 
 test "the arrows select a saved notebook, to invite or to hand back" {
@@ -453,7 +455,7 @@ fn expect_true_to_lesson(state: App, screen: Str) {
 
 fn spaced(ideas: [Idea]) -> Text { ideas.map(idea => idea.letter()).join(" ") }
 
-fn expect_notebooks(current: lesson.Lesson, selected: lesson.Seat, text: Str) {
+fn expect_notebooks(current: Lesson, selected: Seat, text: Str) {
   expect text.contains("Only a talk fits now.") == (current.pile + current.saved).all(
     seat => current.notebooks[seat].minutes > current.minutes_left()
   )
@@ -476,7 +478,7 @@ fn expect_notebooks(current: lesson.Lesson, selected: lesson.Seat, text: Str) {
   expect text.contains("A long step from {long} if") == not long.is_empty()
 }
 
-fn expect_marks(current: lesson.Lesson, marked: [lesson.Seat], text: Str) {
+fn expect_marks(current: Lesson, marked: [Seat], text: Str) {
   for position, work in current.board {
     notebook = current.notebooks[work]
     mark = if marked.has(work) { "erase" } else { "keep" }
@@ -487,7 +489,7 @@ fn expect_marks(current: lesson.Lesson, marked: [lesson.Seat], text: Str) {
   }
 }
 
-fn expect_topics(current: lesson.Lesson, selected: lesson.Seat, text: Str) {
+fn expect_topics(current: Lesson, selected: Seat, text: Str) {
   for position, work in current.board {
     method = current.problem.method(current.idea_of(work))
     marker = if work == selected { "▸" } else { "│" }
@@ -500,7 +502,7 @@ fn expect_topics(current: lesson.Lesson, selected: lesson.Seat, text: Str) {
 }
 
 // The three commonest reasons are given, each with its count.
-fn expect_reasons(current: lesson.Lesson, text: Str) {
+fn expect_reasons(current: Lesson, text: Str) {
   var counts = Map<Text, Int>()
   for response in current.activities[current.activities.size - 1].responses {
     if response is :left_behind(obstacle) { counts.increment(words.reason(obstacle)) }
@@ -510,9 +512,9 @@ fn expect_reasons(current: lesson.Lesson, text: Str) {
   expect shown.map(reason => counts[reason]).sorted() == counts.values().sorted().last_items(3)
 }
 
-fn expect_desks(current: lesson.Lesson, text: Str) {
+fn expect_desks(current: Lesson, text: Str) {
   expect text.contains(" {current.count_understanding(:g)} of 16 at the aim")
-  for seat in lesson.seats {
+  for seat in seats {
     pupil = current.child(seat)
     var letters = pupil.understood.map(idea => idea.letter()).sorted().join("")
     if pupil.believes_mistake() { letters.add("!{pupil.wrote.letter()}") }
@@ -521,7 +523,7 @@ fn expect_desks(current: lesson.Lesson, text: Str) {
 }
 
 // Each work is signed at the start of its own panels, which are 11 columns wide.
-fn expect_board(current: lesson.Lesson, screen: Str) {
+fn expect_board(current: Lesson, screen: Str) {
   signatures = current.board.map(work => {
     " ({roster.name(work)})".pad_end(11 * current.notebooks[work].panels - 1) + "│"
   })
@@ -530,9 +532,9 @@ fn expect_board(current: lesson.Lesson, screen: Str) {
 }
 
 // Compares the screens on either side of a presentation or a talk with what it did.
-fn expect_as_forecast(before: lesson.Lesson, forecast: Str, after: lesson.Lesson, outcome: Str) {
+fn expect_as_forecast(before: Lesson, forecast: Str, after: Lesson, outcome: Str) {
   activity = after.activities[before.activities.size]
-  for seat in lesson.seats {
+  for seat in seats {
     face = match activity.responses[seat] {
       :followed(_) | :helped(_) => "^o^"
       :already_knew => "-_-"
@@ -548,7 +550,7 @@ fn expect_as_forecast(before: lesson.Lesson, forecast: Str, after: lesson.Lesson
   expect forecast.contains("│ {followers} would follow.")
   expect outcome.contains("│ {followers} followed.")
 
-  helped = words.names(lesson.seats.filter(seat => activity.responses[seat] is :helped(_)))
+  helped = words.names(seats.filter(seat => activity.responses[seat] is :helped(_)))
   expect forecast.contains("│ {helped} would need a partner.") == not helped.is_empty()
   expect outcome.contains("│ {helped} needed a partner.") == not helped.is_empty()
 
@@ -568,11 +570,11 @@ fn expect_as_forecast(before: lesson.Lesson, forecast: Str, after: lesson.Lesson
 }
 
 // Compares what's said about the children with what they understand, and not with their responses.
-fn expect_fair_to_children(before: lesson.Lesson, after: lesson.Lesson, outcome: Str) {
+fn expect_fair_to_children(before: Lesson, after: Lesson, outcome: Str) {
   step = before.activities.size
   shown = after.idea_of(after.activities[step].author)
   losses = notes.step_by_step(after)[step].lines.filter(line => line.tone is :loss)
-  for seat in lesson.seats {
+  for seat in seats {
     name = roster.name(seat)
     knew = before.child(seat).understands(shown)
     knows = after.child(seat).understands(shown)
@@ -696,7 +698,7 @@ test "every screen of a well-taught lesson fits in 80 by 24" {
 test "every notebook, and whatever is said about it, fits in 80 by 24" {
   var state = App { ..App.new(u32(each(1..4)), each(0..4)), stage: :choosing }
   var session = ui.Session.new((80, 24))
-  for position in 0..lesson.class_size {
+  for position in 0..class_size {
     // The notebook before this one is presented too, so that there's work to compare with.
     for keys in ["m".repeat(max(position - 1, 0)), if position > 0 { "i\r" } else { "" }, "i"] {
       session.send_keys(keys)
@@ -708,7 +710,7 @@ test "every notebook, and whatever is said about it, fits in 80 by 24" {
 }
 
 // Returns the key that a player would press to take these steps in this order.
-fn next_key(state: App, order: [lesson.Activity]) -> Text {
+fn next_key(state: App, order: [Activity]) -> Text {
   if state.stage is :confirming_end { return "y" }
   if state.stage is not :choosing | :calling_talk(_) { return "\r" }
 
@@ -831,13 +833,13 @@ test "the classroom suggests a talk and other partners just when only a talk fit
 }
 
 // Tries holding each talk, with each kind of partner.
-fn can_teach_by_talking(current: lesson.Lesson) -> Bool {
+fn can_teach_by_talking(current: Lesson) -> Bool {
   for work in current.board {
     for changes_partners in [false, true] {
       var tried = copy current
       if changes_partners { tried.change_partners() }
       tried.talk_over(work) catch _ { continue }
-      if lesson.seats.any(seat => tried.child(seat) != current.child(seat)) { return true }
+      if seats.any(seat => tried.child(seat) != current.child(seat)) { return true }
     }
   }
 

@@ -1,7 +1,9 @@
 // Sentences about the children and how they took a step, for the classroom and the notes.
 import ./child { Obstacle }
-import ./lesson { Lesson, Activity, Seat, seats }
+import ./desks { Seat, seats }
+import ./lesson { Lesson }
 import ./problem { Idea }
+import ./record { Activity }
 import ./roster
 
 // Returns "A", "A and B" or "A, B and C".

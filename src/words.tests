@@ -1,5 +1,6 @@
 import ./catalog
 import ./child { Response }
+import ./desks { class_size }
 import ./rehearsal
 import ./samples { sample_lesson }
 
@@ -40,7 +41,7 @@ test "the class never says that it knows an idea that some of them don't" {
   for presenter in seats {
     heard = reaction(taught, taught.forecast(presenter, taught.board))
     expect heard.contains("We know that one!")
-      == (taught.count_understanding(taught.idea_of(presenter)) == lesson.class_size)
+      == (taught.count_understanding(taught.idea_of(presenter)) == class_size)
   }
 }
 

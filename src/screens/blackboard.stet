@@ -1,7 +1,8 @@
 // The board at the front of the room, and above it the class's number, the problem and the clock.
 import extra/term_ui as ui
 import extra/tui { Frame, Style }
-import ../lesson { Lesson, Seat, class_size }
+import ../desks { Seat, class_size }
+import ../lesson { Lesson }
 import ../problem { aim, board_panels }
 import ../roster
 import ./styles { run }

@@ -2,8 +2,10 @@
 import extra/term_ui as ui
 import extra/tui { Run, Style }
 import ../child { Child, Response }
-import ../lesson { Lesson, Activity, Pairing, Seat, desks_in_row, partner_of, seats }
+import ../desks { Pairing, Seat, desks_in_row, partner_of, seats }
+import ../lesson { Lesson }
 import ../problem { Idea, aim }
+import ../record { Activity }
 import ../roster
 import ./styles { run }
 

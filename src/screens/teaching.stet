@@ -2,8 +2,10 @@
 import extra/term_ui as ui
 import extra/tui { Run, Style }
 import ../app { App }
-import ../lesson { Lesson, Activity, Seat, max_saved, talk_minutes }
+import ../desks { Seat }
+import ../lesson { Lesson, max_saved, talk_minutes }
 import ../problem { Idea, board_panels }
+import ../record { Activity }
 import ../roster
 import ../words
 import ./blackboard
