@@ -29,9 +29,15 @@ pub fn Child.understands(self, idea: Idea) -> Bool { @understood.has(idea) }
 
 pub fn Child.believes_mistake(self) -> Bool { @wrote.is_mistake() and not @understands(@wrote) }
 
+// Whether a child's own mistake keeps them from the idea that's shown, as every claim states it.
+// The game itself uses `believes_mistake`.
+pub spec fn mistake_holds_back(wrote: Idea, has_seen_through: Bool, shown: Idea) -> Bool {
+  shown == aim and wrote is :x | :y and not has_seen_through
+}
+
 // Returns how the child takes a presentation of `idea`, with the ideas in `beside` on the board.
 pub fn Child.respond(self, problem: Problem, idea: Idea, beside: [Idea]) -> Response {
-  spec is_mistaken = @wrote is :x | :y and not @understood.has(@wrote)
+  spec is_held_back = mistake_holds_back(@wrote, @understood.has(@wrote), idea)
   claim if result is :followed(from) {
     @understood.has(from) and problem.allows_step(from, idea, beside.has(from))
   }
@@ -39,7 +45,7 @@ pub fn Child.respond(self, problem: Problem, idea: Idea, beside: [Idea]) -> Resp
   claim result is not :helped(_)
   claim (result is :followed(_))
     == (not @understood.has(idea)
-      and not (idea == aim and is_mistaken)
+      and not is_held_back
       and any from in @understood { problem.allows_step(from, idea, beside.has(from)) })
 
   // A child who doesn't follow is given the true reason.
@@ -51,8 +57,8 @@ pub fn Child.respond(self, problem: Problem, idea: Idea, beside: [Idea]) -> Resp
     is_near = any from in @understood { problem.is_close(from, idea) }
     match obstacle {
       :nothing_close => not is_near
-      :own_mistake => is_near and idea == aim and is_mistaken
-      :not_on_board(from) => not (idea == aim and is_mistaken)
+      :own_mistake => is_near and is_held_back
+      :not_on_board(from) => not is_held_back
         and @understood.has(from)
         and problem.is_close(from, idea)
         and not beside.has(from)
@@ -61,15 +67,15 @@ pub fn Child.respond(self, problem: Problem, idea: Idea, beside: [Idea]) -> Resp
 
   if @understands(idea) { return :already_knew }
 
-  is_held_back = idea == aim and @believes_mistake()
-  if not is_held_back and @foothold(problem, idea, beside) is some(from) { return :followed(from) }
+  is_blocked = idea == aim and @believes_mistake()
+  if not is_blocked and @foothold(problem, idea, beside) is some(from) { return :followed(from) }
   if @understands(aim) { return :at_aim }
 
   close = @understood.last_where(from => problem.reach(from, idea) != :too_far)
     else return :left_behind(:nothing_close)
 
   // Their own mistake comes before the board, since no work that's up there would help this child.
-  :left_behind(if is_held_back { :own_mistake } else { :not_on_board(close) })
+  :left_behind(if is_blocked { :own_mistake } else { :not_on_board(close) })
 }
 
 // Returns how the child takes a talk about `idea`, with the ideas in `beside` in the other work on
@@ -82,7 +88,7 @@ pub fn Child.respond_in_talk(
   partner: Child,
 ) -> Response {
   spec presented = @respond(problem, idea, beside)
-  spec is_held_back = idea == aim and @wrote is :x | :y and not @understood.has(@wrote)
+  spec is_held_back = mistake_holds_back(@wrote, @understood.has(@wrote), idea)
   claim result is :helped(_) or result == presented
 
   // A partner helps just when they can, and the second look wasn't enough.

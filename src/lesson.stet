@@ -1,9 +1,10 @@
-// A lesson in progress: the notebooks, the board, the clock and what each step did.
+// A lesson in progress: the notebooks, the board and the clock, and the moves that change them.
 must not panic
 
 import ./child { Child }
 import ./desks { Pairing, Seat, class_size, partner_of, seats }
-import ./problem { Idea, Problem, aim, board_panels }
+import ./following { History }
+import ./problem { Idea, Problem, board_panels }
 import ./record { Activity, Notebooks, is_recorded, minutes_spent }
 
 pub const max_saved = 3
@@ -41,14 +42,14 @@ pub type Lesson {
   // Every step taught just the children who could follow it at the time.
   claim every step, activity in @activities {
     every seat: Seat {
-      is_fair(@problem.value, @notebooks, @activities[..step], activity, seat)
+      History(@problem.value, @notebooks, @activities[..step]).is_fair(activity, seat)
     }
   }
 
   // The reason that's recorded for each of the others was true at the time.
   claim every step, activity in @activities {
     every seat: Seat {
-      has_true_reason(@problem.value, @notebooks, @activities[..step], activity, seat)
+      History(@problem.value, @notebooks, @activities[..step]).has_true_reason(activity, seat)
     }
   }
 
@@ -75,124 +76,6 @@ pub type Lesson {
         })
   }
 
-// Whether a child understands an idea after the `earlier` steps.
-pub spec fn holds(
-  problem: Problem,
-  notebooks: Notebooks,
-  earlier: [Activity],
-  seat: Seat,
-  idea: Idea,
-) -> Bool {
-  idea == problem.starting_idea(notebooks[seat].idea) or any activity in earlier {
-    notebooks[activity.author].idea == idea
-      and activity.responses[seat] is :followed(_) | :helped(_)
-  }
-}
-
-// Whether a child could step from an idea to the one in `activity`: they hold it, it's close, and
-// it's still on the board if it has to be.
-pub spec fn is_foothold(
-  problem: Problem,
-  notebooks: Notebooks,
-  earlier: [Activity],
-  activity: Activity,
-  seat: Seat,
-  from: Idea,
-) -> Bool {
-  is_on_board = any work in activity.beside { notebooks[work].idea == from }
-  holds(problem, notebooks, earlier, seat, from)
-    and problem.allows_step(from, notebooks[activity.author].idea, is_on_board)
-}
-
-// Whether a child could take that step in a talk, whatever is on the board: they hold the idea,
-// it's close, and their partner already held the one in `activity`, which isn't a mistake.
-pub spec fn is_foothold_with_partner(
-  problem: Problem,
-  notebooks: Notebooks,
-  earlier: [Activity],
-  activity: Activity,
-  seat: Seat,
-  from: Idea,
-) -> Bool {
-  shown = notebooks[activity.author].idea
-  activity.kind is :talk
-    and shown is not :x | :y
-    and holds(problem, notebooks, earlier, partner_of(seat, activity.pairing), shown)
-    and holds(problem, notebooks, earlier, seat, from)
-    and problem.is_close(from, shown)
-}
-
-// Whether a child followed from a foothold, with their partner's help only if they needed it, or
-// else had a good reason not to.
-spec fn is_fair(
-  problem: Problem,
-  notebooks: Notebooks,
-  earlier: [Activity],
-  activity: Activity,
-  seat: Seat,
-) -> Bool {
-  (shown, wrote) = (notebooks[activity.author].idea, notebooks[seat].idea)
-  is_mistaken = wrote is :x | :y and not holds(problem, notebooks, earlier, seat, wrote)
-  is_open =
-    not holds(problem, notebooks, earlier, seat, shown) and not (shown == aim and is_mistaken)
-
-  has_none_alone = every from: Idea {
-    not is_foothold(problem, notebooks, earlier, activity, seat, from)
-  }
-
-  match activity.responses[seat] {
-    :followed(from) => is_open and is_foothold(problem, notebooks, earlier, activity, seat, from)
-    :helped(from) => is_open
-      and has_none_alone
-      and is_foothold_with_partner(problem, notebooks, earlier, activity, seat, from)
-    else => not is_open
-      or (has_none_alone and every from: Idea {
-        not is_foothold_with_partner(problem, notebooks, earlier, activity, seat, from)
-      })
-  }
-}
-
-// Whether a child is said to have known an idea just when they did, and to be at the aim only if
-// they were. Any obstacle was real, and stopped a child who wasn't at the aim.
-spec fn has_true_reason(
-  problem: Problem,
-  notebooks: Notebooks,
-  earlier: [Activity],
-  activity: Activity,
-  seat: Seat,
-) -> Bool {
-  (shown, wrote) = (notebooks[activity.author].idea, notebooks[seat].idea)
-  knew = holds(problem, notebooks, earlier, seat, shown)
-  was_at_aim = holds(problem, notebooks, earlier, seat, aim)
-  needs_help = not knew and not was_at_aim
-  is_near = any from: Idea {
-    holds(problem, notebooks, earlier, seat, from) and problem.is_close(from, shown)
-  }
-
-  is_held_back =
-    shown == aim and wrote is :x | :y and not holds(problem, notebooks, earlier, seat, wrote)
-
-  match activity.responses[seat] {
-    :already_knew => knew
-    :followed(_) | :helped(_) => not knew
-    :at_aim => not knew and was_at_aim
-    :left_behind(:nothing_close) => needs_help and not is_near
-    :left_behind(:own_mistake) => needs_help and is_near and is_held_back
-    :left_behind(:not_on_board(from)) => needs_help
-      and not is_held_back
-      and holds(problem, notebooks, earlier, seat, from)
-      and problem.is_close(from, shown)
-      and every work in activity.beside { notebooks[work].idea != from }
-  }
-}
-
-// Whether this work is on the board and hasn't been talked over, and a minute is left.
-spec fn allows_talk(current: Lesson, work: Seat) -> Bool {
-  current.board.has(work)
-    and not is_recorded(current.activities, :talk, work)
-    and minutes_spent(current.notebooks, current.activities) < current.problem.minutes
-}
-
 pub fn Lesson.new(
   take problem: Frozen<Problem>,
   take notebooks: Notebooks,
@@ -203,6 +86,8 @@ pub fn Lesson.new(
 
   Lesson { problem, notebooks, pile }
 }
+
+spec fn Lesson.so_far(self) -> History { History(@problem.value, @notebooks, @activities) }
 
 pub fn Lesson.idea_of(self, seat: Seat) -> Idea { @notebooks[seat].idea }
 
@@ -227,9 +112,7 @@ pub fn Lesson.panels_used(self, works: [Seat]) -> Int {
 // Returns the child as they are now, with their ideas in the order that they learned them.
 pub fn Lesson.child(self, seat: Seat) -> Child {
   claim result.wrote == @notebooks[seat].idea
-  claim every idea: Idea {
-    result.understood.has(idea) == holds(@problem.value, @notebooks, @activities, seat, idea)
-  }
+  claim every idea: Idea { result.understood.has(idea) == @so_far().holds(seat, idea) }
 
   wrote = @idea_of(seat)
   var understood: List<Idea> = [@problem.starting_idea(wrote)]
@@ -266,6 +149,13 @@ pub fn Lesson.has_time_for_a_notebook(self) -> Bool {
   @pile.any(seat => @has_time_for(seat)) or @saved.any(seat => @has_time_for(seat))
 }
 
+// Whether this work is on the board and hasn't been talked over, and a minute is left.
+spec fn allows_talk(current: Lesson, work: Seat) -> Bool {
+  current.board.has(work)
+    and not is_recorded(current.activities, :talk, work)
+    and minutes_spent(current.notebooks, current.activities) < current.problem.minutes
+}
+
 // Returns whether this work can be talked over now, and with these partners that would bring
 // somebody a new idea.
 pub fn Lesson.is_worth_a_talk(self, work: Seat, pairing: Pairing) -> Bool {
@@ -298,13 +188,9 @@ pub fn Lesson.is_over(self) -> Bool {
 
 // Returns what would happen if this child presented now.
 pub fn Lesson.forecast(self, presenter: Seat, erasing: [Seat]) -> Activity {
-  claim every seat: Seat {
-    is_fair(@problem.value, @notebooks, @activities, result, seat)
-  }
+  claim every seat: Seat { @so_far().is_fair(result, seat) }
 
-  claim every seat: Seat {
-    has_true_reason(@problem.value, @notebooks, @activities, result, seat)
-  }
+  claim every seat: Seat { @so_far().has_true_reason(result, seat) }
 
   // A wrong answer with nothing to compare it with teaches nobody.
   claim if @notebooks[presenter].idea is :x | :y and @board.all(work => erasing.has(work)) {
@@ -323,15 +209,9 @@ pub fn Lesson.forecast(self, presenter: Seat, erasing: [Seat]) -> Activity {
 // Returns what would happen if these partners talked over this work now.
 pub fn Lesson.talk_forecast(self, work: Seat, pairing: Pairing) -> Activity {
   claim result.pairing == pairing
-  claim every seat: Seat {
-    is_fair(@problem.value, @notebooks, @activities, result, seat)
-  } by {
-    cases result.responses[seat]
-  }
+  claim every seat: Seat { @so_far().is_fair(result, seat) } by { cases result.responses[seat] }
 
-  claim every seat: Seat {
-    has_true_reason(@problem.value, @notebooks, @activities, result, seat)
-  }
+  claim every seat: Seat { @so_far().has_true_reason(result, seat) }
 
   // Talking about a wrong answer with nothing to compare it with teaches nobody.
   claim if @notebooks[work].idea is :x | :y and @board.all(other => other == work) {

@@ -1,4 +1,5 @@
 import ./child { Response }
+import ./problem { aim }
 import ./roster
 import ./samples { class_42_after, sample_lesson, seat_of }
 

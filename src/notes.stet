@@ -2,6 +2,7 @@
 part proofs/notes
 
 import ./desks { Seat, partner_of, seats }
+import ./following { History }
 import ./lesson { Lesson }
 import ./problem { Idea, aim }
 import ./record { Activity }
@@ -27,13 +28,8 @@ pub data Line { tone: Tone, text: Text }
 pub data Entry { heading: Text, lines: List<Line> }
 
 spec fn held_after(taught: Lesson, steps: Int, seat: Seat, idea: Idea) -> Bool {
-  lesson.holds(
-    taught.problem.value,
-    taught.notebooks,
-    taught.activities.first_items(steps),
-    seat,
-    idea,
-  )
+  History(taught.problem.value, taught.notebooks, taught.activities.first_items(steps))
+    .holds(seat, idea)
 }
 
 // Whether `presentation` is where the work of this step was put on the board.
@@ -48,16 +44,12 @@ spec fn is_presentation_of(taught: Lesson, step: Size, presentation: Size) -> Bo
 // Whether the child could take this step alone, or else only with the partner who's named.
 spec fn is_truly_credited(taught: Lesson, gain: Gain) -> Bool {
   activity = taught.activities.get(gain.step) else return false
-  (chosen, notebooks) = (taught.problem.value, taught.notebooks)
-  earlier = taught.activities[..gain.step]
-  partner = gain.partner
-    else return lesson.is_foothold(chosen, notebooks, earlier, activity, gain.seat, gain.from)
+  before = History(taught.problem.value, taught.notebooks, taught.activities[..gain.step])
+  partner = gain.partner else return before.is_foothold(activity, gain.seat, gain.from)
 
   partner == partner_of(gain.seat, activity.pairing)
-    and lesson.is_foothold_with_partner(chosen, notebooks, earlier, activity, gain.seat, gain.from)
-    and every from: Idea {
-      not lesson.is_foothold(chosen, notebooks, earlier, activity, gain.seat, from)
-    }
+    and before.is_foothold_with_partner(activity, gain.seat, gain.from)
+    and every from: Idea { not before.is_foothold(activity, gain.seat, from) }
 }
 
 spec fn is_caused(taught: Lesson, gain: Gain) -> Bool {
