@@ -52,7 +52,7 @@ table explain(refusal: Refusal) -> Str {
 }
 
 pub fn App.new(class_number: u32, problem_number: Size = 0) -> App {
-  dealt = roster.deal(Frozen.of(catalog.problems[problem_number]), class_number)
+  dealt = roster.deal(catalog.problems[problem_number], class_number)
   App { class_number, problem_number, lesson: copy dealt, dealt }
 }
 

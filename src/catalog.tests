@@ -44,7 +44,7 @@ test "the aim and both mistakes can be reached from every idea" {
 
 test "every class has just one child who wrote the aim, as the plan says" (class_number: u32) {
   for each_problem in problems {
-    dealt = roster.deal(Frozen.of(each_problem), class_number)
+    dealt = roster.deal(each_problem, class_number)
     expect not dealt.is_over() and dealt.count_understanding(aim) == 1
   }
 }

@@ -1,6 +1,5 @@
-import ./catalog
 import ./rehearsal { teach_in_order }
-import ./samples { class_42_after, sample_lesson, short_lesson }
+import ./samples { any_lesson, class_42_after, sample_lesson, short_lesson }
 
 fn taught_by(order: [Seat]) -> Lesson {
   teach_in_order(sample_lesson(), order) else panic("that order can't be taught")
@@ -71,8 +70,7 @@ test "a teacher who had the right order, but erased the wrong work, is told what
 
 // This reads only the adviser's words, as a player would.
 test "doing all that the adviser says brings as many to the aim as promised" (class_number: u32) {
-  chosen = catalog.problems[class_number % catalog.problems.size]
-  dealt = roster.deal(Frozen.of(chosen), class_number)
+  dealt = any_lesson(class_number)
   sentences = text_of(closing(dealt, rehearsal.best_lesson(dealt)))
   promise = sentences.first_where(sentence => sentence.contains("would have brought"))
     else panic("no order was suggested")

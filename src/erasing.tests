@@ -1,6 +1,6 @@
 import ./catalog
 import ./roster
-import ./samples { sample_lesson, seat_of }
+import ./samples { any_lesson, sample_lesson, seat_of }
 
 // The board has A, which takes three panels, and then B and G, which take two each.
 fn with_full_board() -> Lesson {
@@ -24,7 +24,7 @@ test "the suggestion keeps the work that the class needs, and otherwise the newe
 }
 
 test "in a tie, the newest work is kept, and the oldest may be too" {
-  var current = roster.deal(Frozen.of(catalog.problems[0]), 8226)
+  var current = roster.deal(catalog.problems[0], 8226)
   for _ in 0..3 { current.invite(current.pile[0], []) }
 
   (nao, umi, wataru) = (seat_of("Nao"), seat_of("Umi"), seat_of("Wataru"))
@@ -37,8 +37,7 @@ test "in a tie, the newest work is kept, and the oldest may be too" {
 test "no way of making room lets more follow than the suggestion, or as many with newer work kept" (
   class_number: u32,
 ) {
-  chosen = catalog.problems[class_number % catalog.problems.size]
-  var current = roster.deal(Frozen.of(chosen), class_number)
+  var current = any_lesson(class_number)
   for presenter in copy current.pile {
     suggested = suggestion(current, presenter)
     most = current.forecast(presenter, suggested).followers().size

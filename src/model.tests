@@ -1,7 +1,6 @@
 // Plays random lessons beside a plain model, which is written from the rules in NOTES.md and
 // README.md. It reads a problem's data, and calls none of the game's logic.
 import random
-import ./catalog
 import ./child { Obstacle, Response }
 import ./comments
 import ./desks { Pairing, Seat, seats }
@@ -11,6 +10,7 @@ import ./problem { Idea, Problem }
 import ./record { Activity, Notebook }
 import ./rehearsal
 import ./roster
+import ./samples { any_lesson }
 
 type Model {
   problem: Problem,
@@ -205,8 +205,7 @@ fn move_in_both(edit rng: random.Rng, edit real: Lesson, edit model: Model) {
 
 test "a lesson and its notes agree with the model after every move" (seed: u32) {
   var rng = random.new(seed)
-  chosen = catalog.problems[rng.below(catalog.problems.size)]
-  dealt = roster.deal(Frozen.of(chosen), seed)
+  dealt = any_lesson(seed)
   var real = copy dealt, model = Model.new(dealt)
   for _ in 0..60 {
     move_in_both(edit rng, edit real, edit model)

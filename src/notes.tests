@@ -15,8 +15,7 @@ fn entry_for(taught: Lesson, name: Str) -> Entry {
 // Has these children of a class present in this order, saving their notebooks and no others.
 fn taught_to(class_number: Int, chosen: Problem, presenters: [Str]) -> Lesson {
   order = presenters.map(name => seat_of(name))
-  teach_in_order(roster.deal(Frozen.of(chosen), class_number), order)
-    else panic("that order can't be taught")
+  teach_in_order(roster.deal(chosen, class_number), order) else panic("that order can't be taught")
 }
 
 test "a step's entry names who followed, from where, and why the others didn't" {

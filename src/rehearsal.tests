@@ -1,10 +1,9 @@
 import ./catalog
+import ./problems/division { origami }
+import ./problems/fractions { barley_tea }
+import ./problems/subtraction { persimmons }
 import ./roster
-import ./samples { sample_lesson, short_lesson }
-
-fn deal(problem_number: Size, class_number: Int) -> Lesson {
-  roster.deal(Frozen.of(catalog.problems[problem_number]), class_number)
-}
+import ./samples { any_lesson, sample_lesson, short_lesson }
 
 test "an order is taught by saving the notebooks that come up too early" {
   expect teach_in_order(sample_lesson(), [0, 3, 2]) == short_lesson()
@@ -17,18 +16,18 @@ test "an order can't be taught if it needs a fourth saved notebook, or more minu
 }
 
 test "in class 3 of 72 ÷ 3, a talk brings the last child to the aim" {
-  expect search(deal(2, 3), [:presentation]).outcome.count_understanding(aim) == 15
-  expect best_lesson(deal(2, 3)).count_understanding(aim) == 16
+  expect search(roster.deal(origami, 3), [:presentation]).outcome.count_understanding(aim) == 15
+  expect best_lesson(roster.deal(origami, 3)).count_understanding(aim) == 16
 }
 
 test "an order without talks is kept where talks crowd it out of the search" {
-  (dealt, reached) = each((deal(0, 71), 16), (deal(3, 19), 15))
+  (dealt, reached) = each((roster.deal(persimmons, 71), 16), (roster.deal(barley_tea, 19), 15))
   expect search(dealt, Kind.all).outcome.count_understanding(aim) < reached
   expect best_lesson(dealt).count_understanding(aim) == reached
 }
 
 test "talks never make the advice worse, and each one teaches somebody" (class_number: u32) {
-  dealt = deal(class_number % catalog.problems.size, class_number)
+  dealt = any_lesson(class_number)
   (best, plain) = (best_lesson(dealt), search(dealt, [:presentation]).outcome)
   expect best.count_understanding(aim) >= plain.count_understanding(aim)
   expect best.activities.all(
@@ -39,7 +38,7 @@ test "talks never make the advice worse, and each one teaches somebody" (class_n
 
 // These two keep the game worth playing when a problem's steps or minutes are changed.
 test "a good order brings nearly everyone to the aim, and has a mistake in it" {
-  dealt = deal(each(0..catalog.problems.size), each(1..4))
+  dealt = roster.deal(catalog.problems[each(0..catalog.problems.size)], each(1..4))
   best = best_lesson(dealt)
   expect best.count_understanding(aim) >= 14
   expect best.presenters().any(seat => dealt.idea_of(seat).is_mistake())
@@ -47,7 +46,7 @@ test "a good order brings nearly everyone to the aim, and has a mistake in it" {
 }
 
 test "inviting children as they come brings few to the aim" {
-  chosen = Frozen.of(catalog.problems[each(0..catalog.problems.size)])
+  chosen = catalog.problems[each(0..catalog.problems.size)]
   var reached = 0
   for class_number in 1..=50 {
     var current = roster.deal(chosen, class_number)

@@ -23,7 +23,7 @@ const manners: [Manner; 6] = [:usual, :usual, :usual, :brisk, :unhurried, :large
 pub fn name(seat: Seat) -> Str { names[seat] }
 
 // The same problem and class number always give the same notebooks, in the same order.
-pub fn deal(take problem: Frozen<Problem>, class_number: Int) -> Lesson {
+pub fn deal(take problem: Problem, class_number: Int) -> Lesson {
   var rng = random.stream(class_number, problem.grade)
   var ideas = copy Idea.all + rng.sample(problem.common_ideas, class_size - Idea.all.size)
   rng.shuffle(edit ideas)
@@ -34,7 +34,7 @@ pub fn deal(take problem: Frozen<Problem>, class_number: Int) -> Lesson {
 
   var pile = copy seats
   rng.shuffle(edit pile)
-  Lesson.new(problem, notebooks, pile)
+  Lesson.new(Frozen.of(problem), notebooks, pile)
 }
 
 fn notebook(method: Method, manner: Manner) -> Notebook {

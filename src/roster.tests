@@ -3,7 +3,7 @@ import ./problems/division { origami }
 import ./problems/subtraction { persimmons }
 
 test "every child's notebook comes up once, and every idea is in one" (class_number: Int) {
-  dealt = deal(Frozen.of(catalog.problems[each(0..catalog.problems.size)]), class_number)
+  dealt = deal(catalog.problems[each(0..catalog.problems.size)], class_number)
   expect dealt.pile.sorted() == seats
   expect Idea.all.all(idea => seats.any(seat => dealt.idea_of(seat) == idea))
 }
@@ -20,14 +20,14 @@ test "a child takes a minute more or less than usual, or one more panel, or neit
 }
 
 test "a class number gives the same class again, and the next one gives another" {
-  first = deal(Frozen.of(persimmons), 7)
-  expect deal(Frozen.of(persimmons), 7) == first
-  expect deal(Frozen.of(persimmons), 8).notebooks != first.notebooks
-  expect deal(Frozen.of(persimmons), 8).pile != first.pile
+  first = deal(persimmons, 7)
+  expect deal(persimmons, 7) == first
+  expect deal(persimmons, 8).notebooks != first.notebooks
+  expect deal(persimmons, 8).pile != first.pile
 }
 
 test "a class's notebooks come up in another order for another problem" {
-  expect deal(Frozen.of(persimmons), 7).pile != deal(Frozen.of(origami), 7).pile
+  expect deal(persimmons, 7).pile != deal(origami, 7).pile
 }
 
 test "no two children share a name" { expect Set.of(seats.map(seat => name(seat))).size == 16 }

@@ -1,4 +1,5 @@
 // Classes that the tests share.
+import ./catalog
 import ./desks { Seat, class_size, seats }
 import ./lesson { Lesson }
 import ./problem { Idea }
@@ -17,6 +18,11 @@ pub fn sample_lesson() -> Lesson {
   })
 
   Lesson.new(Frozen.of(persimmons), notebooks, seats)
+}
+
+// Deals one of the problems to this class. It's for tests whose class number is generated.
+pub fn any_lesson(class_number: u32) -> Lesson {
+  roster.deal(catalog.problems[class_number % catalog.problems.size], class_number)
 }
 
 // Returns the sample lesson after Aoi has shown A, Goro D, and Emi G in place of A.
@@ -38,7 +44,7 @@ pub fn seat_of(name: Str) -> Seat {
 // else "change partners". The teacher moves on from any notebook that isn't named, and erases
 // nothing.
 pub fn class_42_after(moves: [Str]) -> Lesson {
-  var taught = roster.deal(Frozen.of(persimmons), 42)
+  var taught = roster.deal(persimmons, 42)
   for move in moves {
     if move == "change partners" {
       taught.change_partners()

@@ -36,7 +36,7 @@ test "the class says so when everyone knew it already" {
 
 // After a good lesson hardly anyone can be left behind, though many ideas are still new to them.
 test "the class never says that it knows an idea that some of them don't" {
-  dealt = roster.deal(Frozen.of(catalog.problems[each(0..catalog.problems.size)]), each(1..4))
+  dealt = roster.deal(catalog.problems[each(0..catalog.problems.size)], each(1..4))
   taught = rehearsal.best_lesson(dealt)
   for presenter in seats {
     heard = reaction(taught, taught.forecast(presenter, taught.board))
