@@ -1,8 +1,11 @@
-import ./rehearsal { teach_in_order }
-import ./samples { any_lesson, class_42_after, sample_lesson, short_lesson }
+import ./rehearsal
+import ./samples {
+  Move, any_lesson, class_42, sample_lesson, short_lesson, taught_in_order, taught_with,
+}
 
-fn taught_by(order: [Seat]) -> Lesson {
-  teach_in_order(sample_lesson(), order) else panic("that order can't be taught")
+// This brings 11 to the aim, where the short lesson brings 8.
+fn better_lesson() -> Lesson {
+  taught_in_order(sample_lesson(), ["Aoi", "Goro", "Hana", "Emi"])
 }
 
 fn text_of(entries: [Entry]) -> List<Text> {
@@ -10,7 +13,7 @@ fn text_of(entries: [Entry]) -> List<Text> {
 }
 
 test "the comments count who got there, and suggest a better order" {
-  expect text_of(closing(short_lesson(), taught_by([0, 3, 4, 2]))) == [
+  expect text_of(closing(short_lesson(), better_lesson())) == [
     "8 of 16 children reached the aim",
     "A good start, but some children needed one more stepping stone.",
     "A → D → G took 11 of your 21 minutes.",
@@ -33,35 +36,35 @@ test "each verdict begins and ends where it should" {
 }
 
 test "another order is suggested even if it brings just one more child to the aim" {
-  comments = text_of(closing(taught_by([3, 2]), taught_by([5, 2])))
+  taught = taught_in_order(sample_lesson(), ["Goro", "Emi"])
+  comments = text_of(closing(taught, taught_in_order(sample_lesson(), ["Itsuki", "Emi"])))
   expect comments[0] == "5 of 16 children reached the aim"
   expect comments[1].starts_with("A fine lesson.")
   expect comments.has("E → G would have brought 6 to the aim.")
 }
 
 test "the comments say whether a mistake was well timed" {
-  expect text_of(closing(taught_by([0, 4]), short_lesson()))
+  expect text_of(closing(taught_in_order(sample_lesson(), ["Aoi", "Hana"]), short_lesson()))
     .has("At step 2, Hana's mistake, X, helped 11 children.")
-  expect text_of(closing(taught_by([4, 0]), short_lesson()))
+  expect text_of(closing(taught_in_order(sample_lesson(), ["Hana", "Aoi"]), short_lesson()))
     .has("At step 1, Hana's mistake, X, helped nobody.")
 }
 
 test "no other order is suggested to a teacher who did as well or better" {
-  comments = text_of(closing(each(short_lesson(), taught_by([0, 3, 4, 2])), short_lesson()))
+  comments = text_of(closing(each(short_lesson(), better_lesson()), short_lesson()))
   expect comments[1].starts_with("A beautiful lesson")
     and not comments.any(text => text.starts_with("Another order"))
 }
 
 test "a teacher who had the right order, but erased the wrong work, is told what to erase" {
-  var taught = sample_lesson()
-  taught.invite(0, [])
-  taught.hand_back(1)
-  taught.save()
-  taught.invite(3, [])
-  taught.invite(4, [0, 3])
-  taught.invite(2, [])
+  taught = taught_with(sample_lesson(), [
+    :invite("Aoi"),
+    :invite("Goro"),
+    :invite_erasing("Hana", ["Aoi", "Goro"]),
+    :invite("Emi"),
+  ])
 
-  comments = text_of(closing(taught, taught_by([0, 3, 4, 2])))
+  comments = text_of(closing(taught, better_lesson()))
   expect comments[0] == "1 of 16 children reached the aim"
   expect comments.has("A → D → X → G took 14 of your 21 minutes.")
   expect comments.has("A → D → X → G would have brought 11 to the aim.")
@@ -75,69 +78,52 @@ test "doing all that the adviser says brings as many to the aim as promised" (cl
   promise = sentences.first_where(sentence => sentence.contains("would have brought"))
     else panic("no order was suggested")
 
-  // Unless the promise says how partners sit, it has to hold however they sit in each talk.
-  is_pairing_given = promise.contains("partners side by side")
-  free_talks = if is_pairing_given { 0 } else { promise.count("talk about") }
-  for changes in 0..(1 << free_talks) {
-    reached = as_advised(dealt, sentences, changes).count_understanding(aim)
-    expect promise.contains("would have brought {reached} to the aim")
-  }
+  reached = taught_with(dealt, advised_moves(sentences)).count_understanding(aim)
+  expect promise.contains("would have brought {reached} to the aim")
 
-  expect is_pairing_given == sentences.any(sentence => sentence.contains("talk over"))
+  // Those moves never change partners, so the promise has to say so if there's a talk.
+  expect promise.contains("partners side by side")
+    == sentences.any(sentence => sentence.contains("talk over"))
 }
 
-// Teaches the lesson that's advised. `changes` has a bit for each talk, to change partners first.
-fn as_advised(dealt: Lesson, sentences: [Text], changes: Int) -> Lesson {
-  var current = dealt, talks_held = 0
+fn advised_moves(sentences: [Text]) -> List<Move> {
   advice = sentences.join(" ")
-  presenters = named_after(advice, "That's ")
-  for presenter in presenters {
-    while not current.hand().has(presenter) {
-      up = current.pile[0]
-      if presenters.has(up) { current.save() } else { current.hand_back(up) }
-    }
-
-    erased = named_after(advice, "For {roster.name(presenter)}, erase ")
-    expect current.invite(presenter, erased) succeeds
-
-    for work in talks_after(sentences, presenter) {
-      expect not current.is_over()
-      if ((changes >> talks_held) & 1) == 1 { current.change_partners() }
-      expect current.talk_over(work) succeeds
-      talks_held += 1
-    }
-  }
-
-  current
+  named_after(advice, "That's ").flat_map(presenter => {
+    erased = named_after(advice, "For {presenter}, erase ")
+    talks = talks_after(sentences, presenter).map(author => Move.talk(author))
+    [Move.invite_erasing(presenter, erased)] + talks
+  })
 }
 
-// Returns the work that the advice says to talk over once this child has presented.
-fn talks_after(sentences: [Text], presenter: Seat) -> List<Seat> {
-  var works = List<Seat>(), is_due = false
+// Returns whose work the advice says to talk over once this child has presented.
+fn talks_after(sentences: [Text], presenter: Str) -> List<Text> {
+  var authors = List<Text>(), is_due = false
   for sentence in sentences {
-    is_due = sentence.starts_with("After {roster.name(presenter)} presents,")
+    is_due = sentence.starts_with("After {presenter} presents,")
       or (is_due and sentence.starts_with("Then "))
-    if is_due { works += named_after(sentence, "talk over ") }
+    if is_due { authors += named_after(sentence, "talk over ") }
   }
 
-  works
+  authors
 }
 
 // Returns the children in the rest of the sentence that has this opening, in the order named.
-fn named_after(text: Str, opening: Str) -> List<Seat> {
+fn named_after(text: Str, opening: Str) -> List<Text> {
   rest = text.cut_text(opening).1 else return []
   rest.cut('.').0.words().filter_map(word => {
-    seats.first_where(seat => word.starts_with(roster.name(seat)))
+    seats
+      .first_where(seat => word.starts_with(roster.name(seat)))
+      .map(seat => Text(roster.name(seat)))
   })
 }
 
 test "a lesson with no steps isn't told that they were too steep" {
-  comments = text_of(closing(sample_lesson(), taught_by([0, 3, 4, 2])))
+  comments = text_of(closing(sample_lesson(), better_lesson()))
   expect comments[1] == "Nobody presented G, so the class never had the chance to reach it."
 }
 
 test "the comments count a talk in the order, in the minutes and in what a mistake did" {
-  taught = class_42_after(["invite Aoi", "invite Taro", "talk Aoi"])
+  taught = taught_with(class_42(), [:invite("Aoi"), :invite("Taro"), :talk("Aoi")])
   comments = text_of(closing(taught, taught))
   expect comments.has("X → A → talk about X took 7 of your 21 minutes.")
   expect comments.has("At step 1, Aoi's mistake, X, helped nobody.")
@@ -146,10 +132,15 @@ test "the comments count a talk in the order, in the minutes and in what a mista
 }
 
 test "the advice says when to hold each talk, and about whose work" {
-  var rehearsed = taught_by([0, 2, 3])
-  rehearsed.talk_over(2)
-  rehearsed.talk_over(3)
-  rehearsed.invite(4, [2])
+  rehearsed = taught_with(sample_lesson(), [
+    :invite("Aoi"),
+    :invite("Emi"),
+    :invite("Goro"),
+    :talk("Emi"),
+    :talk("Goro"),
+    :invite_erasing("Hana", ["Emi"]),
+  ])
+
   expect text_of(closing(sample_lesson(), rehearsed)).last_items(6) == [
     "A → G → D → talk about G → talk about D → X would have brought 8 to the aim, "
       + "with partners side by side throughout.",

@@ -1,7 +1,7 @@
 import ./child { Response }
 import ./problem { aim }
 import ./roster
-import ./samples { class_42_after, sample_lesson, seat_of }
+import ./samples { class_42, sample_lesson, seat_of, taught_with }
 
 test "a presentation takes its minutes and its panels, and teaches those who can follow" {
   var lesson = sample_lesson()
@@ -97,7 +97,7 @@ fn who(taught: Lesson, response: Response) -> Text {
 }
 
 test "a talk takes a minute, and partners stand in for work that isn't on the board" {
-  taught = class_42_after(["invite Taro", "talk Taro"])
+  taught = taught_with(class_42(), [:invite("Taro"), :talk("Taro")])
   expect who(taught, :helped(:c)) == "Itsuki Umi" and taught.activities[1].followers().size == 2
   expect who(taught, :left_behind(:nothing_close)) == "Goro Jun Nao"
   expect who(taught, :at_aim) == "Mei"
@@ -106,7 +106,7 @@ test "a talk takes a minute, and partners stand in for work that isn't on the bo
 }
 
 test "a talk is a second look, beside work that went up later" {
-  taught = class_42_after(["invite Mei", "invite Yui", "talk Mei"])
+  taught = taught_with(class_42(), [:invite("Mei"), :invite("Yui"), :talk("Mei")])
   expect taught.activities[0].followers().is_empty()
   expect who(taught, :followed(:d)) == "Riku Sora Taro Yui" and who(taught, :helped(:e)) == "Nao"
   expect who(taught, :left_behind(:own_mistake)) == "Aoi Ken"
@@ -116,14 +116,14 @@ test "a talk is a second look, beside work that went up later" {
 }
 
 test "a talk rescues a mistake that went up too early" {
-  taught = class_42_after(["invite Aoi", "invite Taro", "talk Aoi"])
+  taught = taught_with(class_42(), [:invite("Aoi"), :invite("Taro"), :talk("Aoi")])
   expect taught.activities[0].followers().is_empty()
   expect who(taught, :followed(:a)) == "Aoi Daiki Emi Hana Ken Riku Sora Taro Wataru Yui"
   expect who(taught, :left_behind(:not_on_board(:e))) == "Jun Nao"
 }
 
 test "a partner who has seen through a mistake is no help with it" {
-  taught = class_42_after(["save Aoi", "invite Nao", "invite Aoi", "talk Aoi"])
+  taught = taught_with(class_42(), [:invite("Nao"), :invite("Aoi"), :talk("Aoi")])
   expect taught.activities[2].followers().is_empty() and taught.minutes_left() == 14
   expect who(taught, :left_behind(:not_on_board(:a))) == "Aoi Ken Riku Sora Taro"
   expect who(taught, :left_behind(:not_on_board(:d))) == "Yui"
@@ -131,14 +131,14 @@ test "a partner who has seen through a mistake is no help with it" {
 }
 
 test "a partner who's at the aim can't get a child past their own mistake" {
-  taught = class_42_after(["invite Nao", "invite Mei", "talk Mei"])
+  taught = taught_with(class_42(), [:invite("Nao"), :invite("Mei"), :talk("Mei")])
   expect taught.activities[2].followers().is_empty()
   expect taught.activities[2].responses[seat_of("Emi")] == :left_behind(:own_mistake)
   expect taught.child(seat_of("Goro")).understands(aim)
 }
 
 test "a partner doesn't pass on what they only learn in the same talk" {
-  taught = class_42_after(["invite Itsuki", "invite Goro", "talk Itsuki"])
+  taught = taught_with(class_42(), [:invite("Itsuki"), :invite("Goro"), :talk("Itsuki")])
   expect who(taught, :followed(:f)) == "Jun Nao" and who(taught, :helped(:a)) == "Aoi Taro"
   expect who(taught, :left_behind(:not_on_board(:a))) == "Ken Riku Sora"
   expect who(taught, :left_behind(:nothing_close)) == "Yui"
@@ -178,29 +178,31 @@ test "a talk can take the last minute, and no more" {
 }
 
 test "after a change of partners, a talk brings other children along" {
-  taught = class_42_after(["invite Itsuki", "change partners", "talk Itsuki"])
+  taught = taught_with(class_42(), [:invite("Itsuki"), :change_partners, :talk("Itsuki")])
   expect who(taught, :helped(:a)) == "Aoi Ken Riku" and taught.activities[1].followers().size == 3
   expect who(taught, :left_behind(:not_on_board(:a))) == "Sora Taro"
   expect taught.minutes_left() == 17 and taught.pairing is :front_and_back
 }
 
 test "changing partners doesn't allow a second talk about the same work" {
-  var taught = class_42_after(["invite Taro", "talk Taro", "change partners"])
+  var taught = taught_with(class_42(), [:invite("Taro"), :talk("Taro"), :change_partners])
   expect taught.talk_over(seat_of("Taro")) fails :talked_over
 }
 
 test "a partner who sits behind is no help with a mistake either" {
-  taught = class_42_after(["save Aoi", "invite Nao", "invite Aoi", "change partners", "talk Aoi"])
+  taught = taught_with(class_42(), [:invite("Nao"), :invite("Aoi"), :change_partners, :talk("Aoi")])
   expect taught.activities[2].followers().is_empty()
   expect taught.activities[2].responses[seat_of("Aoi")] == :left_behind(:not_on_board(:a))
   expect taught.child(seat_of("Hana")).understands(:x)
 }
 
 test "a partner can help with a long step from a mistake that has been erased" {
-  var taught = class_42_after(["save Aoi", "invite Taro", "invite Aoi"])
-  while not taught.hand().has(seat_of("Jun")) { taught.hand_back(taught.pile[0]) }
-  taught.invite(seat_of("Jun"), [seat_of("Aoi")])
-  taught.talk_over(seat_of("Jun"))
+  taught = taught_with(class_42(), [
+    :invite("Taro"),
+    :invite("Aoi"),
+    :invite_erasing("Jun", ["Aoi"]),
+    :talk("Jun"),
+  ])
 
   expect taught.board == [seat_of("Taro"), seat_of("Jun")]
   expect who(taught, :helped(:x)) == "Aoi Ken Yui" and who(taught, :helped(:g)) == "Mei"

@@ -1,21 +1,12 @@
-import ./problem { Problem }
 import ./problems/division { origami }
 import ./problems/multiplication { chestnuts }
-import ./problems/subtraction { persimmons }
-import ./rehearsal { teach_in_order }
-import ./samples { class_42_after, sample_lesson, seat_of, short_lesson }
+import ./samples { class_42, sample_lesson, short_lesson, taught_in_order, taught_with }
 
 fn texts(entry: Entry) -> List<Text> { entry.lines.map(line => line.text) }
 
 fn entry_for(taught: Lesson, name: Str) -> Entry {
   child_by_child(taught).first_where(entry => entry.heading.starts_with(name))
     else panic("there's no entry for {name}")
-}
-
-// Has these children of a class present in this order, saving their notebooks and no others.
-fn taught_to(class_number: Int, chosen: Problem, presenters: [Str]) -> Lesson {
-  order = presenters.map(name => seat_of(name))
-  teach_in_order(roster.deal(chosen, class_number), order) else panic("that order can't be taught")
 }
 
 test "a step's entry names who followed, from where, and why the others didn't" {
@@ -41,7 +32,7 @@ test "a child's entry names the presentation behind each gain, and what stopped 
 }
 
 test "a child sees through a mistake, and gets from there to a sound method" {
-  taught = teach_in_order(sample_lesson(), [0, 4, 2]) else panic("that order can't be taught")
+  taught = taught_in_order(sample_lesson(), ["Aoi", "Hana", "Emi"])
   expect texts(entry_for(taught, "Hana")) == [
     "Saw through X using A at step 2, when Hana presented.",
     "Got to G from X at step 3, when Emi presented.",
@@ -56,7 +47,7 @@ test "there are notes even if nobody presented" {
 }
 
 test "Hana sees through her own Y beside B, which it grew from" {
-  taught = taught_to(11, chestnuts, ["Umi", "Hana"])
+  taught = taught_in_order(roster.deal(chestnuts, 11), ["Umi", "Hana"])
   expect texts(entry_for(taught, "Hana"))[0]
     == "Saw through Y using B at step 2, when Hana presented."
 }
@@ -68,7 +59,7 @@ fn followers_from(entry: Entry, letter: Str) -> List<Text> {
 }
 
 test "in 14 × 6, Y beside B helps everyone who understands B" {
-  entry = step_by_step(taught_to(11, chestnuts, ["Umi", "Hana"]))[1]
+  entry = step_by_step(taught_in_order(roster.deal(chestnuts, 11), ["Umi", "Hana"]))[1]
   followers = followers_from(entry, "B")
   expect followers.size == 12 and followers.has("Hana")
   expect texts(entry).has("Goro needed E on the board beside it.")
@@ -76,7 +67,7 @@ test "in 14 × 6, Y beside B helps everyone who understands B" {
 }
 
 test "in 14 × 6, X beside D helps everyone who understands D" {
-  entry = step_by_step(taught_to(8, chestnuts, ["Nao", "Riku"]))[1]
+  entry = step_by_step(taught_in_order(roster.deal(chestnuts, 8), ["Nao", "Riku"]))[1]
   followers = followers_from(entry, "D")
   expect followers.size == 12 and ["Riku", "Mei", "Emi"].all(name => followers.has(name))
   expect texts(entry).has("Daiki and Hana understood nothing close to it.")
@@ -84,31 +75,31 @@ test "in 14 × 6, X beside D helps everyone who understands D" {
 }
 
 test "in 72 ÷ 3, Y beside C helps everyone who understands C" {
-  entry = step_by_step(taught_to(4, origami, ["Emi", "Wataru"]))[1]
+  entry = step_by_step(taught_in_order(roster.deal(origami, 4), ["Emi", "Wataru"]))[1]
   expect texts(entry)[0] == "Emi, Goro, Hana, Jun, Ken, Sora and Wataru followed from C."
 }
 
 test "a mistake on an empty board helps nobody, and its author needed the method behind it" {
-  entry = step_by_step(taught_to(3, chestnuts, ["Riku"]))[0]
+  entry = step_by_step(taught_in_order(roster.deal(chestnuts, 3), ["Riku"]))[0]
   expect texts(entry)[0] == "Nobody gained anything from it."
   expect texts(entry).has("Goro, Itsuki, Riku and Wataru needed B on the board beside it.")
 }
 
 test "Sora, who wrote the aim, is left behind by neither a method nor a mistake" {
-  taught = taught_to(11, chestnuts, ["Umi", "Hana"])
+  taught = taught_in_order(roster.deal(chestnuts, 11), ["Umi", "Hana"])
   expect entry_for(taught, "Sora").heading.starts_with("Sora wrote G")
   expect not texts(step_by_step(taught)[each(0, 1)]).any(text => text.contains("Sora"))
 }
 
 test "a child at the aim still follows what they can, and the gain is noted" {
-  taught = taught_to(42, persimmons, ["Mei", "Aoi"])
+  taught = taught_in_order(class_42(), ["Mei", "Aoi"])
   expect gains(taught).count(gain => gain.step == 1) == 1
   expect texts(step_by_step(taught)[1])[0] == "Mei followed from G."
   expect texts(entry_for(taught, "Mei")) == ["Saw through X using G at step 2, when Aoi presented."]
 }
 
 test "a talk is a step, and a gain from it names the presentation and the partner" {
-  taught = class_42_after(["invite Taro", "talk Taro"])
+  taught = taught_with(class_42(), [:invite("Taro"), :talk("Taro")])
   entry = step_by_step(taught)[1]
   expect entry.heading
     == "Step 2: Partners talked over Taro's A (Draw and cross out), alone on the board"
@@ -123,7 +114,7 @@ test "a talk is a step, and a gain from it names the presentation and the partne
 }
 
 test "a second look credits no partner, and a talk about the aim gives the reason for missing it" {
-  taught = class_42_after(["invite Mei", "invite Yui", "talk Mei"])
+  taught = taught_with(class_42(), [:invite("Mei"), :invite("Yui"), :talk("Mei")])
   expect texts(step_by_step(taught)[2])[..2]
     == ["Riku, Sora, Taro and Yui followed from D.", "Nao followed from E with Mei's help."]
   expect texts(entry_for(taught, "Yui"))
@@ -133,7 +124,7 @@ test "a second look credits no partner, and a talk about the aim gives the reaso
 }
 
 test "the notes name the partner that a child had in the talk, however the class sits later" {
-  var taught = class_42_after(["invite Itsuki", "change partners", "talk Itsuki"])
+  var taught = taught_with(class_42(), [:invite("Itsuki"), :change_partners, :talk("Itsuki")])
   if each(false, true) { taught.change_partners() }
 
   expect texts(step_by_step(taught)[1])[..3] == [

@@ -40,11 +40,6 @@ fn search(dealt: Lesson, kinds: [Kind]) -> Trial {
   best
 }
 
-// Teaches a lesson in which these children present in this order, with no talks.
-pub fn teach_in_order(dealt: Lesson, order: [Seat]) -> Lesson? {
-  teach(dealt, order.map(seat => (Kind.presentation, seat)))
-}
-
 // Teaches a lesson of these moves, erasing what's suggested. Returns none if that takes too many
 // minutes or too many saved notebooks, or has a talk that's refused or helps nobody.
 fn teach(dealt: Lesson, moves: [Move]) -> Lesson? {

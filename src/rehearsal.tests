@@ -5,14 +5,18 @@ import ./problems/subtraction { persimmons }
 import ./roster
 import ./samples { any_lesson, sample_lesson, short_lesson }
 
+fn try_order(order: [Seat]) -> Lesson? {
+  teach(sample_lesson(), order.map(seat => (Kind.presentation, seat)))
+}
+
 test "an order is taught by saving the notebooks that come up too early" {
-  expect teach_in_order(sample_lesson(), [0, 3, 2]) == short_lesson()
+  expect try_order([0, 3, 2]) == short_lesson()
 }
 
 test "an order can't be taught if it needs a fourth saved notebook, or more minutes" {
-  expect teach_in_order(sample_lesson(), [3, 2, 1, 0]) is not none
-  expect teach_in_order(sample_lesson(), [4, 3, 2, 1, 0]) is none
-  expect teach_in_order(sample_lesson(), [0, 1, 2, 3, 4, 5, 6]) is none
+  expect try_order([3, 2, 1, 0]) is not none
+  expect try_order([4, 3, 2, 1, 0]) is none
+  expect try_order([0, 1, 2, 3, 4, 5, 6]) is none
 }
 
 test "in class 3 of 72 ÷ 3, a talk brings the last child to the aim" {

@@ -10,7 +10,7 @@ import ./problem { Idea }
 import ./record { Activity }
 import ./rehearsal
 import ./roster
-import ./samples { class_42_after, sample_lesson, seat_of }
+import ./samples { class_42, sample_lesson, seat_of, taught_with }
 import ./words
 
 const up = "\x1b[A"
@@ -275,7 +275,7 @@ test "c does nothing on any other screen" {
 
 test "in a talk about the aim, other partners bring other children there" {
   var state = class_app(42, 0)
-  state.lesson = class_42_after(["save Aoi", "invite Taro", "invite Aoi"])
+  state.lesson = taught_with(class_42(), [:invite("Taro"), :invite("Aoi")])
   state = play(state, keys_to_reach(state, "Mei")).0
   state.go_to(:making_room([seat_of("Taro")]))
   (calling, forecast) = play(state, "i\rt")
@@ -315,22 +315,14 @@ test "with no notebook left, the lesson ends at once if no talk would help" {
 
 test "when no notebook fits, the lesson goes on for as long as a talk would help anyone" {
   var state = class_app(3, 2)
-  for name in ["Daiki", "Yui", "Riku", "Ken", "Taro"] {
-    while not state.lesson.hand().has(seat_of(name)) {
-      is_wanted = ["Taro", "Riku", "Ken"].has(roster.name(state.lesson.pile[0]))
-      state = play(state, if is_wanted { "s" } else { "m" }).0
-    }
-
-    while state.selected_seat() != seat_of(name) { state = play(state, down).0 }
-    state = play(state, "i").0
-    if state.stage is :making_room(_) {
-      erased: [Str] = if name == "Ken" { ["Daiki", "Yui"] } else { ["Ken"] }
-      state.go_to(:making_room(erased.map(author => seat_of(author))))
-      state = play(state, "i").0
-    }
-
-    state = play(state, "\r").0
-  }
+  state.lesson = taught_with(state.dealt, [
+    :invite("Daiki"),
+    :invite("Yui"),
+    :invite("Riku"),
+    :invite_erasing("Ken", ["Daiki", "Yui"]),
+    :invite_erasing("Taro", ["Ken"]),
+  ])
+  state.carry_on()
 
   screen = play(state, "").1
   expect screen.contains("15 of 16 at the aim") and screen.contains("2 of 20 minutes left")
