@@ -1,4 +1,3 @@
-// A Session runs the view with no terminal.
 import colors { ColorSupport }
 import random
 import extra/tui
@@ -6,62 +5,25 @@ import ./catalog
 import ./desks { Seat, class_size, seats }
 import ./lesson { Lesson }
 import ./notes
+import ./player {
+  Game, at_menu, down, end, escape, fill_board, in_class, in_sample_class, right, taro_presents, up,
+}
 import ./problem { Idea }
 import ./record { Activity }
 import ./rehearsal
 import ./roster
-import ./samples { class_42, sample_lesson, seat_of, taught_with }
+import ./samples { Move, sample_lesson }
 import ./words
 
-const up = "\x1b[A"
-const down = "\x1b[B"
-const right = "\x1b[C"
-const end = "\x1b[F"
-const escape = "\x1b"
-
-// Puts A, B and G on the board, which fills it. Goro's D is up next, and takes three panels.
-const fill_board = "i\ri\ri\r"
-
-fn sample_app() -> App {
-  App { ..App.new(1), dealt: sample_lesson(), lesson: sample_lesson(), stage: :choosing }
-}
-
-fn draw(edit session: ui.Session, edit state: App) -> tui.Frame {
-  session.render((edit provider) => with ui.View = edit provider { show(edit state) })
-}
-
-fn render(edit session: ui.Session, edit state: App) -> Text {
-  draw(edit session, edit state).text()
-}
-
-fn class_app(class_number: u32, problem_number: Size) -> App {
-  App { ..App.new(class_number, problem_number), stage: :choosing }
-}
-
-// Types these keys, and returns the state and the screen.
-fn play(take state: App, keys: Str) -> (App, Text) {
-  var session = ui.Session.new((80, 24))
-  _ = render(edit session, edit state)
-  session.send_keys(keys, uses_alt: false)
-  screen = render(edit session, edit state)
-  (state, screen)
-}
-
-fn lesson_after(keys: Str) -> Lesson { play(sample_app(), keys).0.lesson }
-fn screen_after(keys: Str) -> Text { play(sample_app(), keys).1 }
-
-// Returns the screen's rows, with single spaces between the words.
-fn rows_of(screen: Str) -> List<Text> { screen.lines().map(line => line.words().list().join(" ")) }
-
 test "the first notebook is up, with who would follow it" {
-  screen = screen_after("")
-  expect screen.contains("Aoi's notebook") and screen.contains("5 would follow.")
-  expect screen.contains("^o^ Daiki  B") and screen.contains("-_- Hana A!X")
-  expect screen.contains("?_? Mei  C") and screen.contains("AABBBCCDEFGXXXY")
+  game = in_sample_class()
+  expect game.shows("Aoi's notebook") and game.shows("5 would follow.")
+  expect game.shows("^o^ Daiki  B") and game.shows("-_- Hana A!X")
+  expect game.shows("?_? Mei  C") and game.shows("AABBBCCDEFGXXXY")
 }
 
 test "the seating chart shows the pairs" {
-  expect screen_after("").lines()[9..13] == [
+  expect in_sample_class().seating_chart() == [
     "[-_- Aoi  A        ^o^ Daiki  B        ][n_n Emi    G        ^o^ Goro D        ]",
     "[-_- Hana A!X      ?_? Itsuki E        ][^o^ Jun    B!Y      ?_? Ken  F        ]",
     "[?_? Mei  C        -_- Nao    A        ][-_- Riku   A        ^o^ Sora B        ]",
@@ -70,9 +32,9 @@ test "the seating chart shows the pairs" {
 }
 
 test "the seating chart joins each desk to the one behind when the class is front and back" {
-  var state = sample_app()
+  var state = in_sample_class().state
   state.lesson.change_partners()
-  expect play(state, "").1.lines()[9..13] == [
+  expect Game.new(state).seating_chart() == [
     "┌-_- Aoi  A        ┌^o^ Daiki  B        ┌n_n Emi    G        ┌^o^ Goro D",
     "└-_- Hana A!X      └?_? Itsuki E        └^o^ Jun    B!Y      └?_? Ken  F",
     "┌?_? Mei  C        ┌-_- Nao    A        ┌-_- Riku   A        ┌^o^ Sora B",
@@ -81,24 +43,24 @@ test "the seating chart joins each desk to the one behind when the class is fron
 }
 
 test "i puts the work on the board, and uses its minutes" {
-  screen = screen_after("i")
-  expect screen.contains("║ A Draw and cross out") and screen.contains("(Aoi)")
-  expect screen.contains("18 of 21 minutes left") and screen.contains("4 of 7 panels free")
+  game = in_sample_class().after("i")
+  expect game.shows("║ A Draw and cross out") and game.shows("(Aoi)")
+  expect game.shows("18 of 21 minutes left") and game.shows("4 of 7 panels free")
 }
 
 test "the class reacts to a presentation, and the next notebook waits for Enter" {
-  screen = screen_after("i")
-  expect screen.contains("Aoi: \"I drew all 13") and screen.contains("Daiki: \"I can see the four")
-  expect screen.contains("5 followed.") and screen.contains("2 needed C on the board beside it.")
-  expect lesson_after("iism") == lesson_after("i")
-  expect screen_after("i\r").contains("Daiki's notebook")
+  game = in_sample_class().after("i")
+  expect game.shows("Aoi: \"I drew all 13") and game.shows("Daiki: \"I can see the four")
+  expect game.shows("5 followed.") and game.shows("2 needed C on the board beside it.")
+  expect in_sample_class().after("iism").lesson() == in_sample_class().after("i").lesson()
+  expect in_sample_class().after("i\r").shows("Daiki's notebook")
 }
 
 test "Mei, who wrote the aim, isn't lost or left behind when Taro shows his drawing" {
-  screen = play(class_app(42, 0), each("mm", "mmi")).1
-  expect screen.contains("n_n Mei  G ") and not screen.contains("?_? Mei")
+  game = in_class(42).after(each("mm", "mmi"))
+  expect game.shows("n_n Mei  G ") and not game.shows("?_? Mei")
 
-  rows = rows_of(play(class_app(42, 0), "mmi\rey{right}").1)
+  rows = in_class(42).after("mmi\rey{right}").rows()
   expect rows.filter(row => row.starts_with("- ")) == [
     "- Goro, Jun and Nao understood nothing close to it.",
     "- Itsuki and Umi needed C on the board beside it.",
@@ -106,185 +68,169 @@ test "Mei, who wrote the aim, isn't lost or left behind when Taro shows his draw
 }
 
 test "the classroom's counts leave out a child who's at the aim already" {
-  screen = play(class_app(42, 0), "mmi").1
-  expect screen.contains("│ 5 followed.") and screen.contains("│ 3 understood nothing close to it.")
-  expect screen.contains("│ 2 needed C on the board beside it.")
-  expect seats.count(seat => screen.contains("-_- {roster.name(seat)}")) == 5
+  game = in_class(42).after("mmi")
+  expect game.shows("│ 5 followed.") and game.shows("│ 3 understood nothing close to it.")
+  expect game.shows("│ 2 needed C on the board beside it.")
+  expect seats.count(seat => game.shows("-_- {roster.name(seat)}")) == 5
 }
 
 test "the arrows select a saved notebook, to invite or to hand back" {
-  expect lesson_after("ss{down}i").board == [0]
-  expect lesson_after("ss{up}m").hand() == [2, 0]
+  expect in_sample_class().after("ss{down}i").lesson().board == [0]
+  expect in_sample_class().after("ss{up}m").lesson().hand() == [2, 0]
 }
 
 test "the last notebook with an idea says so" {
-  expect not screen_after("").contains("The last")
-  expect screen_after("mm").contains("The last G")
-  expect screen_after("m".repeat(10)).contains("The last A")
-  expect not screen_after("s" + "m".repeat(9)).contains("The last")
+  expect not in_sample_class().shows("The last")
+  expect in_sample_class().after("mm").shows("The last G")
+  expect in_sample_class().after("m".repeat(10)).shows("The last A")
+  expect not in_sample_class().after("s" + "m".repeat(9)).shows("The last")
 }
 
 test "a key that does nothing says why" {
-  expect screen_after("ssss").contains("Your hands are full.")
-  expect screen_after("s{down}s").contains("saved already")
-  expect not screen_after("ssssm").contains("Your hands are full.")
+  expect in_sample_class().after("ssss").shows("Your hands are full.")
+  expect in_sample_class().after("s{down}s").shows("saved already")
+  expect not in_sample_class().after("ssssm").shows("Your hands are full.")
 }
 
 test "a full board asks what to erase, and erases nothing until the player agrees" {
-  expect screen_after(fill_board).contains("11 would follow, if you erase A.")
-  expect screen_after("{fill_board}i").contains("(Aoi) to erase")
-  expect lesson_after("{fill_board}i2{escape}") == lesson_after(fill_board)
-  expect lesson_after("{fill_board}ii").board == [1, 2, 3]
+  full = in_sample_class().after(fill_board)
+  expect full.shows("11 would follow, if you erase A.")
+  expect full.after("i").shows("(Aoi) to erase")
+  expect full.after("i2{escape}").lesson() == full.lesson()
+  expect full.after("ii").lesson().board == [1, 2, 3]
 }
 
 test "the numbers choose other work to erase, which has to make enough room" {
-  expect lesson_after("{fill_board}i123i").board == [0, 3]
-  expect screen_after("{fill_board}i12i").contains("There still isn't room.")
-  expect lesson_after("{fill_board}i12i") == lesson_after(fill_board)
+  full = in_sample_class().after(fill_board)
+  expect full.after("i123i").lesson().board == [0, 3]
+  expect full.after("i12i").shows("There still isn't room.")
+  expect full.after("i12i").lesson() == full.lesson()
 }
 
 test "the forecast on the erasing screen follows the marks" {
   // Hana's mistake needs the drawing, which is the first work on the board.
-  expect screen_after("{fill_board}mi").contains("│ 12 would follow.")
-  expect screen_after("{fill_board}mi2").contains("│ No room yet.")
+  game = in_sample_class().after("{fill_board}mi")
+  expect game.shows("│ 12 would follow.")
+  expect game.after("2").shows("│ No room yet.")
 
-  without_drawing = screen_after("{fill_board}mi12")
-  expect without_drawing.contains("│ 1 would follow.") and without_drawing.contains("?_? Hana")
-  expect screen_after("{fill_board}mi12i").contains("│ 1 followed.")
+  without_drawing = game.after("12")
+  expect without_drawing.shows("│ 1 would follow.") and without_drawing.shows("?_? Hana")
+  expect without_drawing.after("i").shows("│ 1 followed.")
 }
 
 test "a notebook that there's no time for says so, and inviting it costs nothing" {
   // Emi's G is saved. It takes four minutes, and six presentations leave three.
-  keys = "i\r\ri\r\rs" + "i\r\r".repeat(4) + down
-  expect screen_after(keys).contains("There isn't time for this one.")
-  expect screen_after("{keys}i").contains("There aren't enough minutes left for that one.")
-  expect lesson_after("{keys}i") == lesson_after(keys)
+  game = in_sample_class().after("i\r\ri\r\rs" + "i\r\r".repeat(4) + down)
+  expect game.shows("There isn't time for this one.")
+  expect game.after("i").shows("There aren't enough minutes left for that one.")
+  expect game.after("i").lesson() == game.lesson()
 }
 
-fn class_42_screen(keys: Str) -> Text { play(class_app(42, 0), keys).1 }
-
-// In class 42, Taro's notebook is the third.
-const taro_presents = "mmi\r"
-
 test "t forecasts a talk, with who would need their partner, and a second t holds it" {
-  forecast = class_42_screen("{taro_presents}t")
-  expect forecast.contains("▸ 1  A Draw and cross out (Taro)") and forecast.contains("18 of 21")
-  expect forecast.contains("│ 2 would follow.") and forecast.contains("^o^ Itsuki C ")
-  expect forecast.contains("│ Itsuki and Umi would need a partner.")
+  forecast = in_class(42).after("{taro_presents}t")
+  expect forecast.shows("▸ 1  A Draw and cross out (Taro)") and forecast.shows("18 of 21")
+  expect forecast.shows("│ 2 would follow.") and forecast.shows("^o^ Itsuki C ")
+  expect forecast.shows("│ Itsuki and Umi would need a partner.")
 
-  outcome = class_42_screen("{taro_presents}tt")
-  expect outcome.contains("Partners talk over Taro's A") and outcome.contains("^o^ Itsuki AC")
-  expect outcome.contains("│ 2 followed.") and outcome.contains("Itsuki and Umi needed a partner.")
-  expect outcome.contains("│ 3 understood nothing close to it.") and outcome.contains("n_n Mei")
+  outcome = in_class(42).after("{taro_presents}tt")
+  expect outcome.shows("Partners talk over Taro's A") and outcome.shows("^o^ Itsuki AC")
+  expect outcome.shows("│ 2 followed.") and outcome.shows("Itsuki and Umi needed a partner.")
+  expect outcome.shows("│ 3 understood nothing close to it.") and outcome.shows("n_n Mei")
 
-  afterward = class_42_screen("{taro_presents}tt\r")
-  expect afterward.contains("17 of 21 minutes left") and afterward.contains("Wataru's notebook")
+  afterward = in_class(42).after("{taro_presents}tt\r")
+  expect afterward.shows("17 of 21 minutes left") and afterward.shows("Wataru's notebook")
 }
 
 test "the newest work is selected for a talk, a number selects another, and Escape costs nothing" {
-  expect lesson_after("{fill_board}tt").activities[3].author == 2
-  expect lesson_after("{fill_board}t14t").activities[3].author == 0
-  expect screen_after("{fill_board}s{down}t1{escape}") == screen_after("{fill_board}s{down}")
+  full = in_sample_class().after(fill_board)
+  expect full.after("tt").lesson().activities[3].author == 2
+  expect full.after("t14t").lesson().activities[3].author == 0
+  expect full.after("s{down}t1{escape}").screen == full.after("s{down}").screen
 }
 
 test "a talk is refused with a reason if the board is empty, or the work was talked over" {
-  empty = class_42_screen("t")
-  expect empty.contains("There's no work on the board") and empty.contains("21 of 21 minutes left")
+  empty = in_class(42).after("t")
+  expect empty.shows("There's no work on the board") and empty.shows("21 of 21 minutes left")
 
-  again = class_42_screen("{taro_presents}tt\rtt")
-  expect again.contains("That work has been talked over already.")
-  expect again.contains("17 of 21 minutes left") and not again.contains("^o^ Itsuki")
+  again = in_class(42).after("{taro_presents}tt\rtt")
+  expect again.shows("That work has been talked over already.")
+  expect again.shows("17 of 21 minutes left") and not again.shows("^o^ Itsuki")
 }
 
 test "with no notebook left, the lesson goes on until the talk that would help has been held" {
-  keys = taro_presents + "m".repeat(13)
-  screen = class_42_screen(keys)
-  expect screen.contains("No notebooks left") and screen.contains("Press t to call a talk, or e")
-  expect class_42_screen(keys + each("i", "s", "m", up, down, "\r", "pp", "en", "t{escape}"))
-    == screen
-  expect class_42_screen("{keys}ey").contains("A took 3 of your 21 minutes.")
-  expect class_42_screen("{keys}tt").contains("Itsuki and Umi needed a partner.")
-  expect class_42_screen("{keys}tt\r").contains("A → talk about A took 4 of your 21 minutes.")
+  game = in_class(42).after(taro_presents).moved_on_to_end()
+  expect game.shows("No notebooks left") and game.shows("Press t to call a talk, or e")
+  expect game.after(each("i", "s", "m", up, down, "\r", "pp", "en", "t{escape}")).screen
+    == game.screen
+  expect game.after("ey").shows("A took 3 of your 21 minutes.")
+  expect game.after("tt").shows("Itsuki and Umi needed a partner.")
+  expect game.after("tt\r").shows("A → talk about A took 4 of your 21 minutes.")
 }
 
-// Returns the keys that move on from every notebook before this child's.
-fn keys_to_reach(state: App, name: Str) -> Text {
-  "m".repeat(state.lesson.pile.find(seat_of(name)) else panic("{name}'s notebook has gone by"))
-}
-
-fn is_side_by_side(screen: Str) -> Bool { screen.lines()[9..13].all(row => row.starts_with("[")) }
-
-fn is_front_and_back(screen: Str) -> Bool {
-  screen.lines()[9..13].map(row => row.char_list()[0]) == ['┌', '└', '┌', '└']
-}
-
-fn itsuki_presents() -> Text { keys_to_reach(class_app(42, 0), "Itsuki") + "i\r" }
+fn after_itsuki_presents() -> Game { in_class(42).moved_on_to("Itsuki").after("i\r") }
 
 test "c changes partners and the forecast at once, and another c changes them back" {
-  before = class_42_screen("{itsuki_presents()}t")
-  expect before.contains("│ Aoi and Taro would need a partner.") and is_side_by_side(before)
-  expect rows_of(before).last() == "t hold the talk c change partners escape go back q quit"
+  before = after_itsuki_presents().after("t")
+  expect before.shows("│ Aoi and Taro would need a partner.")
+  expect before.shown_pairing() == :side_by_side
+  expect before.rows().last() == "t hold the talk c change partners escape go back q quit"
 
-  after = class_42_screen("{itsuki_presents()}tc")
-  expect after.contains("│ Aoi, Ken and Riku would need a partner.") and is_front_and_back(after)
-  expect before.contains("18 of 21 minutes left") and after.contains("18 of 21 minutes left")
-  expect class_42_screen("{itsuki_presents()}tcc") == before
+  changed = before.after("c")
+  expect changed.shows("│ Aoi, Ken and Riku would need a partner.")
+  expect changed.shown_pairing() == :front_and_back
+  expect before.shows("18 of 21 minutes left") and changed.shows("18 of 21 minutes left")
+  expect changed.after("c").screen == before.screen
 }
 
 test "the class stays front and back after a talk, and is side by side in the next lesson" {
-  keys = "{itsuki_presents()}tct"
-  outcome = class_42_screen(keys)
-  expect outcome.contains("Aoi, Ken and Riku needed a partner.") and outcome.contains("17 of 21")
-  expect is_front_and_back(outcome) and is_front_and_back(class_42_screen("{keys}\r"))
-  expect class_42_screen("{keys}\rey{right}").contains("Ken followed from A with Goro's help.")
-  expect class_42_screen("{keys}\reyr") == class_42_screen("")
-  expect is_side_by_side(class_42_screen("{keys}\reyn\r\r"))
+  held = after_itsuki_presents().after("tct")
+  expect held.shows("Aoi, Ken and Riku needed a partner.") and held.shows("17 of 21")
+  expect held.shown_pairing() == :front_and_back
+  expect held.after("\r").shown_pairing() == :front_and_back
+  expect held.after("\rey{right}").shows("Ken followed from A with Goro's help.")
+  expect held.after("\reyr").screen == in_class(42).screen
+  expect held.after("\reyn\r\r").shown_pairing() == :side_by_side
 }
 
 test "the class stays front and back after Escape, for the next talk" {
-  keys = "{taro_presents}tc{escape}"
-  state = play(class_app(42, 0), keys).0
-  screen = play(state, "").1
-  expect is_front_and_back(screen) and screen.contains("18 of 21 minutes left")
-  expect play(state, "c").1 == screen
+  game = in_class(42).after("{taro_presents}tc{escape}")
+  expect game.shown_pairing() == :front_and_back and game.shows("18 of 21 minutes left")
+  expect game.after("c").screen == game.screen
 
-  forecast = play(state, "t").1
-  expect forecast.contains("│ 1 would follow.") and forecast.contains("^o^ Itsuki")
-  expect notes.step_by_step(play(state, "tt").0.lesson)[1].lines.map(line => line.text) == [
+  calling = game.after("t")
+  expect calling.shows("│ 1 would follow.") and calling.shows("^o^ Itsuki")
+  expect game.after("tt").latest_notes() == [
     "Itsuki followed from C with Daiki's help.",
     "Goro, Jun and Nao understood nothing close to it.",
     "Umi needed C on the board beside it.",
   ]
 
-  again = play(state, "tt\r" + each("tt", "tct")).1
-  expect again.contains("That work has been talked over already.") and again.contains("17 of 21")
+  again = game.after("tt\r" + each("tt", "tct"))
+  expect again.shows("That work has been talked over already.") and again.shows("17 of 21")
 }
 
 test "c keeps the same work selected, and clears the reason for a refusal" {
-  expect lesson_after("{fill_board}t1ct").activities[3].author == 0
-  expect not class_42_screen("{taro_presents}tt\rttc").contains("has been talked over")
+  expect in_sample_class().after("{fill_board}t1ct").lesson().activities[3].author == 0
+  expect not in_class(42).after("{taro_presents}tt\rttc").shows("has been talked over")
 }
 
 test "c does nothing on any other screen" {
-  keys = each("", "t", "p", "i", "i\rtt", "e", "ey", "eyn", "{fill_board}i")
-  (state, screen) = play(sample_app(), keys)
-  (after, screen_after_c) = play(state, "c")
-  expect after.lesson == state.lesson and screen_after_c == screen
-  expect not screen.contains("c change partners")
+  game =
+    in_sample_class().after(each("", "t", "p", "i", "i\rtt", "e", "ey", "eyn", "{fill_board}i"))
+  expect game.after("c").lesson() == game.lesson() and game.after("c").screen == game.screen
+  expect not game.shows("c change partners")
 }
 
 test "in a talk about the aim, other partners bring other children there" {
-  var state = class_app(42, 0)
-  state.lesson = taught_with(class_42(), [:invite("Taro"), :invite("Aoi")])
-  state = play(state, keys_to_reach(state, "Mei")).0
-  state.go_to(:making_room([seat_of("Taro")]))
-  (calling, forecast) = play(state, "i\rt")
-  expect forecast.contains(" 9 of 16 at the aim") and forecast.contains("│ 2 would follow.")
-  expect forecast.contains("│ Jun and Nao would need a partner.")
+  calling = in_class(42)
+    .after_moves([:invite("Taro"), :invite("Aoi"), :invite_erasing("Mei", ["Taro"])])
+    .after("\rt")
+  expect calling.shows(" 9 of 16 at the aim") and calling.shows("│ 2 would follow.")
+  expect calling.shows("│ Jun and Nao would need a partner.")
 
-  (held, outcome) = play(calling, "ct")
-  expect outcome.contains("10 of 16 at the aim") and outcome.contains("10 of 21 minutes left")
-  expect notes.step_by_step(held.lesson)[3].lines.map(line => line.text) == [
+  held = calling.after("ct")
+  expect held.shows("10 of 16 at the aim") and held.shows("10 of 21 minutes left")
+  expect held.latest_notes() == [
     "Goro followed from F with Ken's help.",
     "Emi and Wataru still believed their own mistake.",
     "Itsuki and Umi understood nothing close to it.",
@@ -293,83 +239,73 @@ test "in a talk about the aim, other partners bring other children there" {
 }
 
 test "the lesson goes on while a talk would help only after a change of partners" {
-  skipped = keys_to_reach(class_app(3, 0), "Itsuki")
-  (state, screen) = play(class_app(3, 0), "{skipped}i\r" + "m".repeat(15 - skipped.size))
-  expect screen.contains("No notebooks left") and screen.contains("try changing partners")
-  expect play(state, "t").1.contains("│ 0 would follow.")
+  game = in_class(3).moved_on_to("Itsuki").after("i\r").moved_on_to_end()
+  expect game.shows("No notebooks left") and game.shows("try changing partners")
+  expect game.after("t").shows("│ 0 would follow.")
 
-  (ended, comments) = play(state, "tct\r")
-  expect notes.step_by_step(ended.lesson)[1].lines.map(line => line.text)[..2]
+  ended = game.after("tct\r")
+  expect ended.latest_notes()[..2]
     == ["Aoi followed from C with Hana's help.", "Jun followed from C with Emi's help."]
-  expect ended.lesson.activities[1].followers().size == 2
-  expect comments.contains("A → talk about A took 3 of your 21 minutes.")
-  expect comments.contains("E → B → A → X → Y → C → F → G would have brought 16 to the aim.")
+  expect ended.lesson().activities[1].followers().size == 2
+  expect ended.shows("A → talk about A took 3 of your 21 minutes.")
+  expect ended.shows("E → B → A → X → Y → C → F → G would have brought 16 to the aim.")
 }
 
 test "with no notebook left, the lesson ends at once if no talk would help" {
-  skipped = keys_to_reach(class_app(42, 0), "Aoi")
-  first_try = taro_presents + "m".repeat(13) + "tt\r"
-  screen = class_42_screen("{first_try}r{skipped}i\r" + "m".repeat(15 - skipped.size))
-  expect screen.contains("X took 3 of your 21 minutes.")
+  first_try = in_class(42).after(taro_presents).moved_on_to_end().after("tt\r")
+  second_try = first_try.after("r").moved_on_to("Aoi").after("i\r").moved_on_to_end()
+  expect second_try.shows("X took 3 of your 21 minutes.")
 }
 
 test "when no notebook fits, the lesson goes on for as long as a talk would help anyone" {
-  var state = class_app(3, 2)
-  state.lesson = taught_with(state.dealt, [
+  moves: List<Move> = [
     :invite("Daiki"),
     :invite("Yui"),
     :invite("Riku"),
     :invite_erasing("Ken", ["Daiki", "Yui"]),
     :invite_erasing("Taro", ["Ken"]),
-  ])
-  state.carry_on()
+  ]
 
-  screen = play(state, "").1
-  expect screen.contains("15 of 16 at the aim") and screen.contains("2 of 20 minutes left")
-  expect screen.contains("Only a talk fits now.")
+  game = in_class(3, 2).after_moves(moves).after("\r")
+  expect game.shows("15 of 16 at the aim") and game.shows("2 of 20 minutes left")
+  expect game.shows("Only a talk fits now.")
 
-  after_g = play(state, "tt\r").0
-  expect after_g.stage is :choosing and after_g.lesson.count_understanding(:g) == 16
-  expect notes.step_by_step(after_g.lesson)[5].lines.map(line => line.text)
-    == ["Umi followed from F with Taro's help."]
+  after_g = game.after("tt\r")
+  expect after_g.state.stage is :choosing and after_g.lesson().count_understanding(:g) == 16
+  expect after_g.latest_notes() == ["Umi followed from F with Taro's help."]
 
-  (after_d, comments) = play(after_g, "t1t\r")
-  expect notes.step_by_step(after_d.lesson)[6].lines[0].text == "Taro and Umi followed from G."
-  expect comments.contains("took 20 of your 20 minutes.")
+  after_d = after_g.after("t1t\r")
+  expect after_d.latest_notes()[0] == "Taro and Umi followed from G."
+  expect after_d.shows("took 20 of your 20 minutes.")
 }
 
 const talk_hint = "A talk would still help. If nobody would follow, try changing partners."
 
 test "when notebooks are left but none fits, the classroom says why the lesson goes on" {
-  (taro_is_up, before) = play(App.new(21), "\r\ri\ri\ri\ri12i\rii\r")
-  expect before.contains("Taro's notebook") and not before.contains(talk_hint)
+  before = at_menu(21).after("\r\ri\ri\ri\ri12i\rii\r")
+  expect before.shows("Taro's notebook") and not before.shows(talk_hint)
 
-  (state, screen) = play(taro_is_up, "ii\r")
-  expect screen.contains(" 1 of 21 minutes left") and screen.contains(talk_hint)
-  expect screen.contains("Aoi's notebook") and screen.contains("9 still to come")
+  game = before.after("ii\r")
+  expect game.shows(" 1 of 21 minutes left") and game.shows(talk_hint)
+  expect game.shows("Aoi's notebook") and game.shows("9 still to come")
 
-  refused = play(state, "i").1
-  expect refused.contains("There aren't enough minutes left for that one.")
-  expect refused.contains(talk_hint)
+  refused = game.after("i")
+  expect refused.shows("There aren't enough minutes left for that one.")
+  expect refused.shows(talk_hint)
 
-  next = play(state, each("s", "m")).1
-  expect next.contains("8 still to come") and next.contains(talk_hint)
+  next = game.after(each("s", "m"))
+  expect next.shows("8 still to come") and next.shows(talk_hint)
 
-  calling = play(state, "t").1
-  expect calling.contains("│ 0 would follow.") and calling.contains(talk_hint)
-  expect play(state, "tc").1.contains("^o^ Wataru")
-  expect rows_of(play(state, "tct\r").1).join(" ").contains("took 21 of your 21 minutes.")
+  calling = game.after("t")
+  expect calling.shows("│ 0 would follow.") and calling.shows(talk_hint)
+  expect game.after("tc").shows("^o^ Wataru")
+  expect game.after("tct\r").one_line().contains("took 21 of your 21 minutes.")
 }
 
 test "with nobody invited in class 3 of 72 ÷ 3, the best order that was found brings all 16" {
-  screen = rows_of(play(class_app(3, 2), "ey").1).join(" ")
-  expect screen.contains("the best that we found") and screen.contains("talk over Taro's G.")
-  expect screen.contains("would have brought 16 to the aim, with partners side by side throughout.")
-}
-
-// Types these keys at the menu, and returns the screen as one line.
-fn words_after(class_number: u32, keys: Str) -> Text {
-  rows_of(play(App.new(class_number), keys).1).join(" ")
+  text = in_class(3, 2).after("ey").one_line()
+  expect text.contains("the best that we found") and text.contains("talk over Taro's G.")
+  expect text.contains("would have brought 16 to the aim, with partners side by side throughout.")
 }
 
 // Teaches 72 ÷ 3 to class 22 in the adviser's order, and presses `extra` before the first talk.
@@ -378,52 +314,50 @@ fn advised_keys(extra: Str) -> Text {
 }
 
 test "advice with a talk says that partners stay side by side, however my class sat" {
-  changed = words_after(22, advised_keys("c"))
+  changed = at_menu(22).after(advised_keys("c")).one_line()
   expect changed.contains("14 of 16 children reached the aim A fine lesson.")
-  for screen in [changed, words_after(22, "{down}{down}\r\rey")] {
-    expect screen.contains("B → F → E → Y → talk about F → X → G → talk about G would have")
-    expect screen.contains("brought 16 to the aim, with partners side by side throughout.")
+  for text in [changed, at_menu(22).after("{down}{down}\r\rey").one_line()] {
+    expect text.contains("B → F → E → Y → talk about F → X → G → talk about G would have")
+    expect text.contains("brought 16 to the aim, with partners side by side throughout.")
   }
 
-  unchanged = words_after(22, advised_keys(""))
+  unchanged = at_menu(22).after(advised_keys("")).one_line()
   expect unchanged.contains("16 of 16 children") and not unchanged.contains("Another order")
 }
 
 test "advice with no talk says nothing of partners" {
-  screen = words_after(3, "\r\ri\r" + "m".repeat(15) + "tct\r")
-  expect screen.contains("E → B → A → X → Y → C → F → G would have brought 16 to the aim.")
-  expect not screen.contains("partners") and not screen.contains("side by side")
+  text = at_menu(3).after("\r\ri\r" + "m".repeat(15) + "tct\r").one_line()
+  expect text.contains("E → B → A → X → Y → C → F → G would have brought 16 to the aim.")
+  expect not text.contains("partners") and not text.contains("side by side")
 }
 
 test "whatever keys are pressed, a lesson goes as the screen said that it would" (seed: u32) {
   keys = ["i", "i", "i", "\r", "s", "m", "t", "t", "c", "1", "2", "3", down, escape]
-  var rng = random.new(seed), session = ui.Session.new((80, 24))
-  var state = App { ..App.new(seed, rng.below(catalog.problems.size)), stage: :choosing }
-  var screen = render(edit session, edit state)
-  while state.stage is not :reviewing(_, _) {
-    (before, screen_before) = (copy state.lesson, copy screen)
+  var rng = random.new(seed)
+  var game = in_class(seed, rng.below(catalog.problems.size))
+  while game.state.stage is not :reviewing(_, _) {
+    before = copy game
     key = keys[rng.below(keys.size)]
-    changes_partners = key == "c" and state.stage is :calling_talk(_)
-    session.send_keys(key, uses_alt: false)
-    screen = render(edit session, edit state)
+    game = before.after(key)
 
-    expect (state.lesson.pairing != before.pairing) == changes_partners
-    expect_true_to_lesson(state, screen)
-    if not state.notice.is_empty() { expect state.lesson == before }
-    if state.lesson.activities == before.activities {
-      expect state.lesson.board == before.board
+    changes_partners = key == "c" and before.state.stage is :calling_talk(_)
+    expect (game.lesson().pairing != before.lesson().pairing) == changes_partners
+    expect_true_to_lesson(game)
+    if not game.state.notice.is_empty() { expect game.lesson() == before.lesson() }
+    if game.lesson().activities == before.lesson().activities {
+      expect game.lesson().board == before.lesson().board
     } else {
-      expect_as_forecast(before, screen_before, state.lesson, screen)
-      expect_fair_to_children(before, state.lesson, screen)
+      expect_as_forecast(before.lesson(), before.screen, game.lesson(), game.screen)
+      expect_fair_to_children(before.lesson(), game.lesson(), game.screen)
     }
   }
 }
 
 // Compares the facts that a player decides by with the lesson itself.
-fn expect_true_to_lesson(state: App, screen: Str) {
-  expect not screen.contains("…")
+fn expect_true_to_lesson(game: Game) {
+  expect not game.has_text_cut_short()
 
-  text = rows_of(screen).join(" ")
+  (state, text) = (game.state, game.one_line())
   match state.stage {
     :choosing if state.lesson.hand().is_empty() => expect text.contains("No notebooks left")
     :choosing => expect_notebooks(state.lesson, state.selected_seat(), text)
@@ -434,15 +368,12 @@ fn expect_true_to_lesson(state: App, screen: Str) {
   }
 
   following = if state.stage is :listening { "followed" } else { "would follow" }
-  expect rows_of(screen)
+  expect game.rows()
     .has("^o^ {following} ?_? lost -_- knew it n_n at the aim already !X believes X")
-  expect match state.lesson.pairing {
-    :side_by_side => is_side_by_side(screen)
-    :front_and_back => is_front_and_back(screen)
-  }
+  expect game.shown_pairing() == state.lesson.pairing
 
   expect_desks(state.lesson, text)
-  expect_board(state.lesson, screen)
+  expect_board(state.lesson, game.screen)
 }
 
 fn spaced(ideas: [Idea]) -> Text { ideas.map(idea => idea.letter()).join(" ") }
@@ -579,29 +510,29 @@ fn expect_fair_to_children(before: Lesson, after: Lesson, outcome: Str) {
 }
 
 test "the notes come when the notebooks run out, or when the player agrees to end the lesson" {
-  expect screen_after("m".repeat(16)).contains("1 of 16 children reached the aim")
-  expect screen_after("m".repeat(16) + right).contains("Nobody went to the board.")
-  expect screen_after("i\re").contains("You have 18 minutes left.")
-  expect screen_after("i\ren") == screen_after("i\r")
-  expect screen_after("i\rey{right}").contains("Step 1: Aoi showed A")
+  expect in_sample_class().after("m".repeat(16)).shows("1 of 16 children reached the aim")
+  expect in_sample_class().after("m".repeat(16) + right).shows("Nobody went to the board.")
+  expect in_sample_class().after("i\re").shows("You have 18 minutes left.")
+  expect in_sample_class().after("i\ren").screen == in_sample_class().after("i\r").screen
+  expect in_sample_class().after("i\rey{right}").shows("Step 1: Aoi showed A")
 }
 
 test "the arrows turn to another colleague's notes, which scroll" {
-  expect screen_after("i\rey{right}{right}")
-    .contains("Got to A from B at step 1, when Aoi presented.")
-  expect not screen_after("i\rey{right}{right}").contains("Emi wrote G")
-  expect screen_after("i\rey{right}{right}{end}").contains("Emi wrote G")
+  children = in_sample_class().after("i\rey{right}{right}")
+  expect children.shows("Got to A from B at step 1, when Aoi presented.")
+  expect not children.shows("Emi wrote G")
+  expect children.after(end).shows("Emi wrote G")
 }
 
 test "p shows the plan as things stand, and goes back to the same notebook" {
-  rows = rows_of(screen_after("i\rp"))
+  rows = in_sample_class().after("i\rp").rows()
   expect rows.has("│ A Draw and cross out 11 2 B D C X Y │")
   expect rows.has("│ X Flip the ones 0 3 A D E G │")
-  expect screen_after("s{down}pp") == screen_after("s{down}")
+  expect in_sample_class().after("s{down}pp").screen == in_sample_class().after("s{down}").screen
 }
 
 test "the plan explains talks and partners, and has room for its last rule and its keys" {
-  expect rows_of(play(class_app(1, each(0..4)), "p").1)[20..24] == [
+  expect in_class(1, each(0..4)).after("p").rows()[20..24] == [
     "A talk (t, 1 minute) is a second look at work on the board, once for each.",
     "A partner who already knew it stands in for missing work, but not with X or Y.",
     "As you call a talk, c changes partners: side by side, or front and back.",
@@ -610,22 +541,18 @@ test "the plan explains talks and partners, and has room for its last rule and i
 }
 
 test "the plan counts the first notebook, before the player has seen it" {
-  var state = App.new(11), session = ui.Session.new((80, 24))
-  expect state.lesson.idea_of(state.lesson.pile[0]) == :g
-
-  session.send_keys("\r")
-  expect rows_of(render(edit session, edit state)).has("│ G Take from the ten 1 1 X D E F │")
+  game = at_menu(11).after("\r")
+  expect game.lesson().idea_of(game.lesson().pile[0]) == :g
+  expect game.rows().has("│ G Take from the ten 1 1 X D E F │")
 }
 
 test "the plan counts every notebook that can still be presented" (seed: u32) {
-  var rng = random.new(seed), session = ui.Session.new((80, 24))
-  var state = App { ..App.new(seed, rng.below(catalog.problems.size)), stage: :choosing }
-  for _ in 0..rng.below(12) { session.send_keys(["s", "m", "i\r\r"][rng.below(3)]) }
-  _ = render(edit session, edit state)
+  var rng = random.new(seed)
+  var game = in_class(seed, rng.below(catalog.problems.size))
+  for _ in 0..rng.below(12) { game = game.after(["s", "m", "i\r\r"][rng.below(3)]) }
 
-  state.go_to(:reading_plan)
-  rows = rows_of(render(edit session, edit state))
-  current = state.lesson
+  rows = Game.new(App { ..game.state, stage: :reading_plan }).rows()
+  current = game.lesson()
   for method in current.problem.methods {
     understand = current.count_understanding(method.idea)
     unused = (current.pile + current.saved).count(seat => current.idea_of(seat) == method.idea)
@@ -634,28 +561,30 @@ test "the plan counts every notebook that can still be presented" (seed: u32) {
   }
 }
 
-test "r teaches the same class again" { expect screen_after("si\reyr") == screen_after("") }
+test "r teaches the same class again" {
+  expect in_sample_class().after("si\reyr").screen == in_sample_class().screen
+}
 
 test "n leads to the menu, where the next class can be taught any lesson" {
-  expect screen_after("eyn").contains("Class 2: choose a lesson")
-  expect screen_after("eynn").contains("Class 3")
-  expect screen_after("eyn{down}\r").contains("Lesson plan for grade 3: 14 × 6")
-  expect screen_after("eyn{up}\r\r").contains("Grade 5: 1/2 + 1/3")
+  expect in_sample_class().after("eyn").shows("Class 2: choose a lesson")
+  expect in_sample_class().after("eynn").shows("Class 3")
+  expect in_sample_class().after("eyn{down}\r").shows("Lesson plan for grade 3: 14 × 6")
+  expect in_sample_class().after("eyn{up}\r\r").shows("Grade 5: 1/2 + 1/3")
 }
 
 test "the classroom shows the class's number, which r keeps and n moves on from" {
-  expect class_42_screen(each("", "eyr")).contains("Class 42 ")
-  expect class_42_screen("eyn\r\r").contains("Class 43 ")
+  expect in_class(42).after(each("", "eyr")).shows("Class 42 ")
+  expect in_class(42).after("eyn\r\r").shows("Class 43 ")
 }
 
 test "the longest class number crowds nothing out" {
-  (state, screen) = play(App.new(4294967295), down.repeat(each(0..4)) + "\r\r")
-  chosen = state.lesson.problem
-  top = rows_of(screen)[0]
+  game = at_menu(4294967295).after(down.repeat(each(0..4)) + "\r\r")
+  chosen = game.lesson().problem
+  top = game.rows()[0]
   expect top.starts_with("Class 4294967295 Grade {chosen.grade}: {chosen.expression} ")
   expect top.contains(" {chosen.minutes} of {chosen.minutes} minutes left ")
   expect top.count("●") + top.count("○") == chosen.minutes
-  expect screen.contains(chosen.story) and not screen.contains("…")
+  expect game.shows(chosen.story) and not game.has_text_cut_short()
 }
 
 test "any keys can be pressed on any screen, and nothing is cut off" (
@@ -665,39 +594,35 @@ test "any keys can be pressed on any screen, and nothing is cut off" (
   // Thousands of keys can end hundreds of lessons, and the adviser searches after each.
   set_time_limit(5m)
 
-  var state = App.new(class_number), session = ui.Session.new((80, 24))
-  _ = render(edit session, edit state)
+  var game = at_menu(class_number)
   for choice in choices {
-    events = session.active_events().filter(event => event != :key(:char('q'), :plain))
-    session.send_event(events[choice % events.size])
-    expect not render(edit session, edit state).contains("…")
+    events = game.active_events().filter(event => event != :key(:char('q'), :plain))
+    game = game.after_event(events[choice % events.size])
+    expect not game.has_text_cut_short()
   }
 }
 
 test "every screen of a well-taught lesson fits in 80 by 24" {
-  var state = App.new(u32(each(1..4)), each(0..4)), session = ui.Session.new((80, 24))
-  order = rehearsal.best_lesson(state.dealt).activities
-  var screen = render(edit session, edit state)
-  while state.stage is not :reviewing(_, _) {
-    session.send_keys(next_key(state, order))
-    screen = render(edit session, edit state)
-    expect not screen.contains("…")
+  var game = at_menu(u32(each(1..4)), each(0..4))
+  order = rehearsal.best_lesson(game.state.dealt).activities
+  while game.state.stage is not :reviewing(_, _) {
+    game = game.after(next_key(game.state, order))
+    expect not game.has_text_cut_short()
   }
 
-  expect screen.contains("A beautiful lesson.") and state.lesson.activities == order
+  expect game.shows("A beautiful lesson.") and game.lesson().activities == order
 }
 
 test "every notebook, and whatever is said about it, fits in 80 by 24" {
-  var state = App { ..App.new(u32(each(1..4)), each(0..4)), stage: :choosing }
-  var session = ui.Session.new((80, 24))
+  start = in_class(u32(each(1..4)), each(0..4))
   for position in 0..class_size {
+    var game = start
+
     // The notebook before this one is presented too, so that there's work to compare with.
     for keys in ["m".repeat(max(position - 1, 0)), if position > 0 { "i\r" } else { "" }, "i"] {
-      session.send_keys(keys)
-      expect not render(edit session, edit state).contains("…")
+      game = game.after(keys)
+      expect not game.has_text_cut_short()
     }
-
-    state.teach_again()
   }
 }
 
@@ -719,23 +644,14 @@ fn next_key(state: App, order: [Activity]) -> Text {
 }
 
 test "a screen of any size can be drawn" (columns: u8, rows: u8) {
-  var state = sample_app(), session = ui.Session.new((Int(columns), Int(rows)))
-  for keys in ["", "p", "pi", "\rey"] {
-    session.send_keys(keys)
-    _ = render(edit session, edit state)
-  }
+  var game = Game.new(in_sample_class().state, (Int(columns), Int(rows)))
+  for keys in ["p", "pi", "\rey"] { game = game.after(keys) }
 }
 
 test "a small terminal gets a message, the lesson waits, and q still quits" {
-  var state = sample_app()
-  var session = ui.Session.new((79, 24))
-  session.send_keys("i")
-  expect render(edit session, edit state).contains("needs a terminal of 80 by 24")
-  expect state.lesson == sample_lesson()
-
-  session.send_keys("q")
-  _ = render(edit session, edit state)
-  expect session.has_quit()
+  game = Game.new(in_sample_class().state, (79, 24)).after("i")
+  expect game.shows("needs a terminal of 80 by 24") and game.lesson() == sample_lesson()
+  expect game.after("q").has_quit()
 }
 
 // Returns the frame's text in the styles that a terminal with these colors is sent.
@@ -746,9 +662,8 @@ fn as_shown(frame: tui.Frame, palette: ColorSupport) -> List<tui.Run> {
 }
 
 test "names, lines, free panels and marked work can be seen with 16 colors, 256 or none" {
-  var state = App.new(42), session = ui.Session.new((80, 24))
-  session.send_keys("\r\rsmi\r{down}i\ri")
-  runs = as_shown(draw(edit session, edit state), each(:ansi16, :ansi256, :no_color))
+  game = at_menu(42).after("\r\rsmi\r{down}i\ri")
+  runs = as_shown(game.frame, each(:ansi16, :ansi256, :no_color))
 
   marked: [Str] = ["X Flip the ones", "3 - 9 won't go", "9 - 3 = 6", "10 + 6 = 16"]
   for text in marked + ["4 are left", "(Taro)", "(Aoi) to erase", "│", "·"] {
@@ -761,23 +676,22 @@ test "names, lines, free panels and marked work can be seen with 16 colors, 256 
 
 // Plays from the menu through a random lesson to the end of each page of notes, and looks at every
 // screen on the way.
-fn tour(class_number: u32, look: fn(App, tui.Frame)) {
+fn tour(class_number: u32, look: fn(Game)) {
   lesson_keys = ["i", "i", "i", "\r", "\r", "s", "m", "t", "t", "c", "1", "2", "e", down, escape]
-  var rng = random.new(class_number), session = ui.Session.new((80, 24))
-  var state = App.new(class_number, rng.below(catalog.problems.size))
+  var rng = random.new(class_number)
+  var game = at_menu(class_number, rng.below(catalog.problems.size))
   var notes_keys: List<Str> = [end, right, down, end, right, down, end]
   loop {
-    frame = draw(edit session, edit state)
-    look(state, frame)
+    look(game)
     if notes_keys.is_empty() { return }
 
-    key = if state.stage is :reviewing(_, _) {
+    key = if game.state.stage is :reviewing(_, _) {
       notes_keys.remove(0)
     } else {
       lesson_keys[rng.below(lesson_keys.size)]
     }
 
-    session.send_keys(key, uses_alt: false)
+    game = game.after(key)
   }
 }
 
@@ -797,8 +711,8 @@ test "no text on any screen has its background's hue, on a dark terminal or a li
   set_time_limit(5m)  // Every screen is played on two terminals.
 
   var unreadable = Set<Text>()
-  tour(class_number, (_, frame) => {
-    for run in as_shown(frame, :ansi16) + as_shown(frame, :ansi256) {
+  tour(class_number, game => {
+    for run in as_shown(game.frame, :ansi16) + as_shown(game.frame, :ansi256) {
       if hue(run.style.color, :white) == hue(run.style.background, :black)
           or hue(run.style.color, :black) == hue(run.style.background, :white) {
         _ = unreadable.add("{run.style.color} on {run.style.background}")
@@ -812,14 +726,14 @@ test "no text on any screen has its background's hue, on a dark terminal or a li
 test "the classroom suggests a talk and other partners just when only a talk fits" (
   class_number: u32,
 ) {
-  tour(class_number, (state, frame) => {
-    (current, screen) = (state.lesson, frame.text())
-    is_due = state.stage is :choosing | :calling_talk(_) | :confirming_end
+  tour(class_number, game => {
+    current = game.lesson()
+    is_due = game.state.stage is :choosing | :calling_talk(_) | :confirming_end
       and (current.pile + current.saved).all(
         seat => current.notebooks[seat].minutes > current.minutes_left()
       )
-    expect screen.contains("would still") == is_due
-    expect screen.contains("If nobody would follow, try changing partners") == is_due
+    expect game.shows("would still") == is_due
+    expect game.shows("If nobody would follow, try changing partners") == is_due
     if is_due { expect can_teach_by_talking(current) }
   })
 }
@@ -841,13 +755,12 @@ fn can_teach_by_talking(current: Lesson) -> Bool {
 test "every screen but the plan shows the class's number, with nothing cut short" (
   class_number: u32,
 ) {
-  tour(class_number, (state, frame) => {
-    screen = frame.text()
-    expect not screen.contains("…")
-    match state.stage {
+  tour(class_number, game => {
+    expect not game.has_text_cut_short()
+    match game.state.stage {
       :reading_plan => {}
-      :choosing_problem => expect screen.contains("Class {class_number}:")
-      else => expect "{screen.lines()[0]} ".contains("Class {class_number} ")
+      :choosing_problem => expect game.shows("Class {class_number}:")
+      else => expect "{game.screen.lines()[0]} ".contains("Class {class_number} ")
     }
   })
 }
