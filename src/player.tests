@@ -1,7 +1,9 @@
 // Plays the game with no terminal, for the tests of the screens and the keys.
+import random
 import extra/term_ui as ui
 import extra/tui
 import ./app { App }
+import ./catalog
 import ./desks { Pairing }
 import ./lesson { Lesson }
 import ./notes
@@ -109,4 +111,44 @@ pub fn Game.shown_pairing(self) -> Pairing? {
 pub fn Game.latest_notes(self) -> List<Text> {
   entries = notes.step_by_step(@state.lesson)
   entries[entries.size - 1].lines.map(line => line.text)
+}
+
+// Plays from the menu through a random lesson to the end of each page of notes. `look` is given
+// each key, between the games before and after it. The first key is empty, so that it sees the menu
+// too.
+pub fn play_at_random(class_number: u32, look: fn(Game, Str, Game)) {
+  lesson_keys = [
+    "i",
+    "i",
+    "i",
+    "\r",
+    "\r",
+    "s",
+    "m",
+    "t",
+    "t",
+    "c",
+    "1",
+    "2",
+    "3",
+    "e",
+    down,
+    escape,
+  ]
+  var notes_keys: List<Str> = [end, right, down, end, right, down, end]
+  var rng = random.new(class_number)
+  var game = at_menu(class_number, rng.below(catalog.problems.size))
+  look(game, "", game)
+
+  while not notes_keys.is_empty() {
+    key = if game.state.stage is :reviewing(_, _) {
+      notes_keys.remove(0)
+    } else {
+      lesson_keys[rng.below(lesson_keys.size)]
+    }
+
+    next = game.after(key)
+    look(game, key, next)
+    game = next
+  }
 }

@@ -6,7 +6,8 @@ import ./desks { Seat, class_size, seats }
 import ./lesson { Lesson }
 import ./notes
 import ./player {
-  Game, at_menu, down, end, escape, fill_board, in_class, in_sample_class, right, taro_presents, up,
+  Game, at_menu, down, end, escape, fill_board, in_class, in_sample_class, play_at_random, right,
+  taro_presents, up,
 }
 import ./problem { Idea }
 import ./record { Activity }
@@ -331,26 +332,21 @@ test "advice with no talk says nothing of partners" {
   expect not text.contains("partners") and not text.contains("side by side")
 }
 
-test "whatever keys are pressed, a lesson goes as the screen said that it would" (seed: u32) {
-  keys = ["i", "i", "i", "\r", "s", "m", "t", "t", "c", "1", "2", "3", down, escape]
-  var rng = random.new(seed)
-  var game = in_class(seed, rng.below(catalog.problems.size))
-  while game.state.stage is not :reviewing(_, _) {
-    before = copy game
-    key = keys[rng.below(keys.size)]
-    game = before.after(key)
-
+test "whatever keys are pressed, a lesson goes as the screen said that it would" (
+  class_number: u32,
+) {
+  play_at_random(class_number, (before, key, after) => {
     changes_partners = key == "c" and before.state.stage is :calling_talk(_)
-    expect (game.lesson().pairing != before.lesson().pairing) == changes_partners
-    expect_true_to_lesson(game)
-    if not game.state.notice.is_empty() { expect game.lesson() == before.lesson() }
-    if game.lesson().activities == before.lesson().activities {
-      expect game.lesson().board == before.lesson().board
+    expect (after.lesson().pairing != before.lesson().pairing) == changes_partners
+    expect_true_to_lesson(after)
+    if not after.state.notice.is_empty() { expect after.lesson() == before.lesson() }
+    if after.lesson().activities == before.lesson().activities {
+      expect after.lesson().board == before.lesson().board
     } else {
-      expect_as_forecast(before.lesson(), before.screen, game.lesson(), game.screen)
-      expect_fair_to_children(before.lesson(), game.lesson(), game.screen)
+      expect_as_forecast(before.lesson(), before.screen, after.lesson(), after.screen)
+      expect_fair_to_children(before.lesson(), after.lesson(), after.screen)
     }
-  }
+  })
 }
 
 // Compares the facts that a player decides by with the lesson itself.
@@ -674,27 +670,6 @@ test "names, lines, free panels and marked work can be seen with 16 colors, 256 
   }
 }
 
-// Plays from the menu through a random lesson to the end of each page of notes, and looks at every
-// screen on the way.
-fn tour(class_number: u32, look: fn(Game)) {
-  lesson_keys = ["i", "i", "i", "\r", "\r", "s", "m", "t", "t", "c", "1", "2", "e", down, escape]
-  var rng = random.new(class_number)
-  var game = at_menu(class_number, rng.below(catalog.problems.size))
-  var notes_keys: List<Str> = [end, right, down, end, right, down, end]
-  loop {
-    look(game)
-    if notes_keys.is_empty() { return }
-
-    key = if game.state.stage is :reviewing(_, _) {
-      notes_keys.remove(0)
-    } else {
-      lesson_keys[rng.below(lesson_keys.size)]
-    }
-
-    game = game.after(key)
-  }
-}
-
 // A bright color counts as the ordinary one, since terminals show the two much alike, or the same.
 fn hue(color: tui.Color, usual: tui.Color) -> tui.Color {
   hues: [tui.Color; 8] = [:black, :red, :green, :yellow, :blue, :magenta, :cyan, :white]
@@ -711,7 +686,7 @@ test "no text on any screen has its background's hue, on a dark terminal or a li
   set_time_limit(5m)  // Every screen is played on two terminals.
 
   var unreadable = Set<Text>()
-  tour(class_number, game => {
+  play_at_random(class_number, (_, _, game) => {
     for run in as_shown(game.frame, :ansi16) + as_shown(game.frame, :ansi256) {
       if hue(run.style.color, :white) == hue(run.style.background, :black)
           or hue(run.style.color, :black) == hue(run.style.background, :white) {
@@ -726,7 +701,7 @@ test "no text on any screen has its background's hue, on a dark terminal or a li
 test "the classroom suggests a talk and other partners just when only a talk fits" (
   class_number: u32,
 ) {
-  tour(class_number, game => {
+  play_at_random(class_number, (_, _, game) => {
     current = game.lesson()
     is_due = game.state.stage is :choosing | :calling_talk(_) | :confirming_end
       and (current.pile + current.saved).all(
@@ -755,7 +730,7 @@ fn can_teach_by_talking(current: Lesson) -> Bool {
 test "every screen but the plan shows the class's number, with nothing cut short" (
   class_number: u32,
 ) {
-  tour(class_number, game => {
+  play_at_random(class_number, (_, _, game) => {
     expect not game.has_text_cut_short()
     match game.state.stage {
       :reading_plan => {}
