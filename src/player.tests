@@ -13,6 +13,7 @@ import ./view
 pub const up = "\x1b[A"
 pub const down = "\x1b[B"
 pub const right = "\x1b[C"
+pub const left = "\x1b[D"
 pub const end = "\x1b[F"
 pub const escape = "\x1b"
 
@@ -22,6 +23,9 @@ pub const fill_board = "i\ri\ri\r"
 
 // In class 42, Taro's notebook is the third.
 pub const taro_presents = "mmi\r"
+
+// In class 42, Taro's A and Aoi's X go up. Wataru is invited, and A is marked in place of X.
+pub const wataru_waits_for_room = "smi\r{down}i\ri12"
 
 pub type Game {
   session: ui.Session,
@@ -65,6 +69,12 @@ pub fn Game.active_events(self) -> List<tui.Event> { @session.active_events() }
 pub fn Game.after_event(self, event: tui.Event) -> Game {
   var session = @session
   session.send_event(event)
+  drawn(session, @state)
+}
+
+pub fn Game.resized(self, size: (Int, Int)) -> Game {
+  var session = @session
+  session.resize(size)
   drawn(session, @state)
 }
 

@@ -6,8 +6,8 @@ import ./desks { Seat, class_size, seats }
 import ./lesson { Lesson }
 import ./notes
 import ./player {
-  Game, at_menu, down, end, escape, fill_board, in_class, in_sample_class, play_at_random, right,
-  taro_presents, up,
+  Game, at_menu, down, end, escape, fill_board, in_class, in_sample_class, left, play_at_random,
+  right, taro_presents, up, wataru_waits_for_room,
 }
 import ./problem { Idea }
 import ./record { Activity }
@@ -738,4 +738,99 @@ test "every screen but the plan shows the class's number, with nothing cut short
       else => expect "{game.screen.lines()[0]} ".contains("Class {class_number} ")
     }
   })
+}
+
+test "the menu's lessons and classes both go round, and n keeps the same lesson selected" {
+  last = at_menu(4294967295).after(up)
+  expect last.rows().has("│ ▸ Grade 5 1/2 + 1/3 │")
+
+  next = last.after("n")
+  expect next.shows("Class 0: choose a lesson") and next.rows().has("│ ▸ Grade 5 1/2 + 1/3 │")
+  expect next.after(down).rows().has("│ ▸ Grade 1 13 - 9 │")
+}
+
+test "the nearest child who followed speaks up, and Space carries on as Enter does" {
+  game = at_menu(42).after("\r{escape}smi")
+  expect game.shows("Taro at the board")
+  expect game.shows("Wataru: \"I can see the four that nobody ate!\"")
+  expect game.after(" ").shows("Wataru's notebook")
+  expect game.after(" ").screen == game.after("\r").screen
+}
+
+test "the selection goes round from the last saved notebook to the one that's up" {
+  game = at_menu(42).after("\r{escape}smi ")
+  expect game.after(down).shows("▸ Saved Aoi") and game.after(down).shows("Aoi's notebook")
+  expect game.shows("▸ Now   Wataru") and game.after(down + down).screen == game.screen
+}
+
+fn clock(game: Game) -> Text {
+  game.rows()[0].cut_text("minutes left ").1 else panic("the top row has no clock")
+}
+
+test "the clock has a mark for each minute that's left, about to be used or gone" {
+  game = at_menu(42).after("\r\rmm")
+  expect clock(game) == "●".repeat(18) + "○○○"
+  expect clock(game.after("i")) == "●".repeat(18) + "···"
+  expect clock(game.after("i\rt")) == "●".repeat(17) + "○···"
+}
+
+test "work that's been talked over gets no forecast, on the desks or on the clock" {
+  game = at_menu(42).after("\r\r{taro_presents}tt\rt")
+  expect game.shows("▸ 1  A Draw and cross out (Taro), talked over already")
+  expect not game.seating_chart().join("").contains(each("^o^", "?_?", "-_-", "n_n"))
+  expect game.rows()[0].ends_with("left {"●".repeat(17)}····")
+}
+
+test "Escape takes back the question about ending, and leaves the classroom as it was" {
+  game = at_menu(42).after("\r\r{taro_presents}tt\rt{escape}")
+  expect game.shows("Wataru's notebook")
+  expect game.after("e").shows("You have 17 minutes left.")
+  expect game.after("e{escape}").screen == game.screen
+}
+
+test "the marks are kept while the terminal is too small" {
+  game = at_menu(42).after("\r\r{wataru_waits_for_room}")
+  small = game.resized((80, 23))
+  expect small.one_line().trim() == "The classroom needs a terminal of 80 by 24. Press q to quit."
+  expect small.after("i").screen == small.screen
+  expect small.after("i").resized((80, 24)).screen == game.screen
+}
+
+test "Enter erases and invites as i does, even if nobody would follow" {
+  marked = at_menu(42).after("\r\r{wataru_waits_for_room}")
+  expect marked.shows("(Taro) to erase") and marked.shows("2  keep   X")
+  expect marked.shows("│ 0 would follow.")
+
+  game = marked.after("\r")
+  expect game.screen == marked.after("i").screen
+  expect game.rows()[2].starts_with("║ X Flip the ones │ Y Count the 13 too │")
+  expect game.rows()[6].starts_with("║ (Aoi) │ (Wataru) │")
+  expect game.shows(" 3 of 7 panels free") and game.shows("14 of 21 minutes left")
+  expect game.shows("The room goes quiet.")
+  expect game.rows()[17..21] == [
+    "│ 0 followed. │",
+    "│ 10 needed A on the board beside it. │",
+    "│ 2 needed C on the board beside it. │",
+    "│ 2 needed E on the board beside it. │",
+  ]
+}
+
+test "the pages of notes don't go round" {
+  first = at_menu(42).after("\r\r{taro_presents}tt\rey{left}")
+  expect first.shows("Professor Takeda has the last word.")
+
+  last = first.after(right.repeat(3))
+  expect last.shows("Mr. Mori watched the children.")
+  expect last.after(left).shows("Ms. Sato watched the board.")
+}
+
+test "on a larger terminal, the classroom is the same, at the top and in the middle" {
+  usual = at_menu(42).after("\r\r")
+  large = at_menu(42).resized((120, 40)).after("\r\r")
+  rows = large.screen.lines()
+  for position, row in usual.screen.lines() {
+    expect rows[position] == (" ".repeat(20) + row).trim_end()
+  }
+
+  expect rows[24..].all(row => row.is_blank())
 }
