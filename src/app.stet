@@ -28,6 +28,10 @@ pub type Stage =
   // `rehearsed` is the best lesson that the colleagues found.
   | reviewing(page: Page, rehearsed: Frozen<Lesson>)
 
+// Whether any notebook that's left, even one still to come, fits in the minutes. If none does, the
+// lesson is only going on because a talk would help.
+pub type NotebooksLeft = some_fit | none_fit | none_left
+
 pub data App {
   class_number: u32,
   // A position in the catalog.
@@ -62,6 +66,11 @@ pub fn App.turn_problem(edit self, rows: Int) {
 
 // The last class is followed by the first.
 pub fn App.next_class(edit self) { self = App.new(@class_number +% 1, @problem_number) }
+
+pub fn App.notebooks_left(self) -> NotebooksLeft {
+  if @lesson.has_time_for_a_notebook() { return :some_fit }
+  if @lesson.hand().is_empty() { :none_left } else { :none_fit }
+}
 
 pub fn App.selected_seat(self) -> Seat { @lesson.hand()[@selected] }
 

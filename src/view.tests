@@ -289,6 +289,7 @@ test "when notebooks are left but none fits, the classroom says why the lesson g
   game = before.after("ii\r")
   expect game.shows(" 1 of 21 minutes left") and game.shows(talk_hint)
   expect game.shows("Aoi's notebook") and game.shows("9 still to come")
+  expect game.rows()[21] == "╰─ {talk_hint} ────╯"
 
   refused = game.after("i")
   expect refused.shows("There aren't enough minutes left for that one.")

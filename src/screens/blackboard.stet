@@ -19,7 +19,7 @@ const faint_chalk = Style { ..chalk, color: :numbered(249) }
 const smudged = Style { ..faint_chalk, strike: true }
 const wood = Style { color: :numbered(230), background: :rgb(135, 60, 0) }
 
-// `spending` is the minutes that the selected notebook would take.
+// `spending` is the minutes that the selected notebook or talk would take.
 pub fn show_header(class_number: u32, current: Lesson, spending: Int) {
   left = current.minutes_left()
   at_stake = min(spending, left)

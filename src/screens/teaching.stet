@@ -8,36 +8,36 @@ import ../problem { Idea, board_panels }
 import ../record { Activity }
 import ../roster
 import ../words
-import ./blackboard
-import ./seating
+import ./classroom { Scene }
 import ./styles { run }
 
-const lower_rows = 9
 const number_keys: [Char; board_panels] = ['1', '2', '3', '4', '5', '6', '7']
 
 fn show_classroom(state: App) {
-  if state.lesson.hand().is_empty() { return show_empty_hands(state) }
+  match state.notebooks_left() {
+    :some_fit => show_notebooks(state, only_talk_fits: false)
+    :none_fit => show_notebooks(state, only_talk_fits: true)
+    :none_left => show_empty_hands(state)
+  }
+}
 
+fn show_notebooks(state: App, only_talk_fits: Bool) {
   seat = state.selected_seat()
   forecast = state.forecast()
-  blackboard.show_header(state.class_number, state.lesson, state.lesson.notebooks[seat].minutes)
-  blackboard.show(state.lesson)
-  seating.show(state.lesson, forecast, :forecast)
-  ui.row(height: :fixed(lower_rows), () => {
-    show_hand(state.lesson, seat)
+  spending = state.lesson.notebooks[seat].minutes
+  scene = Scene { activity: forecast, spending, has_talk_hint: only_talk_fits }
+  classroom.show(state, scene, () => {
+    show_hand(state.lesson, seat, only_talk_fits)
     show_notebook(state.lesson, forecast)
   })
 }
 
 fn show_empty_hands(state: App) {
-  blackboard.show_header(state.class_number, state.lesson, 0)
-  blackboard.show(state.lesson)
-  seating.show(state.lesson, none, :forecast)
-  ui.panel("No notebooks left", height: :fixed(lower_rows), padding: (1, 0), () => {
+  classroom.show(state, Scene {}, () => classroom.panel("No notebooks left", () => {
     ui.label("A talk about work on the board would still bring somebody a new idea.")
     ui.label("Press t to call a talk, or e to end the lesson.")
     ui.label("If nobody would follow, try changing partners as you call it.")
-  })
+  }))
 }
 
 pub fn show_choice(edit state: App) {
@@ -72,12 +72,9 @@ pub fn show_erasing(edit state: App, marked: [Seat]) {
   seat = state.selected_seat()
   notebook = state.lesson.notebooks[seat]
   forecast = state.forecast()
-  blackboard.show_header(state.class_number, state.lesson, notebook.minutes)
-  blackboard.show(state.lesson, marked)
-  seating.show(state.lesson, forecast, :forecast)
-
+  scene = Scene { activity: forecast, spending: notebook.minutes, marked }
   title = "{roster.name(seat)} needs {notebook.panels} panels for {notebook.idea.letter()}"
-  ui.panel(title, height: :fixed(lower_rows), padding: (1, 0), () => {
+  classroom.show(state, scene, () => classroom.panel(title, () => {
     ui.label("Press a number to keep or erase that work.")
     for position, work in state.lesson.board { show_mark(state.lesson, position, work, marked) }
     ui.spacer()
@@ -89,7 +86,7 @@ pub fn show_erasing(edit state: App, marked: [Seat]) {
     }
 
     ui.label(outcome, style: styles.heading)
-  })
+  }))
 
   for position, work in copy state.lesson.board {
     if ui.is_pressed(:char(number_keys[position])) { state.toggle_mark(work) }
@@ -101,14 +98,13 @@ pub fn show_erasing(edit state: App, marked: [Seat]) {
 
 pub fn show_talk_choice(edit state: App, selected: Seat) {
   forecast = state.talk_forecast()
-  blackboard.show_header(
-    state.class_number,
-    state.lesson,
-    if forecast is none { 0 } else { talk_minutes },
-  )
-  blackboard.show(state.lesson)
-  seating.show(state.lesson, forecast, :forecast)
-  ui.panel("Turn to your partner", height: :fixed(lower_rows), padding: (1, 0), () => {
+  scene = Scene {
+    activity: forecast,
+    spending: if forecast is none { 0 } else { talk_minutes },
+    has_talk_hint: state.notebooks_left() is not :some_fit,
+  }
+
+  classroom.show(state, scene, () => classroom.panel("Turn to your partner", () => {
     ui.label("Press a number to choose the work to talk over. A talk takes {talk_minutes} minute.")
     for position, work in state.lesson.board { show_topic(state.lesson, position, work, selected) }
     ui.spacer()
@@ -118,9 +114,7 @@ pub fn show_talk_choice(edit state: App, selected: Seat) {
         ui.label("{words.names(talk.helped())} would need a partner.")
       }
     }
-
-    show_talk_hint(state.lesson)
-  })
+  }))
 
   for position, work in copy state.lesson.board {
     if ui.is_pressed(:char(number_keys[position])) { state.go_to(:calling_talk(work)) }
@@ -144,10 +138,8 @@ pub fn show_reaction(edit state: App) {
     )
   }
 
-  blackboard.show_header(state.class_number, state.lesson, 0)
-  blackboard.show(state.lesson)
-  seating.show(state.lesson, activity, :outcome)
-  ui.panel(title, height: :fixed(lower_rows), padding: (1, 0), () => {
+  scene = Scene { activity, tense: :outcome }
+  classroom.show(state, scene, () => classroom.panel(title, () => {
     ui.text(opening)
     ui.text(words.reaction(state.lesson, activity))
     ui.spacer()
@@ -160,7 +152,7 @@ pub fn show_reaction(edit state: App) {
     for (obstacle, children) in words.left_behind(activity).first_items(3) {
       ui.label("{children.size} {words.reason(obstacle)}.", style: styles.muted)
     }
-  })
+  }))
 
   if ui.is_pressed(:enter, help: "carry on") or ui.is_pressed(:char(' ')) { state.carry_on() }
 }
@@ -190,8 +182,8 @@ fn show_topic(current: Lesson, position: Size, work: Seat, selected: Seat) {
   })
 }
 
-fn show_hand(current: Lesson, selected: Seat) {
-  ui.panel("Notebooks ↑↓", width: :fixed(27), padding: (1, 0), () => {
+fn show_hand(current: Lesson, selected: Seat, only_talk_fits: Bool) {
+  classroom.panel("Notebooks ↑↓", width: :fixed(27), () => {
     show_slot(current, "Now", current.pile.first(), selected)
     for slot in 0..max_saved {
       show_slot(current, "Saved", current.saved.get(slot), selected)
@@ -200,23 +192,11 @@ fn show_hand(current: Lesson, selected: Seat) {
     // The teacher has walked among the desks, and knows what's coming but not in what order.
     to_come = current.to_come().map(seat => current.idea_of(seat)).sorted_by(idea => Int(idea))
     ui.spacer()
-    if not current.has_time_for_a_notebook() {
-      ui.label("Only a talk fits now.", style: styles.warning)
-    }
+    if only_talk_fits { ui.label("Only a talk fits now.", style: styles.warning) }
 
     ui.label("{to_come.size} still to come", style: styles.muted)
     ui.styled_text(to_come.map(idea => styles.letter(idea)), wraps: false)
-    show_talk_hint(current)
   })
-}
-
-// Says why the lesson goes on, if no notebook fits. No row is free for that, so call this last in a
-// panel, and it's written on the bottom border.
-fn show_talk_hint(current: Lesson) {
-  if current.has_time_for_a_notebook() { return }
-
-  hint = " A talk would still help. If nobody would follow, try changing partners. "
-  ui.overlay(:below, () => ui.label(hint, style: styles.warning))
 }
 
 fn show_slot(current: Lesson, title: Str, holds: Seat?, selected: Seat) {
@@ -240,7 +220,7 @@ fn show_slot(current: Lesson, title: Str, holds: Seat?, selected: Seat) {
 fn show_notebook(current: Lesson, forecast: Activity) {
   notebook = current.notebooks[forecast.author]
   method = current.problem.method(notebook.idea)
-  ui.panel("{roster.name(forecast.author)}'s notebook", width: :fill, padding: (1, 0), () => {
+  classroom.panel("{roster.name(forecast.author)}'s notebook", () => {
     ui.row(() => {
       ui.label("{notebook.idea.letter()} {method.title}", style: styles.of_idea(notebook.idea))
       if notebook.idea.is_mistake() { ui.label(" (wrong)") }
