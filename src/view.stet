@@ -1,11 +1,15 @@
 // Chooses the screen, and draws what all of the screens share.
 import extra/term_ui as ui
 import ./app { App }
+import ./screens/calling_talk
+import ./screens/choosing
+import ./screens/confirming_end
+import ./screens/listening
+import ./screens/making_room
 import ./screens/menu
 import ./screens/plan
 import ./screens/review
 import ./screens/styles
-import ./screens/teaching
 
 const columns_needed = 80
 const rows_needed = 24
@@ -32,11 +36,11 @@ fn show_stage(edit state: App) {
   match state.stage {
     :choosing_problem => menu.show(edit state)
     :reading_plan => plan.show(edit state)
-    :choosing => teaching.show_choice(edit state)
-    :making_room(marked) => teaching.show_erasing(edit state, copy marked)
-    :calling_talk(work) => teaching.show_talk_choice(edit state, work)
-    :listening => teaching.show_reaction(edit state)
-    :confirming_end => teaching.show_end_question(edit state)
+    :choosing => choosing.show(edit state)
+    :making_room(marked) => making_room.show(edit state, copy marked)
+    :calling_talk(work) => calling_talk.show(edit state, work)
+    :listening => listening.show(edit state)
+    :confirming_end => confirming_end.show(edit state)
     :reviewing(page, rehearsed) => review.show(edit state, page, rehearsed)
   }
 

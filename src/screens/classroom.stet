@@ -2,12 +2,16 @@
 import extra/term_ui as ui
 import ../app { App }
 import ../desks { Seat }
+import ../problem { board_panels }
 import ../record { Activity }
 import ./blackboard
 import ./seating { Tense }
 import ./styles
 
 const lower_rows = 9
+
+// These choose a work by its position on the board.
+pub const number_keys: [Char; board_panels] = ['1', '2', '3', '4', '5', '6', '7']
 
 // What differs from one screen to the next, apart from its own panels.
 pub data Scene {
