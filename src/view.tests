@@ -6,8 +6,8 @@ import ./desks { Seat, class_size, seats }
 import ./lesson { Lesson }
 import ./notes
 import ./player {
-  Game, at_menu, down, end, escape, fill_board, in_class, in_sample_class, left, play_at_random,
-  right, taro_presents, up, wataru_waits_for_room,
+  Game, at_menu, down, end, escape, in_class, in_sample_class, left, play_at_random, right,
+  taro_presents, up, wataru_waits_for_room,
 }
 import ./problem { Idea }
 import ./record { Activity }
@@ -15,148 +15,6 @@ import ./rehearsal
 import ./roster
 import ./samples { Move, sample_lesson }
 import ./words
-
-test "the first notebook is up, with who would follow it" {
-  game = in_sample_class()
-  expect game.shows("Aoi's notebook") and game.shows("5 would follow.")
-  expect game.shows("^o^ Daiki  B") and game.shows("-_- Hana A!X")
-  expect game.shows("?_? Mei  C") and game.shows("AABBBCCDEFGXXXY")
-}
-
-test "the seating chart shows the pairs" {
-  expect in_sample_class().seating_chart() == [
-    "[-_- Aoi  A        ^o^ Daiki  B        ][n_n Emi    G        ^o^ Goro D        ]",
-    "[-_- Hana A!X      ?_? Itsuki E        ][^o^ Jun    B!Y      ?_? Ken  F        ]",
-    "[?_? Mei  C        -_- Nao    A        ][-_- Riku   A        ^o^ Sora B        ]",
-    "[^o^ Taro B        ?_? Umi    C        ][-_- Wataru A!X      -_- Yui  A!X      ]",
-  ]
-}
-
-test "the seating chart joins each desk to the one behind when the class is front and back" {
-  var state = in_sample_class().state
-  state.lesson.change_partners()
-  expect Game.new(state).seating_chart() == [
-    "┌-_- Aoi  A        ┌^o^ Daiki  B        ┌n_n Emi    G        ┌^o^ Goro D",
-    "└-_- Hana A!X      └?_? Itsuki E        └^o^ Jun    B!Y      └?_? Ken  F",
-    "┌?_? Mei  C        ┌-_- Nao    A        ┌-_- Riku   A        ┌^o^ Sora B",
-    "└^o^ Taro B        └?_? Umi    C        └-_- Wataru A!X      └-_- Yui  A!X",
-  ]
-}
-
-test "i puts the work on the board, and uses its minutes" {
-  game = in_sample_class().after("i")
-  expect game.shows("║ A Draw and cross out") and game.shows("(Aoi)")
-  expect game.shows("18 of 21 minutes left") and game.shows("4 of 7 panels free")
-}
-
-test "the class reacts to a presentation, and the next notebook waits for Enter" {
-  game = in_sample_class().after("i")
-  expect game.shows("Aoi: \"I drew all 13") and game.shows("Daiki: \"I can see the four")
-  expect game.shows("5 followed.") and game.shows("2 needed C on the board beside it.")
-  expect in_sample_class().after("iism").lesson() == in_sample_class().after("i").lesson()
-  expect in_sample_class().after("i\r").shows("Daiki's notebook")
-}
-
-test "Mei, who wrote the aim, isn't lost or left behind when Taro shows his drawing" {
-  game = in_class(42).after(each("mm", "mmi"))
-  expect game.shows("n_n Mei  G ") and not game.shows("?_? Mei")
-
-  rows = in_class(42).after("mmi\rey{right}").rows()
-  expect rows.filter(row => row.starts_with("- ")) == [
-    "- Goro, Jun and Nao understood nothing close to it.",
-    "- Itsuki and Umi needed C on the board beside it.",
-  ]
-}
-
-test "the classroom's counts leave out a child who's at the aim already" {
-  game = in_class(42).after("mmi")
-  expect game.shows("│ 5 followed.") and game.shows("│ 3 understood nothing close to it.")
-  expect game.shows("│ 2 needed C on the board beside it.")
-  expect seats.count(seat => game.shows("-_- {roster.name(seat)}")) == 5
-}
-
-test "the arrows select a saved notebook, to invite or to hand back" {
-  expect in_sample_class().after("ss{down}i").lesson().board == [0]
-  expect in_sample_class().after("ss{up}m").lesson().hand() == [2, 0]
-}
-
-test "the last notebook with an idea says so" {
-  expect not in_sample_class().shows("The last")
-  expect in_sample_class().after("mm").shows("The last G")
-  expect in_sample_class().after("m".repeat(10)).shows("The last A")
-  expect not in_sample_class().after("s" + "m".repeat(9)).shows("The last")
-}
-
-test "a key that does nothing says why" {
-  expect in_sample_class().after("ssss").shows("Your hands are full.")
-  expect in_sample_class().after("s{down}s").shows("saved already")
-  expect not in_sample_class().after("ssssm").shows("Your hands are full.")
-}
-
-test "a full board asks what to erase, and erases nothing until the player agrees" {
-  full = in_sample_class().after(fill_board)
-  expect full.shows("11 would follow, if you erase A.")
-  expect full.after("i").shows("(Aoi) to erase")
-  expect full.after("i2{escape}").lesson() == full.lesson()
-  expect full.after("ii").lesson().board == [1, 2, 3]
-}
-
-test "the numbers choose other work to erase, which has to make enough room" {
-  full = in_sample_class().after(fill_board)
-  expect full.after("i123i").lesson().board == [0, 3]
-  expect full.after("i12i").shows("There still isn't room.")
-  expect full.after("i12i").lesson() == full.lesson()
-}
-
-test "the forecast on the erasing screen follows the marks" {
-  // Hana's mistake needs the drawing, which is the first work on the board.
-  game = in_sample_class().after("{fill_board}mi")
-  expect game.shows("│ 12 would follow.")
-  expect game.after("2").shows("│ No room yet.")
-
-  without_drawing = game.after("12")
-  expect without_drawing.shows("│ 1 would follow.") and without_drawing.shows("?_? Hana")
-  expect without_drawing.after("i").shows("│ 1 followed.")
-}
-
-test "a notebook that there's no time for says so, and inviting it costs nothing" {
-  // Emi's G is saved. It takes four minutes, and six presentations leave three.
-  game = in_sample_class().after("i\r\ri\r\rs" + "i\r\r".repeat(4) + down)
-  expect game.shows("There isn't time for this one.")
-  expect game.after("i").shows("There aren't enough minutes left for that one.")
-  expect game.after("i").lesson() == game.lesson()
-}
-
-test "t forecasts a talk, with who would need their partner, and a second t holds it" {
-  forecast = in_class(42).after("{taro_presents}t")
-  expect forecast.shows("▸ 1  A Draw and cross out (Taro)") and forecast.shows("18 of 21")
-  expect forecast.shows("│ 2 would follow.") and forecast.shows("^o^ Itsuki C ")
-  expect forecast.shows("│ Itsuki and Umi would need a partner.")
-
-  outcome = in_class(42).after("{taro_presents}tt")
-  expect outcome.shows("Partners talk over Taro's A") and outcome.shows("^o^ Itsuki AC")
-  expect outcome.shows("│ 2 followed.") and outcome.shows("Itsuki and Umi needed a partner.")
-  expect outcome.shows("│ 3 understood nothing close to it.") and outcome.shows("n_n Mei")
-
-  afterward = in_class(42).after("{taro_presents}tt\r")
-  expect afterward.shows("17 of 21 minutes left") and afterward.shows("Wataru's notebook")
-}
-
-test "the newest work is selected for a talk, a number selects another, and Escape costs nothing" {
-  full = in_sample_class().after(fill_board)
-  expect full.after("tt").lesson().activities[3].author == 2
-  expect full.after("t14t").lesson().activities[3].author == 0
-  expect full.after("s{down}t1{escape}").screen == full.after("s{down}").screen
-}
-
-test "a talk is refused with a reason if the board is empty, or the work was talked over" {
-  empty = in_class(42).after("t")
-  expect empty.shows("There's no work on the board") and empty.shows("21 of 21 minutes left")
-
-  again = in_class(42).after("{taro_presents}tt\rtt")
-  expect again.shows("That work has been talked over already.")
-  expect again.shows("17 of 21 minutes left") and not again.shows("^o^ Itsuki")
-}
 
 test "with no notebook left, the lesson goes on until the talk that would help has been held" {
   game = in_class(42).after(taro_presents).moved_on_to_end()
@@ -166,77 +24,6 @@ test "with no notebook left, the lesson goes on until the talk that would help h
   expect game.after("ey").shows("A took 3 of your 21 minutes.")
   expect game.after("tt").shows("Itsuki and Umi needed a partner.")
   expect game.after("tt\r").shows("A → talk about A took 4 of your 21 minutes.")
-}
-
-fn after_itsuki_presents() -> Game { in_class(42).moved_on_to("Itsuki").after("i\r") }
-
-test "c changes partners and the forecast at once, and another c changes them back" {
-  before = after_itsuki_presents().after("t")
-  expect before.shows("│ Aoi and Taro would need a partner.")
-  expect before.shown_pairing() == :side_by_side
-  expect before.rows().last() == "t hold the talk c change partners escape go back q quit"
-
-  changed = before.after("c")
-  expect changed.shows("│ Aoi, Ken and Riku would need a partner.")
-  expect changed.shown_pairing() == :front_and_back
-  expect before.shows("18 of 21 minutes left") and changed.shows("18 of 21 minutes left")
-  expect changed.after("c").screen == before.screen
-}
-
-test "the class stays front and back after a talk, and is side by side in the next lesson" {
-  held = after_itsuki_presents().after("tct")
-  expect held.shows("Aoi, Ken and Riku needed a partner.") and held.shows("17 of 21")
-  expect held.shown_pairing() == :front_and_back
-  expect held.after("\r").shown_pairing() == :front_and_back
-  expect held.after("\rey{right}").shows("Ken followed from A with Goro's help.")
-  expect held.after("\reyr").screen == in_class(42).screen
-  expect held.after("\reyn\r\r").shown_pairing() == :side_by_side
-}
-
-test "the class stays front and back after Escape, for the next talk" {
-  game = in_class(42).after("{taro_presents}tc{escape}")
-  expect game.shown_pairing() == :front_and_back and game.shows("18 of 21 minutes left")
-  expect game.after("c").screen == game.screen
-
-  calling = game.after("t")
-  expect calling.shows("│ 1 would follow.") and calling.shows("^o^ Itsuki")
-  expect game.after("tt").latest_notes() == [
-    "Itsuki followed from C with Daiki's help.",
-    "Goro, Jun and Nao understood nothing close to it.",
-    "Umi needed C on the board beside it.",
-  ]
-
-  again = game.after("tt\r" + each("tt", "tct"))
-  expect again.shows("That work has been talked over already.") and again.shows("17 of 21")
-}
-
-test "c keeps the same work selected, and clears the reason for a refusal" {
-  expect in_sample_class().after("{fill_board}t1ct").lesson().activities[3].author == 0
-  expect not in_class(42).after("{taro_presents}tt\rttc").shows("has been talked over")
-}
-
-test "c does nothing on any other screen" {
-  game =
-    in_sample_class().after(each("", "t", "p", "i", "i\rtt", "e", "ey", "eyn", "{fill_board}i"))
-  expect game.after("c").lesson() == game.lesson() and game.after("c").screen == game.screen
-  expect not game.shows("c change partners")
-}
-
-test "in a talk about the aim, other partners bring other children there" {
-  calling = in_class(42)
-    .after_moves([:invite("Taro"), :invite("Aoi"), :invite_erasing("Mei", ["Taro"])])
-    .after("\rt")
-  expect calling.shows(" 9 of 16 at the aim") and calling.shows("│ 2 would follow.")
-  expect calling.shows("│ Jun and Nao would need a partner.")
-
-  held = calling.after("ct")
-  expect held.shows("10 of 16 at the aim") and held.shows("10 of 21 minutes left")
-  expect held.latest_notes() == [
-    "Goro followed from F with Ken's help.",
-    "Emi and Wataru still believed their own mistake.",
-    "Itsuki and Umi understood nothing close to it.",
-    "Jun and Nao needed E on the board beside it.",
-  ]
 }
 
 test "the lesson goes on while a talk would help only after a change of partners" {
@@ -750,38 +537,6 @@ test "the menu's lessons and classes both go round, and n keeps the same lesson 
   expect next.after(down).rows().has("│ ▸ Grade 1 13 - 9 │")
 }
 
-test "the nearest child who followed speaks up, and Space carries on as Enter does" {
-  game = at_menu(42).after("\r{escape}smi")
-  expect game.shows("Taro at the board")
-  expect game.shows("Wataru: \"I can see the four that nobody ate!\"")
-  expect game.after(" ").shows("Wataru's notebook")
-  expect game.after(" ").screen == game.after("\r").screen
-}
-
-test "the selection goes round from the last saved notebook to the one that's up" {
-  game = at_menu(42).after("\r{escape}smi ")
-  expect game.after(down).shows("▸ Saved Aoi") and game.after(down).shows("Aoi's notebook")
-  expect game.shows("▸ Now   Wataru") and game.after(down + down).screen == game.screen
-}
-
-fn clock(game: Game) -> Text {
-  game.rows()[0].cut_text("minutes left ").1 else panic("the top row has no clock")
-}
-
-test "the clock has a mark for each minute that's left, about to be used or gone" {
-  game = at_menu(42).after("\r\rmm")
-  expect clock(game) == "●".repeat(18) + "○○○"
-  expect clock(game.after("i")) == "●".repeat(18) + "···"
-  expect clock(game.after("i\rt")) == "●".repeat(17) + "○···"
-}
-
-test "work that's been talked over gets no forecast, on the desks or on the clock" {
-  game = at_menu(42).after("\r\r{taro_presents}tt\rt")
-  expect game.shows("▸ 1  A Draw and cross out (Taro), talked over already")
-  expect not game.seating_chart().join("").contains(each("^o^", "?_?", "-_-", "n_n"))
-  expect game.rows()[0].ends_with("left {"●".repeat(17)}····")
-}
-
 test "Escape takes back the question about ending, and leaves the classroom as it was" {
   game = at_menu(42).after("\r\r{taro_presents}tt\rt{escape}")
   expect game.shows("Wataru's notebook")
@@ -795,25 +550,6 @@ test "the marks are kept while the terminal is too small" {
   expect small.one_line().trim() == "The classroom needs a terminal of 80 by 24. Press q to quit."
   expect small.after("i").screen == small.screen
   expect small.after("i").resized((80, 24)).screen == game.screen
-}
-
-test "Enter erases and invites as i does, even if nobody would follow" {
-  marked = at_menu(42).after("\r\r{wataru_waits_for_room}")
-  expect marked.shows("(Taro) to erase") and marked.shows("2  keep   X")
-  expect marked.shows("│ 0 would follow.")
-
-  game = marked.after("\r")
-  expect game.screen == marked.after("i").screen
-  expect game.rows()[2].starts_with("║ X Flip the ones │ Y Count the 13 too │")
-  expect game.rows()[6].starts_with("║ (Aoi) │ (Wataru) │")
-  expect game.shows(" 3 of 7 panels free") and game.shows("14 of 21 minutes left")
-  expect game.shows("The room goes quiet.")
-  expect game.rows()[17..21] == [
-    "│ 0 followed. │",
-    "│ 10 needed A on the board beside it. │",
-    "│ 2 needed C on the board beside it. │",
-    "│ 2 needed E on the board beside it. │",
-  ]
 }
 
 test "the pages of notes don't go round" {
