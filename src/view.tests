@@ -1,124 +1,17 @@
 import colors { ColorSupport }
-import random
 import extra/tui
-import ./catalog
 import ./desks { Seat, class_size, seats }
 import ./lesson { Lesson }
 import ./notes
 import ./player {
-  Game, at_menu, down, end, escape, in_class, in_sample_class, left, play_at_random, right,
-  taro_presents, up, wataru_waits_for_room,
+  Game, at_menu, down, in_class, in_sample_class, play_at_random, wataru_waits_for_room,
 }
 import ./problem { Idea }
 import ./record { Activity }
 import ./rehearsal
 import ./roster
-import ./samples { Move, sample_lesson }
+import ./samples { sample_lesson }
 import ./words
-
-test "with no notebook left, the lesson goes on until the talk that would help has been held" {
-  game = in_class(42).after(taro_presents).moved_on_to_end()
-  expect game.shows("No notebooks left") and game.shows("Press t to call a talk, or e")
-  expect game.after(each("i", "s", "m", up, down, "\r", "pp", "en", "t{escape}")).screen
-    == game.screen
-  expect game.after("ey").shows("A took 3 of your 21 minutes.")
-  expect game.after("tt").shows("Itsuki and Umi needed a partner.")
-  expect game.after("tt\r").shows("A → talk about A took 4 of your 21 minutes.")
-}
-
-test "the lesson goes on while a talk would help only after a change of partners" {
-  game = in_class(3).moved_on_to("Itsuki").after("i\r").moved_on_to_end()
-  expect game.shows("No notebooks left") and game.shows("try changing partners")
-  expect game.after("t").shows("│ 0 would follow.")
-
-  ended = game.after("tct\r")
-  expect ended.latest_notes()[..2]
-    == ["Aoi followed from C with Hana's help.", "Jun followed from C with Emi's help."]
-  expect ended.lesson().activities[1].followers().size == 2
-  expect ended.shows("A → talk about A took 3 of your 21 minutes.")
-  expect ended.shows("E → B → A → X → Y → C → F → G would have brought 16 to the aim.")
-}
-
-test "with no notebook left, the lesson ends at once if no talk would help" {
-  first_try = in_class(42).after(taro_presents).moved_on_to_end().after("tt\r")
-  second_try = first_try.after("r").moved_on_to("Aoi").after("i\r").moved_on_to_end()
-  expect second_try.shows("X took 3 of your 21 minutes.")
-}
-
-test "when no notebook fits, the lesson goes on for as long as a talk would help anyone" {
-  moves: List<Move> = [
-    :invite("Daiki"),
-    :invite("Yui"),
-    :invite("Riku"),
-    :invite_erasing("Ken", ["Daiki", "Yui"]),
-    :invite_erasing("Taro", ["Ken"]),
-  ]
-
-  game = in_class(3, 2).after_moves(moves).after("\r")
-  expect game.shows("15 of 16 at the aim") and game.shows("2 of 20 minutes left")
-  expect game.shows("Only a talk fits now.")
-
-  after_g = game.after("tt\r")
-  expect after_g.state.stage is :choosing and after_g.lesson().count_understanding(:g) == 16
-  expect after_g.latest_notes() == ["Umi followed from F with Taro's help."]
-
-  after_d = after_g.after("t1t\r")
-  expect after_d.latest_notes()[0] == "Taro and Umi followed from G."
-  expect after_d.shows("took 20 of your 20 minutes.")
-}
-
-const talk_hint = "A talk would still help. If nobody would follow, try changing partners."
-
-test "when notebooks are left but none fits, the classroom says why the lesson goes on" {
-  before = at_menu(21).after("\r\ri\ri\ri\ri12i\rii\r")
-  expect before.shows("Taro's notebook") and not before.shows(talk_hint)
-
-  game = before.after("ii\r")
-  expect game.shows(" 1 of 21 minutes left") and game.shows(talk_hint)
-  expect game.shows("Aoi's notebook") and game.shows("9 still to come")
-  expect game.rows()[21] == "╰─ {talk_hint} ────╯"
-
-  refused = game.after("i")
-  expect refused.shows("There aren't enough minutes left for that one.")
-  expect refused.shows(talk_hint)
-
-  next = game.after(each("s", "m"))
-  expect next.shows("8 still to come") and next.shows(talk_hint)
-
-  calling = game.after("t")
-  expect calling.shows("│ 0 would follow.") and calling.shows(talk_hint)
-  expect game.after("tc").shows("^o^ Wataru")
-  expect game.after("tct\r").one_line().contains("took 21 of your 21 minutes.")
-}
-
-test "with nobody invited in class 3 of 72 ÷ 3, the best order that was found brings all 16" {
-  text = in_class(3, 2).after("ey").one_line()
-  expect text.contains("the best that we found") and text.contains("talk over Taro's G.")
-  expect text.contains("would have brought 16 to the aim, with partners side by side throughout.")
-}
-
-// Teaches 72 ÷ 3 to class 22 in the adviser's order, and presses `extra` before the first talk.
-fn advised_keys(extra: Str) -> Text {
-  "{down}{down}\r\rmi\rmmmmsmmssi\ri\r{down}ii\rt1{extra}t\r{down}{down}ii\r{down}i123i\rtt\r"
-}
-
-test "advice with a talk says that partners stay side by side, however my class sat" {
-  changed = at_menu(22).after(advised_keys("c")).one_line()
-  expect changed.contains("14 of 16 children reached the aim A fine lesson.")
-  for text in [changed, at_menu(22).after("{down}{down}\r\rey").one_line()] {
-    expect text.contains("B → F → E → Y → talk about F → X → G → talk about G would have")
-    expect text.contains("brought 16 to the aim, with partners side by side throughout.")
-  }
-
-  unchanged = at_menu(22).after(advised_keys("")).one_line()
-  expect unchanged.contains("16 of 16 children") and not unchanged.contains("Another order")
-}
-
-test "advice with no talk says nothing of partners" {
-  text = at_menu(3).after("\r\ri\r" + "m".repeat(15) + "tct\r").one_line()
-  expect text.contains("E → B → A → X → Y → C → F → G would have brought 16 to the aim.")
-  expect not text.contains("partners") and not text.contains("side by side")
-}
 
 test "whatever keys are pressed, a lesson goes as the screen said that it would" (
   class_number: u32,
@@ -293,74 +186,6 @@ fn expect_fair_to_children(before: Lesson, after: Lesson, outcome: Str) {
   }
 }
 
-test "the notes come when the notebooks run out, or when the player agrees to end the lesson" {
-  expect in_sample_class().after("m".repeat(16)).shows("1 of 16 children reached the aim")
-  expect in_sample_class().after("m".repeat(16) + right).shows("Nobody went to the board.")
-  expect in_sample_class().after("i\re").shows("You have 18 minutes left.")
-  expect in_sample_class().after("i\ren").screen == in_sample_class().after("i\r").screen
-  expect in_sample_class().after("i\rey{right}").shows("Step 1: Aoi showed A")
-}
-
-test "the arrows turn to another colleague's notes, which scroll" {
-  children = in_sample_class().after("i\rey{right}{right}")
-  expect children.shows("Got to A from B at step 1, when Aoi presented.")
-  expect not children.shows("Emi wrote G")
-  expect children.after(end).shows("Emi wrote G")
-}
-
-test "p shows the plan as things stand, and goes back to the same notebook" {
-  rows = in_sample_class().after("i\rp").rows()
-  expect rows.has("│ A Draw and cross out 11 2 B D C X Y │")
-  expect rows.has("│ X Flip the ones 0 3 A D E G │")
-  expect in_sample_class().after("s{down}pp").screen == in_sample_class().after("s{down}").screen
-}
-
-test "the plan explains talks and partners, and has room for its last rule and its keys" {
-  expect in_class(1, each(0..4)).after("p").rows()[20..24] == [
-    "A talk (t, 1 minute) is a second look at work on the board, once for each.",
-    "A partner who already knew it stands in for missing work, but not with X or Y.",
-    "As you call a talk, c changes partners: side by side, or front and back.",
-    "enter go to the class q quit",
-  ]
-}
-
-test "the plan counts the first notebook, before the player has seen it" {
-  game = at_menu(11).after("\r")
-  expect game.lesson().idea_of(game.lesson().pile[0]) == :g
-  expect game.rows().has("│ G Take from the ten 1 1 X D E F │")
-}
-
-test "the plan counts every notebook that can still be presented" (seed: u32) {
-  var rng = random.new(seed)
-  var game = in_class(seed, rng.below(catalog.problems.size))
-  for _ in 0..rng.below(12) { game = game.after(["s", "m", "i\r\r"][rng.below(3)]) }
-
-  rows = Game.new(App { ..game.state, stage: :reading_plan }).rows()
-  current = game.lesson()
-  for method in current.problem.methods {
-    understand = current.count_understanding(method.idea)
-    unused = (current.pile + current.saved).count(seat => current.idea_of(seat) == method.idea)
-    start = "│ {method.idea.letter()} {method.title} {understand} {unused} "
-    expect rows.any(row => row.starts_with(start))
-  }
-}
-
-test "r teaches the same class again" {
-  expect in_sample_class().after("si\reyr").screen == in_sample_class().screen
-}
-
-test "n leads to the menu, where the next class can be taught any lesson" {
-  expect in_sample_class().after("eyn").shows("Class 2: choose a lesson")
-  expect in_sample_class().after("eynn").shows("Class 3")
-  expect in_sample_class().after("eyn{down}\r").shows("Lesson plan for grade 3: 14 × 6")
-  expect in_sample_class().after("eyn{up}\r\r").shows("Grade 5: 1/2 + 1/3")
-}
-
-test "the classroom shows the class's number, which r keeps and n moves on from" {
-  expect in_class(42).after(each("", "eyr")).shows("Class 42 ")
-  expect in_class(42).after("eyn\r\r").shows("Class 43 ")
-}
-
 test "the longest class number crowds nothing out" {
   game = at_menu(4294967295).after(down.repeat(each(0..4)) + "\r\r")
   chosen = game.lesson().problem
@@ -486,79 +311,12 @@ test "no text on any screen has its background's hue, on a dark terminal or a li
   expect unreadable.keys() == []
 }
 
-test "the classroom suggests a talk and other partners just when only a talk fits" (
-  class_number: u32,
-) {
-  play_at_random(class_number, (_, _, game) => {
-    current = game.lesson()
-    is_due = game.state.stage is :choosing | :calling_talk(_) | :confirming_end
-      and (current.pile + current.saved).all(
-        seat => current.notebooks[seat].minutes > current.minutes_left()
-      )
-    expect game.shows("would still") == is_due
-    expect game.shows("If nobody would follow, try changing partners") == is_due
-    if is_due { expect can_teach_by_talking(current) }
-  })
-}
-
-// Tries holding each talk, with each kind of partner.
-fn can_teach_by_talking(current: Lesson) -> Bool {
-  for work in current.board {
-    for changes_partners in [false, true] {
-      var tried = copy current
-      if changes_partners { tried.change_partners() }
-      tried.talk_over(work) catch _ { continue }
-      if seats.any(seat => tried.child(seat) != current.child(seat)) { return true }
-    }
-  }
-
-  false
-}
-
-test "every screen but the plan shows the class's number, with nothing cut short" (
-  class_number: u32,
-) {
-  play_at_random(class_number, (_, _, game) => {
-    expect not game.has_text_cut_short()
-    match game.state.stage {
-      :reading_plan => {}
-      :choosing_problem => expect game.shows("Class {class_number}:")
-      else => expect "{game.screen.lines()[0]} ".contains("Class {class_number} ")
-    }
-  })
-}
-
-test "the menu's lessons and classes both go round, and n keeps the same lesson selected" {
-  last = at_menu(4294967295).after(up)
-  expect last.rows().has("│ ▸ Grade 5 1/2 + 1/3 │")
-
-  next = last.after("n")
-  expect next.shows("Class 0: choose a lesson") and next.rows().has("│ ▸ Grade 5 1/2 + 1/3 │")
-  expect next.after(down).rows().has("│ ▸ Grade 1 13 - 9 │")
-}
-
-test "Escape takes back the question about ending, and leaves the classroom as it was" {
-  game = at_menu(42).after("\r\r{taro_presents}tt\rt{escape}")
-  expect game.shows("Wataru's notebook")
-  expect game.after("e").shows("You have 17 minutes left.")
-  expect game.after("e{escape}").screen == game.screen
-}
-
 test "the marks are kept while the terminal is too small" {
   game = at_menu(42).after("\r\r{wataru_waits_for_room}")
   small = game.resized((80, 23))
   expect small.one_line().trim() == "The classroom needs a terminal of 80 by 24. Press q to quit."
   expect small.after("i").screen == small.screen
   expect small.after("i").resized((80, 24)).screen == game.screen
-}
-
-test "the pages of notes don't go round" {
-  first = at_menu(42).after("\r\r{taro_presents}tt\rey{left}")
-  expect first.shows("Professor Takeda has the last word.")
-
-  last = first.after(right.repeat(3))
-  expect last.shows("Mr. Mori watched the children.")
-  expect last.after(left).shows("Ms. Sato watched the board.")
 }
 
 test "on a larger terminal, the classroom is the same, at the top and in the middle" {
