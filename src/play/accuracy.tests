@@ -2,7 +2,7 @@
 import ../desks { Seat, seats }
 import ../lesson { Lesson }
 import ../notes
-import ../player { Game, play_at_random }
+import ../player { Game, in_class, play_at_random }
 import ../problem { Idea }
 import ../roster
 import ../words
@@ -22,6 +22,20 @@ test "whatever keys are pressed, a lesson goes as the screen said that it would"
       expect_fair_to_children(before.lesson(), after.lesson(), after.screen)
     }
   })
+}
+
+test "letters that fill a child's desk are all shown" {
+  game = in_class(17, 3).after_moves([
+    :invite("Nao"),
+    :invite("Taro"),
+    :invite_erasing("Aoi", ["Nao"]),
+    :invite_erasing("Mei", ["Taro"]),
+    :invite_erasing("Ken", ["Aoi", "Mei"]),
+    :invite("Hana"),
+  ])
+
+  expect game.shows("[^o^ Wataru ABCDEFX!Y^o^ Yui  ACD      ]")
+  expect_true_to_lesson(game)
 }
 
 // Compares the facts that a player decides by with the lesson itself.
@@ -112,7 +126,10 @@ fn expect_desks(current: Lesson, text: Str) {
     pupil = current.child(seat)
     var letters = pupil.understood.map(idea => idea.letter()).sorted().join("")
     if pupil.believes_mistake() { letters.add("!{pupil.wrote.letter()}") }
-    expect text.contains(" {roster.name(seat)} {letters} ")
+
+    // A desk has room for nine letters, and only the room that's left over is blank.
+    gap = if letters.size < 9 { " " } else { "" }
+    expect text.contains(" {roster.name(seat)} {letters}{gap}")
   }
 }
 
