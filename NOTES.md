@@ -5,9 +5,9 @@ None.
 
 ## Rules that must always hold
 1. A child follows an idea only if it's one step from one that they already understand. For a long
-   step, that one also has to be still on the board, unless a partner stands in for it (rule 4). Work
-   that a child doesn't understand is no help to them. A child who can follow does, unless their own
-   mistake keeps them from the aim, and never forgets.
+   step, that one also has to be still on the board, unless a partner stands in for it (rule 4).
+   Work that a child doesn't understand is no help to them. A child who can follow does, unless
+   their own mistake keeps them from the aim, and never forgets.
 2. A mistake helps only beside a method that the class can compare it with, since every step to a
    mistake is long. There's always such a step from the method that it grew from, so a child who
    made it sees through it when it's presented beside that method.

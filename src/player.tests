@@ -124,8 +124,7 @@ pub fn Game.latest_notes(self) -> List<Text> {
 }
 
 // Plays from the menu through a random lesson to the end of each page of notes. `look` is given
-// each key, between the games before and after it. The first key is empty, so that it sees the menu
-// too.
+// each key, between the games before and after it. The first key is empty, to show it the menu.
 pub fn play_at_random(class_number: u32, look: fn(Game, Str, Game)) {
   lesson_keys = [
     "i",
